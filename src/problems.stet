@@ -1,12 +1,33 @@
 // The reasons why the library refuses its input.
 
-pub type Problem = repeated_dough(Text) | repeated_product(Text) | too_much_money
+pub type Problem =
+  | repeated_dough(Text)
+  | repeated_product(Text)
+  | repeated_order(Text)
+  | repeated_batch(Text)
+  | unknown_product(order: Text, product: Text)
+  | unknown_order(Text)
+  | mixed_doughs(batch: Text)
+  | planned_late(batch: Text, order: Text)
+  | not_as_ordered(order: Text, ordered: Int, planned: Int)
+  | too_many_loaves
+  | too_much_money
 
 pub Problem is Shown {
   fn text(self) -> Text {
     match self {
       :repeated_dough(name) => "two doughs are named \"{name}\""
       :repeated_product(name) => "two products are named \"{name}\""
+      :repeated_order(id) => "two orders have the id \"{id}\""
+      :repeated_batch(id) => "two batches have the id \"{id}\""
+      :unknown_product(order, product) =>
+        "order \"{order}\" is for \"{product}\", which isn't a product"
+      :unknown_order(id) => "there's no order \"{id}\""
+      :mixed_doughs(batch) => "batch \"{batch}\" has products of more than one dough"
+      :planned_late(batch, order) => "batch \"{batch}\" starts too late for order \"{order}\""
+      :not_as_ordered(order, ordered, planned) =>
+        "order \"{order}\" is for {ordered}, but its batches make {planned}"
+      :too_many_loaves => "the numbers of loaves are too large to add up"
       :too_much_money => "the amounts of money are too large to add up"
     }
   }

@@ -1,6 +1,7 @@
 // The small bakery that the tests share.
+import ./plans { Batch, Line, Order }
 import ./recipes { Dough, Recipes, Stage }
-import ./units { Cost, Minutes }
+import ./units { Cost, Loaves, Minutes }
 
 pub fn stage(
   name: Str,
@@ -25,3 +26,14 @@ pub fn sample_doughs() -> List<Dough> {
 }
 
 pub fn sample_recipes() -> Recipes { Recipes.new(sample_doughs()) }
+
+pub fn minute(number: Int) -> Moment { Moment.epoch() + number * 1m }
+
+// The customer is the part of the id before a slash, or all of it.
+pub fn order(id: Str, product: Str, loaves: Loaves, due: Int = 1000) -> Order {
+  Order { id, customer: id.cut('/').0, product, loaves, due: minute(due) }
+}
+
+pub fn batch(id: Str, start: Int, lines: [(Str, Int)]) -> Batch {
+  Batch { id, start: minute(start), lines: lines.map(((to, loaves)) => Line { order: to, loaves }) }
+}
