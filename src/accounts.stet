@@ -1,0 +1,136 @@
+// What becomes of each planned loaf, and what a cut costs. The claims below these types hold for
+// every value of them, whatever the pairing decides.
+import ./plans { Order }
+import ./problems { Problem }
+import ./recipes { Product }
+import ./units { Amount, Charge, Cost, Loaves }
+
+// `delivered` counts the loaves that go to the order that they were planned for.
+pub type Tally {
+  pub readonly planned: Loaves = 0,
+  pub readonly delivered: Loaves = 0,
+  pub readonly redirected: Loaves = 0,
+  pub readonly wasted: Loaves = 0,
+  pub readonly never_started: Loaves = 0,
+}
+  claim @planned == @delivered + @redirected + @wasted + @never_started
+
+pub fn Tally.all_delivered(loaves: Loaves) -> Tally { Tally { planned: loaves, delivered: loaves } }
+
+pub fn Tally.plus(self, other: Tally) -> Tally {
+  Tally {
+    planned: @planned + other.planned,
+    delivered: @delivered + other.delivered,
+    redirected: @redirected + other.redirected,
+    wasted: @wasted + other.wasted,
+    never_started: @never_started + other.never_started,
+  }
+}
+
+// Loaves that go to another order, as that order's product.
+pub data Redirection { order: Text, product: Text, loaves: Loaves }
+
+// What becomes of the loaves that one batch was to make for an order that has been cut.
+pub type Account {
+  pub readonly batch: Text,
+  pub readonly stage: Text?,  // This is none if the batch hasn't started.
+  pub readonly spent_per_loaf: Cost,
+  pub readonly can_become: List<Text>,
+  pub readonly loaves: Tally,
+  pub readonly redirections: List<Redirection> = [],
+}
+  claim @loaves.redirected == @redirections.sum(each => each.loaves)
+  claim every each in @redirections { @can_become.has(each.product) }
+  claim if @stage is none { @loaves.wasted == 0 } else { @loaves.never_started == 0 }
+
+// The account of `loaves` of `product`, `elapsed` after their batch starts, before any are
+// released.
+pub fn Account.new(
+  batch: Str,
+  loaves: Loaves,
+  product: Product,
+  elapsed: Duration,
+  products: [Product],
+) -> Account {
+  claim result.loaves.planned == loaves and result.loaves.delivered == loaves
+  claim result.spent_per_loaf == (product.stage_after(elapsed)?.cost_so_far else 0)
+  claim every name in result.can_become {
+    any other in products { other.name() == name and product.can_become(other, elapsed) }
+  }
+
+  step = product.stage_after(elapsed)
+  possible = products.filter(other => product.can_become(other, elapsed))
+  Account {
+    batch,
+    stage: step?.name,
+    spent_per_loaf: step?.cost_so_far else 0,
+    can_become: possible.map(other => Text(other.name())),
+    loaves: Tally.all_delivered(loaves),
+  }
+}
+
+// Releases loaves to another order.
+pub fn Account.redirect(edit self, to: Order, loaves: Loaves) {
+  require loaves <= @loaves.delivered, @can_become.has(to.product)
+  claim @loaves.planned == old @loaves.planned
+  claim @loaves.redirected == old @loaves.redirected + loaves and @waste() == (old self).waste()
+
+  @loaves = Tally {
+    ..@loaves,
+    delivered: @loaves.delivered - loaves,
+    redirected: @loaves.redirected + loaves,
+  }
+
+  @redirections.push(Redirection { order: to.id, product: to.product, loaves })
+}
+
+// Releases loaves that nobody takes.
+pub fn Account.cancel(edit self, loaves: Loaves) {
+  require loaves <= @loaves.delivered
+  claim @loaves.planned == old @loaves.planned
+  claim @loaves.delivered == old @loaves.delivered - loaves
+  claim @loaves.redirected == old @loaves.redirected
+
+  delivered = @loaves.delivered - loaves
+  @loaves = if @stage is none {
+    Tally { ..@loaves, delivered, never_started: @loaves.never_started + loaves }
+  } else {
+    Tally { ..@loaves, delivered, wasted: @loaves.wasted + loaves }
+  }
+}
+
+// What was spent on the wasted loaves, in hundredths of a cent.
+spec fn Account.waste(self) -> Int { @loaves.wasted * @spent_per_loaf.units }
+
+// The bill for an order that has been cut. `loaves` is the total of its accounts.
+pub type Cancellation {
+  pub readonly order: Text,
+  pub readonly customer: Text,
+  pub readonly loaves: Tally,
+  pub readonly charge: Charge,
+  pub readonly accounts: List<Account>,
+}
+  claim @loaves.planned == @accounts.sum(account => account.loaves.planned)
+  claim @loaves.delivered == @accounts.sum(account => account.loaves.delivered)
+  claim @loaves.redirected == @accounts.sum(account => account.loaves.redirected)
+  claim @loaves.wasted == @accounts.sum(account => account.loaves.wasted)
+  claim @charge.units == @accounts.sum(account => account.waste()) / 100
+
+  // If nothing is thrown away, there's nothing to pay.
+  claim if @loaves.wasted == 0 { @charge == 0 }
+
+pub fn Cancellation.new(order: Order, take accounts: List<Account>) -> Cancellation {
+  claim if succeeds { result.accounts == old accounts }
+
+  var loaves = Tally {}, waste = 0
+  for account in accounts {
+    loaves = loaves.plus(account.loaves)
+    spent = account.spent_per_loaf.units.checked_mul(account.loaves.wasted)
+      else fail Problem.too_much_money
+    waste = waste.checked_add(spent) else fail Problem.too_much_money
+  }
+
+  // The total is rounded down, once, so nobody pays more than was spent.
+  charge = Amount.units(waste / 100)
+  Cancellation { order: order.id, customer: order.customer, loaves, charge, accounts }
+}
