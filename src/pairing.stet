@@ -1,0 +1,191 @@
+// Shares released loaves out among takers. This is a flow problem, and knows nothing of bread.
+//
+// A cut releases a number of loaves from its lots, and it's open which lots they come from. Takers
+// are served in order. Each gets as many as it can without an earlier one getting fewer, though the
+// earlier one may be moved to other lots to make room.
+import ./units { Loaves }
+
+// A lot. `cut` is a position in the market's cuts.
+pub data Offer { cut: Size, loaves: Loaves }
+
+// A taker can use the first `reach` offers on its shelf. Takers that want the same thing by
+// different times share a shelf, so the market needn't list every possible pair.
+pub data Taker { loaves: Loaves, shelf: Size, reach: Size }
+
+// `cuts` says how many loaves each cut releases. A shelf lists positions in `offers`.
+pub data Market {
+  cuts: List<Loaves>,
+  offers: List<Offer>,
+  shelves: List<List<Size>> = [],
+  takers: List<Taker> = [],
+}
+
+// For each offer, how many of its loaves go to each taker. No number in it is 0.
+pub type Shares = List<Map<Size, Loaves>>
+
+pub fn pair(market: Market) -> Shares {
+  var flow = Flow.new(market), search = Search.new(market)
+  for position, taker in market.takers {
+    var wanted = taker.loaves
+    while wanted > 0 {
+      path = search.find_path(market, flow, position) else break
+      loaves = min(wanted, flow.capacity(market, path))
+      flow.shift(path, loaves)
+      wanted -= loaves
+    }
+  }
+
+  flow.shares
+}
+
+type Node = taker(Size) | offer(Size) | cut(Size)
+
+// A path leads from a taker to a cut that has loaves left to release. Along it:
+// - a taker takes more from an offer
+// - an offer takes loaves back from a taker, or has its cut release more of it
+// - a cut releases less of another of its offers, or ends the path
+type Path = List<Node>
+
+// The pairing so far. `left` is what each cut has yet to release, and `released` is by offer.
+type Flow { left: List<Loaves>, released: List<Loaves>, shares: Shares }
+
+fn Flow.new(market: Market) -> Flow {
+  Flow {
+    left: market.cuts,
+    released: List.filled(market.offers.size, Loaves(0)),
+    shares: List.filled(market.offers.size, Map<Size, Loaves>()),
+  }
+}
+
+// The most loaves that can be shifted along the path.
+fn Flow.capacity(self, market: Market, path: Path) -> Loaves {
+  :cut(last) = path[path.size - 1] else panic("a path ends at a cut")
+  var most = @left[last]
+  for at in 1..path.size {
+    match (path[at - 1], path[at]) {
+      (:taker(_), :offer(_)) => {}
+      (:offer(offer), :taker(taker)) => most = min(most, @shares[offer][taker])
+      (:offer(offer), :cut(_)) => most = min(most, market.offers[offer].loaves - @released[offer])
+      (:cut(_), :offer(offer)) => most = min(most, @released[offer])
+      else => panic("every step of a path is to or from an offer")
+    }
+  }
+
+  most
+}
+
+fn Flow.shift(edit self, path: Path, loaves: Loaves) {
+  :cut(last) = path[path.size - 1] else panic("a path ends at a cut")
+  @left[last] -= loaves
+  for at in 1..path.size {
+    match (path[at - 1], path[at]) {
+      (:taker(taker), :offer(offer)) => @shares[offer].get_or_insert(taker, 0) += loaves
+      (:offer(offer), :taker(taker)) => {
+        @shares[offer][taker] -= loaves
+        if @shares[offer][taker] == 0 { _ = @shares[offer].swap_remove(taker) }
+      }
+      (:offer(offer), :cut(_)) => @released[offer] += loaves
+      (:cut(_), :offer(offer)) => @released[offer] -= loaves
+      else => panic("every step of a path is to or from an offer")
+    }
+  }
+}
+
+// `from` is the position in the trail of the visit that led here.
+data Visit { node: Node, from: Size? }
+
+// A breadth-first search for a path. It finds a shortest one, so the number of searches doesn't
+// depend on the number of loaves.
+type Search {
+  offers_of_cut: List<List<Size>>,
+  seen_takers: List<Bool>,
+  seen_offers: List<Bool>,
+  seen_cuts: List<Bool>,
+  seen_on_shelf: List<Size>,  // This many offers at the front of each shelf have been seen.
+  trail: List<Visit> = [],
+}
+
+fn Search.new(market: Market) -> Search {
+  var offers_of_cut = List.filled(market.cuts.size, List<Size>())
+  for position, offer in market.offers { offers_of_cut[offer.cut].push(position) }
+  Search {
+    offers_of_cut,
+    seen_takers: List.filled(market.takers.size, false),
+    seen_offers: List.filled(market.offers.size, false),
+    seen_cuts: List.filled(market.cuts.size, false),
+    seen_on_shelf: List.filled(market.shelves.size, Size(0)),
+  }
+}
+
+fn Search.find_path(edit self, market: Market, flow: Flow, taker: Size) -> Path? {
+  @trail.clear()
+  @visit(:taker(taker), none)
+
+  var at: Size = 0
+  while at < @trail.size {
+    node = @trail[at].node
+    if node is :cut(cut) and flow.left[cut] > 0 {
+      @forget_trail(market)
+      return @path_to(at)
+    }
+
+    @visit_neighbors(market, flow, at)
+    at += 1
+  }
+
+  // Nothing on this trail leads to a loaf, so no later path can pass through it and change that.
+  // It stays seen, which saves every later search from trying it again.
+  none
+}
+
+fn Search.visit_neighbors(edit self, market: Market, flow: Flow, at: Size) {
+  node = @trail[at].node
+  match node {
+    :taker(taker) => {
+      Taker { shelf, reach, .. } = market.takers[taker]
+      for place in @seen_on_shelf[shelf]..reach { @visit(:offer(market.shelves[shelf][place]), at) }
+      @seen_on_shelf[shelf] = max(@seen_on_shelf[shelf], reach)
+    }
+    :offer(offer) => {
+      Offer { cut, loaves } = market.offers[offer]
+      if flow.released[offer] < loaves { @visit(:cut(cut), at) }
+      for taker, _ in flow.shares[offer] { @visit(:taker(taker), at) }
+    }
+    :cut(cut) => for place in 0..@offers_of_cut[cut].size {
+      offer = @offers_of_cut[cut][place]
+      if flow.released[offer] > 0 { @visit(:offer(offer), at) }
+    }
+  }
+}
+
+fn Search.is_seen(self, node: Node) -> edit Bool {
+  match node {
+    :taker(taker) => @seen_takers[taker]
+    :offer(offer) => @seen_offers[offer]
+    :cut(cut) => @seen_cuts[cut]
+  }
+}
+
+fn Search.visit(edit self, node: Node, from: Size?) {
+  if @is_seen(node) { return }
+  @is_seen(node) = true
+  @trail.push(Visit { node, from })
+}
+
+fn Search.forget_trail(edit self, market: Market) {
+  for at in 0..@trail.size {
+    node = @trail[at].node
+    @is_seen(node) = false
+    if node is :taker(taker) { @seen_on_shelf[market.takers[taker].shelf] = 0 }
+  }
+}
+
+fn Search.path_to(self, end: Size) -> Path {
+  var path: Path = [], next: Size? = end
+  while next is some(at) {
+    path.push(@trail[at].node)
+    next = @trail[at].from
+  }
+
+  path.reversed()
+}

@@ -1,0 +1,96 @@
+import graph
+import random
+
+fn served(market: Market, shares: Shares) -> List<Int> {
+  List.filled_by(market.takers.size, taker => shares.sum(share => Int(share.get(taker) else 0)))
+}
+
+test "an earlier taker moves to another offer to make room" {
+  market = Market {
+    cuts: [5, 5],
+    offers: [Offer { cut: 0, loaves: 5 }, Offer { cut: 1, loaves: 5 }],
+    shelves: [[0, 1]],
+    takers: [Taker { loaves: 5, shelf: 0, reach: 2 }, Taker { loaves: 9, shelf: 0, reach: 1 }],
+  }
+
+  expect pair(market) == [Map.of_pairs([(1, 5)]), Map.of_pairs([(0, 5)])]
+}
+
+test "a cut releases another of its lots to make room" {
+  market = Market {
+    cuts: [5, 5],
+    offers: [Offer { cut: 0, loaves: 5 }, Offer { cut: 0, loaves: 5 }, Offer { cut: 1, loaves: 5 }],
+    shelves: [[0, 2], [1]],
+    takers: [Taker { loaves: 5, shelf: 0, reach: 2 }, Taker { loaves: 5, shelf: 1, reach: 1 }],
+  }
+
+  expect pair(market) == [Map(), Map.of_pairs([(1, 5)]), Map.of_pairs([(0, 5)])]
+}
+
+fn random_market(seed: u64) -> Market {
+  var rng = random.new(seed)
+  cuts: List<Loaves> = List.filled_by(1 + rng.below(6), _ => Loaves(rng.below(15)))
+  offers =
+    List.filled_by(rng.below(12), _ => Offer { cut: rng.below(cuts.size), loaves: rng.below(9) })
+  var market = Market { cuts, offers }
+  for _ in 0..4 {
+    var shelf = List<Size>()
+    for position in 0..offers.size {
+      if rng.below(3) == 0 { shelf.push(position) }
+    }
+
+    rng.shuffle(edit shelf)
+    market.shelves.push(shelf)
+  }
+
+  for _ in 0..rng.below(12) {
+    shelf = rng.below(4)
+    reach = rng.below(market.shelves[shelf].size + 1)
+    market.takers.push(Taker { loaves: rng.below(9), shelf, reach })
+  }
+
+  market
+}
+
+// The most that the first `count` takers could get between them, by the graph library.
+fn most_for_first(count: Int, market: Market) -> Int {
+  first_offer = 2 + market.cuts.size
+  first_taker = first_offer + market.offers.size
+  var edges = List<(Int, Int, Int)>()
+  for at, loaves in market.cuts { edges.push((0, 2 + at, loaves)) }
+  for at, offer in market.offers { edges.push((2 + offer.cut, first_offer + at, offer.loaves)) }
+  for at, taker in market.takers[..count] {
+    edges.push((first_taker + at, 1, taker.loaves))
+    for offer in market.shelves[taker.shelf][..taker.reach] {
+      edges.push((first_offer + offer, first_taker + at, taker.loaves))
+    }
+  }
+
+  network = graph.Network.from_edges(first_taker + count, edges.map(edge => (edge.0, edge.1)))
+    else panic("the nodes exist")
+  network.max_flow(0, 1, edges.map(edge => u32(edge.2))).total
+}
+
+test "each taker gets the most that the earlier ones leave possible" (seed: u64) {
+  for variation in 0..20 {
+    market = random_market(seed *% 20 +% u64(variation))
+    shares = pair(market)
+    totals = served(market, shares)
+    for count in 1..=totals.size {
+      expect totals[..count].sum() == most_for_first(count, market)
+    }
+
+    var released = List.filled(market.cuts.size, 0)
+    for at, offer in market.offers {
+      given = shares[at].values().sum()
+      expect given <= offer.loaves
+      released[offer.cut] += given
+      for position, loaves in shares[at] {
+        taker = market.takers[position]
+        expect loaves > 0 and market.shelves[taker.shelf][..taker.reach].has(at)
+      }
+    }
+
+    for at, loaves in market.cuts { expect released[at] <= loaves }
+  }
+}
