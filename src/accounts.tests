@@ -1,5 +1,5 @@
-import ./recipes { Dough, Recipes }
-import ./samples { order, sample_recipes, stage }
+import ./recipes { Recipes }
+import ./samples { dough, order, sample_recipes, stage }
 
 // An account of 100 thin loaves.
 fn account_at(minute: Int) -> Account {
@@ -40,7 +40,7 @@ test "each account is charged at its own stage" {
 
 // An account whose loaves are all wasted.
 fn wasted(loaves: Loaves, cost: Cost) -> Account {
-  products = Recipes.new([Dough { first_stage: stage("roll", 1, cost) }]).products
+  products = Recipes.new([dough(stage("roll", 1, cost))]).products
   var account = Account.new("B1", loaves, products[0], 0s, products)
   account.cancel(loaves)
   account

@@ -1,9 +1,13 @@
 // The tree of stages that shows which products share a dough, and what dough can still become.
 import ./problems { Problem }
-import ./units { Cost, ExactAmount, Minutes }
+import ./units { Charge, Cost, ExactAmount, Minutes }
 
 // A dough's name is that of its first stage.
-pub data Dough { first_stage: Stage }
+pub data Dough { first_stage: Stage, rush: RushTerms }
+
+// An extra batch makes at most `batch_size` loaves, and costs `fee` however full it is.
+pub data RushTerms { batch_size: BatchSize, fee: Charge }
+pub type BatchSize = Int where it >= 1
 
 // Something that's done to dough, such as mixing, shaping or bagging. Each stage in `next` is one
 // way to go on, and begins when this one ends. A stage with nothing after it is a product.

@@ -1,4 +1,4 @@
-import ./samples { sample_doughs, sample_recipes, stage }
+import ./samples { dough, sample_doughs, sample_recipes, stage }
 
 fn product(name: Str) -> Product {
   recipes = sample_recipes()
@@ -47,7 +47,7 @@ test "a product is ready when its last stage ends" {
 test "two stages with one name are still different stages" {
   left = stage("shaped", 10, 0, [stage("a", 10, 0)])
   right = stage("shaped", 10, 0, [stage("b", 10, 0)])
-  recipes = Recipes.new([Dough { first_stage: stage("white", 10, 0, [left, right]) }])
+  recipes = Recipes.new([dough(stage("white", 10, 0, [left, right]))])
   expect not recipes.products[0].can_become(recipes.products[1], 10m)
 }
 
@@ -61,6 +61,6 @@ test "doughs and products need names of their own" {
 
 test "costs that can't be added up are refused" {
   huge = 900_000_000_000_000
-  dough = Dough { first_stage: stage("white", 1, Cost(huge), [stage("thin", 1, Cost(huge))]) }
-  expect Recipes.new([dough]) fails Problem.too_much_money
+  white = dough(stage("white", 1, Cost(huge), [stage("thin", 1, Cost(huge))]))
+  expect Recipes.new([white]) fails Problem.too_much_money
 }

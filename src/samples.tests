@@ -1,6 +1,6 @@
 // The small bakery that the tests share.
 import ./plans { Batch, Line, Order }
-import ./recipes { Dough, Recipes, Stage }
+import ./recipes { Dough, Recipes, RushTerms, Stage }
 import ./units { Cost, Loaves, Minutes }
 
 pub fn stage(
@@ -10,6 +10,10 @@ pub fn stage(
   take next: List<Stage> = [],
 ) -> Stage {
   Stage { name, minutes, cost_per_loaf, next }
+}
+
+pub fn dough(take first_stage: Stage) -> Dough {
+  Dough { first_stage, rush: RushTerms { batch_size: 100, fee: 30 } }
 }
 
 // The minute at which each stage begins, and what a loaf has cost by then:
@@ -22,7 +26,7 @@ pub fn sample_doughs() -> List<Dough> {
   baked = stage("baked", 30, 0.15, [stage("thin", 10, 0.10), stage("thick", 20, 0.12)])
   white = stage("white", 60, 0.20, [stage("tin", 60, 0.05, [baked]), stage("bloomer", 180, 0.40)])
   rye = stage("rye", 90, 0.30, [stage("baked", 100, 0.20, [stage("rye loaf", 10, 0.05)])])
-  [Dough { first_stage: white }, Dough { first_stage: rye }]
+  [dough(white), Dough { first_stage: rye, rush: RushTerms { batch_size: 40, fee: 45 } }]
 }
 
 pub fn sample_recipes() -> Recipes { Recipes.new(sample_doughs()) }
