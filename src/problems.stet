@@ -10,6 +10,7 @@ pub type Problem =
   | mixed_doughs(batch: Text)
   | planned_late(batch: Text, order: Text)
   | not_as_ordered(order: Text, ordered: Int, planned: Int)
+  | past_due(order: Text)
   | too_many_loaves
   | too_much_money
 
@@ -27,6 +28,7 @@ pub Problem is Shown {
       :planned_late(batch, order) => "batch \"{batch}\" starts too late for order \"{order}\""
       :not_as_ordered(order, ordered, planned) =>
         "order \"{order}\" is for {ordered}, but its batches make {planned}"
+      :past_due(order) => "order \"{order}\" was due before the changes, so it can't be changed"
       :too_many_loaves => "the numbers of loaves are too large to add up"
       :too_much_money => "the amounts of money are too large to add up"
     }

@@ -1,4 +1,5 @@
 // The small bakery that the tests share.
+import ./changes { Change, Changes }
 import ./plans { Batch, Line, Order }
 import ./recipes { Dough, Recipes, RushTerms, Stage }
 import ./units { Cost, Loaves, Minutes }
@@ -40,4 +41,8 @@ pub fn order(id: Str, product: Str, loaves: Loaves, due: Int = 1000) -> Order {
 
 pub fn batch(id: Str, start: Int, lines: [(Str, Int)]) -> Batch {
   Batch { id, start: minute(start), lines: lines.map(((to, loaves)) => Line { order: to, loaves }) }
+}
+
+pub fn changes(at: Int, totals: [(Str, Int)]) -> Changes {
+  Changes { at: minute(at), orders: totals.map(((id, loaves)) => Change { order: id, loaves }) }
 }
