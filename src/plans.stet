@@ -1,6 +1,6 @@
 // The bakery's orders and the batches that make them.
 import ./problems { Problem }
-import ./recipes { Product, Recipes }
+import ./recipes { Recipes }
 import ./units { Loaves }
 
 pub data Plan { orders: List<Order>, batches: List<Batch> }
@@ -26,8 +26,10 @@ pub type Schedule {
 }
   claim every booking in @bookings { booking.lots.sum(lot => lot.loaves) == booking.order.loaves }
 
-pub fn is_ready_by(product: Product, start: Moment, due: Moment) -> Bool {
-  start + product.lead_time() <= due
+// Whether loaves from a batch that starts at this time are ready when the order is due. That goes
+// for redirected dough too, since it has been through the same stages as the order's own would.
+pub fn Booking.can_start_at(self, recipes: Recipes, start: Moment) -> Bool {
+  start + recipes.products[@product].lead_time() <= @order.due
 }
 
 pub fn Schedule.new(recipes: Recipes, plan: Plan) -> Schedule {
@@ -50,7 +52,7 @@ pub fn Schedule.new(recipes: Recipes, plan: Plan) -> Schedule {
       product = recipes.products[booking.product]
       if dough is some(first) and first != product.dough { fail Problem.mixed_doughs(batch.id) }
       dough = product.dough
-      if not is_ready_by(product, batch.start, booking.order.due) {
+      if not booking.can_start_at(recipes, batch.start) {
         fail Problem.planned_late(batch.id, line.order)
       }
 
