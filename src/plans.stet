@@ -5,6 +5,10 @@ import ./units { Loaves }
 
 pub data Plan { orders: List<Order>, batches: List<Batch> }
 
+pub spec fn Plan.total_loaves(self) -> Int {
+  @batches.sum(batch => batch.lines.sum(line => line.loaves))
+}
+
 // `due` is when the loaves have to be ready.
 pub data Order { id: Text, customer: Text, product: Text, loaves: Loaves, due: Moment }
 
@@ -12,8 +16,8 @@ pub data Order { id: Text, customer: Text, product: Text, loaves: Loaves, due: M
 pub data Batch { id: Text, start: Moment, lines: List<Line> }
 pub data Line { order: Text, loaves: Loaves }
 
-// The loaves that one batch makes for one order. `batch` is a position in the plan's batches.
-pub data Lot { batch: Size, start: Moment, loaves: Loaves }
+// The loaves that one batch makes for one order. `batch` and `line` are positions in the plan.
+pub data Lot { batch: Size, line: Size, start: Moment, loaves: Loaves }
 
 // An order and where its loaves come from. `product` is a position in the recipes' products.
 pub data Booking { order: Order, product: Size, lots: List<Lot> = [] }
@@ -33,6 +37,8 @@ pub fn Booking.can_start_at(self, recipes: Recipes, start: Moment) -> Bool {
 }
 
 pub fn Schedule.new(recipes: Recipes, plan: Plan) -> Schedule {
+  claim if succeeds { result.total_loaves == plan.total_loaves() }
+
   var bookings = List<Booking>(), by_id = Map<Text, Size>()
   for order in plan.orders {
     if by_id.has(order.id) { fail Problem.repeated_order(order.id) }
@@ -47,7 +53,7 @@ pub fn Schedule.new(recipes: Recipes, plan: Plan) -> Schedule {
     batch_ids.add(batch.id)
 
     var dough: Size? = none
-    for line in batch.lines {
+    for place, line in batch.lines {
       edit booking = bookings[by_id.get(line.order) else fail Problem.unknown_order(line.order)]
       product = recipes.products[booking.product]
       if dough is some(first) and first != product.dough { fail Problem.mixed_doughs(batch.id) }
@@ -58,7 +64,12 @@ pub fn Schedule.new(recipes: Recipes, plan: Plan) -> Schedule {
 
       // Once the total is known to fit, so does every sum of a part of it.
       total_loaves = total_loaves.checked_add(line.loaves) else fail Problem.too_many_loaves
-      booking.lots.push(Lot { batch: position, start: batch.start, loaves: line.loaves })
+      booking.lots.push(Lot {
+        batch: position,
+        line: place,
+        start: batch.start,
+        loaves: line.loaves,
+      })
     }
   }
 

@@ -12,8 +12,8 @@ test "an order's lots are found in every batch" {
   expect checked.total_loaves == 35
   expect checked.find("bo") == 1 and checked.find("di") is none
   expect checked.bookings[0].lots == [
-    Lot { batch: 0, start: minute(0), loaves: 10 },
-    Lot { batch: 1, start: minute(50), loaves: 20 },
+    Lot { batch: 0, line: 1, start: minute(0), loaves: 10 },
+    Lot { batch: 1, line: 0, start: minute(50), loaves: 20 },
   ]
   expect checked.bookings[2].lots.is_empty()
 }

@@ -54,6 +54,7 @@ pub fn release(
     edit account = releases[offer].account
     for taker in shares.keys().sorted() {
       if increases.get(taker) is some(increase) {
+        // allow(slow-guard): it reads one short list of products, and holds the pairing to the rule.
         account.redirect(schedule.bookings[increase.booking].order, shares[taker])
       } else {
         account.cancel(shares[taker])

@@ -1,0 +1,186 @@
+// Prices last-minute changes to wholesale bread orders. `revise` is the library's one call.
+import ./accounts { Account, Cancellation, Tally }
+import ./changes { Changes, Requests }
+import ./plans { Batch, Line, Order, Plan, Schedule }
+import ./recipes { Dough, Recipes }
+import ./releases { Release }
+import ./rush { Need, Rush }
+import ./units { Loaves }
+
+// How the `extra` loaves that an order asked for are found.
+pub type Increase {
+  pub readonly order: Text,
+  pub readonly customer: Text,
+  pub readonly extra: Loaves,
+  pub readonly redirected: Loaves,
+  pub readonly rushed: Loaves,
+  pub readonly short: Loaves,  // These can't be ready in time, so the order goes without.
+}
+  claim @extra == @redirected + @rushed + @short
+
+pub data Revision {
+  cancellations: List<Cancellation>,  // These and the increases are in order of arrival.
+  increases: List<Increase>,
+  rushes: List<Rush>,  // There's one for each dough that needs extra batches.
+  loaves: Tally,       // This covers the whole of the old plan. Rushed loaves weren't in it.
+  plan: Plan,          // The revised orders and batches. Price any later changes against this.
+}
+
+// Fails with a `problems.Problem` if the input contradicts itself.
+pub fn revise(doughs: [Dough], plan: Plan, changes: Changes) -> Revision {
+  // The tally counts every loaf of every batch.
+  claim if succeeds { result.loaves.planned == plan.total_loaves() }
+
+  recipes = Recipes.new(doughs)
+  schedule = Schedule.new(recipes, plan)
+  requests = Requests.new(schedule, changes)
+  released = releases.release(recipes, plan, schedule, requests)
+  cancellations = price_cuts(schedule, requests, released)
+  increases = fill_increases(recipes, schedule, requests, released)
+  rushed = rushed_by_dough(recipes, schedule, requests, increases)
+  rushes = rushed.map(group => group.price(recipes))
+
+  var loaves = Tally.all_delivered(0)
+  for cancellation in cancellations { loaves = loaves.plus(cancellation.loaves) }
+  loaves = loaves.plus(Tally.all_delivered(schedule.total_loaves - loaves.planned))
+
+  revised = Plan {
+    orders: revised_orders(schedule, requests, increases),
+    batches: revised_batches(plan, released) + rush_batches(plan, changes.at, rushed),
+  }
+
+  // The orders were revised from what was asked, and the batches from what the dough does. If they
+  // disagree, or a loaf would be late, the fault is here and not in the input.
+  checked = Schedule.new(recipes, revised) catch problem {
+    panic("the revised plan is sound, but {problem}")
+  }
+
+  if checked.total_loaves
+      != loaves.delivered + loaves.redirected + increases.sum(each => each.rushed) {
+    panic("the revised plan makes the loaves that are delivered, redirected or rushed")
+  }
+
+  Revision { cancellations, increases, rushes, loaves, plan: revised }
+}
+
+fn price_cuts(schedule: Schedule, requests: Requests, released: [Release]) -> List<Cancellation> {
+  var accounts = List.filled(requests.cuts.size, List<Account>())
+  for release in released { accounts[release.cut].push(release.account) }
+
+  var cancellations = List<Cancellation>()
+  for position, cut in requests.cuts {
+    cancellations.push(Cancellation.new(schedule.bookings[cut.booking].order, accounts[position]))
+  }
+
+  cancellations
+}
+
+// What redirected dough doesn't cover is rushed if there's time, and is otherwise short.
+fn fill_increases(
+  recipes: Recipes,
+  schedule: Schedule,
+  requests: Requests,
+  released: [Release],
+) -> List<Increase> {
+  var received = Map<Text, Loaves>()
+  for release in released {
+    for to in release.account.redirections { received.get_or_insert(to.order, 0) += to.loaves }
+  }
+
+  requests.increases.map(request => {
+    booking = schedule.bookings[request.booking]
+    redirected = received.get(booking.order.id) else 0
+    rest = request.loaves - redirected
+    can_rush = booking.can_start_at(recipes, requests.at)
+    Increase {
+      order: booking.order.id,
+      customer: booking.order.customer,
+      extra: request.loaves,
+      redirected,
+      rushed: if can_rush { rest } else { 0 },
+      short: if can_rush { 0 } else { rest },
+    }
+  })
+}
+
+// The increases that need rushing, for each dough that has any, in the order of the recipes.
+data Rushed { dough: Size, increases: List<Increase> }
+
+fn rushed_by_dough(
+  recipes: Recipes,
+  schedule: Schedule,
+  requests: Requests,
+  increases: [Increase],
+) -> List<Rushed> {
+  var groups = List.filled_by(recipes.doughs.size, dough => Rushed { dough, increases: [] })
+  for position, increase in increases {
+    product = schedule.bookings[requests.increases[position].booking].product
+    if increase.rushed > 0 {
+      groups[recipes.products[product].dough].increases.push(increase)
+    }
+  }
+
+  groups.filter(group => not group.increases.is_empty())
+}
+
+fn Rushed.price(self, recipes: Recipes) -> Rush {
+  var by_customer = Map<Text, Loaves>()
+  for increase in @increases {
+    by_customer.get_or_insert(increase.customer, 0) += increase.rushed
+  }
+
+  dough = recipes.doughs[@dough]
+  Rush.new(dough.first_stage.name, dough.rush, by_customer.map((customer, loaves) => Need {
+    customer,
+    loaves,
+  }))
+}
+
+fn revised_orders(schedule: Schedule, requests: Requests, increases: [Increase]) -> List<Order> {
+  var orders = schedule.bookings.map(booking => booking.order)
+  for cut in requests.cuts { orders[cut.booking].loaves -= cut.loaves }
+  for position, request in requests.increases {
+    orders[request.booking].loaves += request.loaves - increases[position].short
+  }
+
+  orders
+}
+
+// The planned batches that still have something to make, with one line for each order.
+fn revised_batches(plan: Plan, released: [Release]) -> List<Batch> {
+  var batches = copy plan.batches
+  for release in released {
+    edit lines = batches[release.lot.batch].lines
+    lines[release.lot.line].loaves = release.account.loaves.delivered
+    for to in release.account.redirections {
+      lines.push(Line { order: to.order, loaves: to.loaves })
+    }
+  }
+
+  for edit batch in batches { batch.lines = merged(batch.lines) }
+  batches.retain(batch => not batch.lines.is_empty())
+  batches
+}
+
+fn merged(lines: [Line]) -> List<Line> {
+  var by_order = Map<Text, Loaves>()
+  for line in lines {
+    if line.loaves > 0 { by_order.get_or_insert(line.order, 0) += line.loaves }
+  }
+
+  by_order.map((order, loaves) => Line { order, loaves })
+}
+
+// One dough's rush batches start together, so they go into the plan as one.
+fn rush_batches(plan: Plan, start: Moment, rushed: [Rushed]) -> List<Batch> {
+  taken = Set.of(plan.batches.map(batch => batch.id))
+  var batches = List<Batch>(), number = 1
+  for group in rushed {
+    while taken.has("rush-{number}") { number += 1 }
+    lines = group.increases.map(increase => Line { order: increase.order, loaves: increase.rushed })
+    batches.push(Batch { id: "rush-{number}", start, lines })
+    number += 1
+  }
+
+  batches
+}

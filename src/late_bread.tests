@@ -1,0 +1,83 @@
+import ./samples { batch, changes, order, sample_doughs }
+
+fn night() -> Plan {
+  Plan {
+    orders: [
+      order("ann", "thin", 300),
+      order("bo", "thick", 50),
+      order("cy/north", "bloomer", 0),
+      order("cy/south", "bloomer", 0),
+      order("di", "rye loaf", 20, due: 250),
+      order("ed", "bloomer", 0),
+    ],
+    batches: [
+      batch("W1", 0, [("ann", 200), ("bo", 50)]),
+      batch("R1", 0, [("di", 20)]),
+      batch("W2", 400, [("ann", 100)]),
+    ],
+  }
+}
+
+fn revised(plan: Plan, at: Int, totals: [(Str, Int)]) -> Revision {
+  revise(sample_doughs(), plan, changes(at, totals))
+}
+
+test "with no changes, everything is delivered" {
+  expect revised(night(), 100, []) == Revision {
+    cancellations: [],
+    increases: [],
+    rushes: [],
+    loaves: Tally.all_delivered(370),
+    plan: night(),
+  }
+}
+
+test "a cut is partly redirected, partly never started and partly wasted" {
+  revision = revised(night(), 100, [("ann", 120), ("bo", 80)])
+  loaves = revision.loaves
+  expect (loaves.planned, loaves.delivered, loaves.redirected, loaves.wasted, loaves.never_started)
+    == (370, 190, 30, 50, 100)
+  expect revision.cancellations.map(each => each.charge) == [12.50]
+  expect revision.rushes.is_empty()
+  expect revision.plan.orders.map(each => each.loaves) == [120, 80, 0, 0, 20, 0]
+  expect revision.plan.batches
+    == [batch("W1", 0, [("ann", 120), ("bo", 80)]), batch("R1", 0, [("di", 20)])]
+}
+
+test "customers share a rush batch, and each pays once for all of their orders" {
+  revision = revised(night(), 100, [("cy/north", 10), ("ed", 20), ("cy/south", 30)])
+  [rush] = revision.rushes else panic("one dough is rushed")
+  expect rush.dough == "white" and rush.batches == 1
+  expect rush.charges.map(each => "{each.customer} {each.loaves} {each.charge}")
+    == ["cy 40 15.00", "ed 20 15.00"]
+  expect revision.plan.batches.last()
+    == batch("rush-1", 100, [("cy/north", 10), ("ed", 20), ("cy/south", 30)])
+}
+
+test "an increase that's too late to rush is short, and costs nothing" {
+  expect revised(night(), 50, [("di", 25)]).plan.orders[4].loaves == 25
+
+  revision = revised(night(), 51, [("di", 25)])
+  expect revision.increases
+    == [Increase { order: "di", customer: "di", extra: 5, redirected: 0, rushed: 0, short: 5 }]
+  expect revision.rushes.is_empty() and revision.plan == night()
+}
+
+test "a customer can take their own dough" {
+  plan = revised(night(), 0, [("cy/north", 10)]).plan
+  revision = revised(plan, 100, [("cy/north", 0), ("cy/south", 10)])
+  expect revision.cancellations[0].charge == 0 and revision.rushes.is_empty()
+}
+
+test "later changes are priced against the revised plan" {
+  first = revised(night(), 100, [("ann", 120), ("bo", 80), ("ed", 5)])
+  expect first.plan.batches.map(each => each.id) == ["W1", "R1", "W2"]
+
+  // The 30 loaves that were redirected to Bo have since been bagged as thick ones.
+  second = revised(first.plan, 150, [("bo", 50), ("ann", 130)])
+  expect second.cancellations[0].charge == 15.60
+  expect second.increases[0].rushed == 10
+
+  third = revised(second.plan, 160, [("ed", 6)])
+  expect third.plan.batches.map(each => each.id) == ["W1", "R1", "W2", "rush-1", "rush-2"]
+}
