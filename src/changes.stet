@@ -1,10 +1,12 @@
 // What customers ask for, sorted into cuts and increases.
+import json { Json }
 import ./plans { Schedule }
 import ./problems { Problem }
 import ./units { Loaves }
 
 // Changes that are priced together, in the order that they arrived. `at` is when they take effect.
 pub data Changes { at: Moment, orders: List<Change> }
+pub Changes is Json
 
 // `loaves` is the order's new total.
 pub data Change { order: Text, loaves: Loaves }

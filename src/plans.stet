@@ -1,9 +1,11 @@
 // The bakery's orders and the batches that make them.
+import json { Json }
 import ./problems { Problem }
 import ./recipes { Recipes }
 import ./units { Loaves }
 
 pub data Plan { orders: List<Order>, batches: List<Batch> }
+pub Plan is Json
 
 pub spec fn Plan.total_loaves(self) -> Int {
   @batches.sum(batch => batch.lines.sum(line => line.loaves))

@@ -1,9 +1,11 @@
 // The tree of stages that shows which products share a dough, and what dough can still become.
+import json { Json }
 import ./problems { Problem }
 import ./units { Charge, Cost, ExactAmount, Minutes }
 
 // A dough's name is that of its first stage.
 pub data Dough { first_stage: Stage, rush: RushTerms }
+pub Dough is Json
 
 // An extra batch makes at most `batch_size` loaves, and costs `fee` however full it is.
 pub data RushTerms { batch_size: BatchSize, fee: Charge }

@@ -1,0 +1,52 @@
+// These tests run the real main on a simulated machine, with the files in examples/.
+import server/scenarios { CommandResult, run_command, write_file }
+
+const doughs_json: Str = embed "../examples/doughs.json"
+const plan_json: Str = embed "../examples/plan.json"
+const changes_json: Str = embed "../examples/changes.json"
+const expected_report: Str = embed "../examples/report.txt"
+
+fn with_examples(scene: fn()) {
+  files = [("doughs", doughs_json), ("plan", plan_json), ("changes", changes_json)]
+  scenarios.run(main, autostart: false, files: files.map(x => (x.0, x.1.bytes)), scene)
+}
+
+fn refusal(message: Str) -> CommandResult {
+  CommandResult { exit_code: 1, stderr: "late-bread: {message}\n" }
+}
+
+test "the example's report" with scenarios {
+  with_examples(() => {
+    expect run_command("doughs plan changes") == CommandResult { stdout: expected_report }
+  })
+}
+
+test "input that's malformed or contradicts itself exits with 1" with scenarios {
+  with_examples(() => {
+    write_file("unknown", changes_json.replace("F-101", "F-999"))
+    expect run_command("doughs plan unknown") == refusal(`there's no order "F-999"`)
+
+    write_file("negative", changes_json.replace("500", "-500"))
+    expect run_command("doughs plan negative")
+      == refusal(`negative: "orders[0].loaves": must be at least 0`)
+
+    write_file("short", plan_json.replace("900", "800"))
+    expect run_command("doughs short changes")
+      == refusal(`order "F-101" is for 1500, but its batches make 1400`)
+
+    write_file("misspelled", doughs_json.replace(`"next"`, `"nxet"`))
+    expect run_command("misspelled plan changes").exit_code == 1
+
+    write_file("no_batch", doughs_json.replace("600", "0"))
+    expect run_command("no_batch plan changes")
+      == refusal(`no_batch: "[0].rush.batch_size": must be at least 1`)
+  })
+}
+
+test "a missing file or operand exits with 2" with scenarios {
+  with_examples(() => {
+    expect run_command("doughs plan x")
+      == CommandResult { exit_code: 2, stderr: "late-bread: \"x\": no such file or folder\n" }
+    expect run_command("doughs plan").exit_code == 2
+  })
+}
