@@ -1,5 +1,6 @@
 // What becomes of each planned loaf, and what a cut costs. The claims below these types hold for
 // every value of them, whatever the pairing decides.
+import json { Json }
 import ./plans { Order }
 import ./problems { Problem }
 import ./recipes { Product }
@@ -14,6 +15,8 @@ pub type Tally {
   pub readonly never_started: Loaves = 0,
 }
   claim @planned == @delivered + @redirected + @wasted + @never_started
+
+pub Tally is Json
 
 pub fn Tally.all_delivered(loaves: Loaves) -> Tally { Tally { planned: loaves, delivered: loaves } }
 
@@ -40,8 +43,11 @@ pub type Account {
   pub readonly redirections: List<Redirection> = [],
 }
   claim @loaves.redirected == @redirections.sum(each => each.loaves)
+  // allow(slow-guard): the inner list is just the products of one dough.
   claim every each in @redirections { @can_become.has(each.product) }
   claim if @stage is none { @loaves.wasted == 0 } else { @loaves.never_started == 0 }
+
+pub Account is Json
 
 // The account of `loaves` of `product`, `elapsed` after their batch starts, before any are
 // released.
@@ -118,6 +124,8 @@ pub type Cancellation {
 
   // If nothing is thrown away, there's nothing to pay.
   claim if @loaves.wasted == 0 { @charge == 0 }
+
+pub Cancellation is Json
 
 pub fn Cancellation.new(order: Order, take accounts: List<Account>) -> Cancellation {
   claim if succeeds { result.accounts == old accounts }

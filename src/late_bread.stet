@@ -1,4 +1,5 @@
 // Prices last-minute changes to wholesale bread orders. `revise` is the library's one call.
+import json { Json }
 import ./accounts { Account, Cancellation, Tally }
 import ./changes { Changes, Requests }
 import ./plans { Batch, Line, Order, Plan, Schedule }
@@ -25,6 +26,9 @@ pub data Revision {
   loaves: Tally,       // This covers the whole of the old plan. Rushed loaves weren't in it.
   plan: Plan,          // The revised orders and batches. Price any later changes against this.
 }
+
+pub Revision is Json
+pub Increase is Json
 
 // Fails with a `problems.Problem` if the input contradicts itself.
 pub fn revise(doughs: [Dough], plan: Plan, changes: Changes) -> Revision {

@@ -1,4 +1,4 @@
-// late-bread DOUGHS PLAN CHANGES
+// late-bread DOUGHS PLAN CHANGES [--print report|json|plan]
 //
 // Reads three JSON files, and prints what the library makes of them.
 import cli
@@ -13,12 +13,17 @@ import ./report
 
 // Prices late changes to bread orders.
 data Options {
-  doughs: cli.File,   // the tree of stages, with their times and costs
-  plan: cli.File,     // the orders and their batches
-  changes: cli.File,  // the orders' new totals
+  doughs: cli.File,          // the tree of stages, with their times and costs
+  plan: cli.File,            // the orders and their batches
+  changes: cli.File,         // the orders' new totals
+  output: Output = :report,  // tables, all of it as JSON, or just the revised plan as JSON
 }
 
-Options is cli.Cli { doughs as "DOUGHS", plan as "PLAN", changes as "CHANGES" }
+type Output = report | json | plan
+
+Options is cli.Cli {
+  doughs as "DOUGHS", plan as "PLAN", changes as "CHANGES", output as "--print"
+}
 
 type Failure = refused(Text) | unreadable(Text) | output_lost(Text)
 
@@ -33,9 +38,13 @@ fn run(options: Options) {
   plan = load<Plan>(options.plan)
   changes = load<Changes>(options.changes)
   revision = late_bread.revise(doughs, plan, changes) catch e { fail Failure.refused("{e}") }
-  io.write_stdout(report.report(revision)) catch e {
-    fail Failure.output_lost("the output is incomplete: {e}")
+  text = match options.output {
+    :report => report.report(revision)
+    :json => json.pretty(json.encode(revision)) + "\n"
+    :plan => json.pretty(json.encode(revision.plan)) + "\n"
   }
+
+  io.write_stdout(text) catch e { fail Failure.output_lost("the output is incomplete: {e}") }
 }
 
 fn complain(exit_code: u8, message: Str) -> u8 {

@@ -50,3 +50,25 @@ test "a missing file or operand exits with 2" with scenarios {
     expect run_command("doughs plan").exit_code == 2
   })
 }
+
+test "the whole revision can be printed as JSON" with scenarios {
+  with_examples(() => {
+    printed = json.parse(run_command("doughs plan changes --print json").stdout)
+    cut = printed.at("cancellations").item(0)
+    expect cut.at("charge").json() == "53.17" and cut.at("loaves").at("wasted").int() == 150
+    expect cut.at("accounts").item(0).at("redirections").item(0).at("order").text() == "C-201"
+    expect printed.at("increases").item(2).at("short").int() == 20
+    expect printed.at("rushes").item(0).at("charges").item(0).at("charge").json() == "85.00"
+    expect printed.at("loaves").at("never_started").int() == 0
+    expect printed.at("plan").at("orders").item(0).at("loaves").int() == 500
+  })
+}
+
+test "the same changes aren't charged again against the revised plan" with scenarios {
+  with_examples(() => {
+    revised = run_command("doughs plan changes --print plan").stdout
+    write_file("revised", revised)
+    expect run_command("doughs revised changes --print plan").stdout == revised
+    expect not run_command("doughs revised changes").stdout.contains("charge")
+  })
+}

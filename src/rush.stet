@@ -1,4 +1,5 @@
 // Extra batches, and who pays for them.
+import json { Json }
 import ./problems { Problem }
 import ./recipes { BatchSize, RushTerms }
 import ./units { Amount, Charge, Loaves }
@@ -23,6 +24,8 @@ pub type Rush {
   claim every each in @charges {
     0 <= each.charge.units <= each.loaves.ceil_div(@terms.batch_size) * @terms.fee.units
   }
+
+pub Rush is Json
 
 // The fees are split by the batches that each customer would need alone. A split by loaves would
 // make a customer who fills a batch exactly pay for most of the next one too.
