@@ -1,4 +1,5 @@
-import ./samples { batch, changes, order, sample_doughs }
+import ./recipes { RushTerms }
+import ./samples { batch, changes, order, sample_doughs, stage }
 
 fn night() -> Plan {
   Plan {
@@ -80,4 +81,24 @@ test "later changes are priced against the revised plan" {
 
   third = revised(second.plan, 160, [("ed", 6)])
   expect third.plan.batches.map(each => each.id) == ["W1", "R1", "W2", "rush-1", "rush-2"]
+}
+
+test "the most extreme numbers are priced or refused, and never overflow" {
+  most = Int.max_value()
+  shaped = [stage("a", each(0, most), 0), stage("b", 0, each(0, 900_000_000_000_000))]
+  rush = RushTerms { batch_size: each(1, most), fee: each(0, 90_000_000_000_000_000) }
+  doughs = [Dough { first_stage: stage("white", 10, 0, shaped), rush }]
+  loaves = each(1, most / 2, most)
+  plan = Plan {
+    orders: [order("ann", "b", loaves), order("bo", "a", 0), order("cy", "a", 0)],
+    batches: [batch("B1", 0, [("ann", loaves)])],
+  }
+
+  asked = changes(each(5, 10), [("ann", 0), ("bo", each(1, most / 2, most - 2)), ("cy", 1)])
+  revision = revise(doughs, plan, asked) catch problem {
+    expect problem is :too_many_loaves | :too_much_money
+    return
+  }
+
+  expect revision.loaves.redirected + revision.loaves.wasted == loaves
 }
