@@ -1,12 +1,25 @@
 // Prices last-minute changes to wholesale bread orders. `revise` is the library's one call.
 import json { Json }
 import ./accounts { Account, Cancellation, Tally }
-import ./changes { Changes, Requests }
-import ./plans { Batch, Line, Order, Plan, Schedule }
-import ./recipes { Dough, Recipes }
+import ./changes { Requests }
+import ./plans { Schedule }
+import ./problems
+import ./recipes { Recipes }
 import ./releases { Release }
 import ./rush { Need, Rush }
 import ./units { Loaves }
+
+// A caller needs only this module to build the input and catch a refusal.
+pub type Dough = recipes.Dough
+pub type Stage = recipes.Stage
+pub type RushTerms = recipes.RushTerms
+pub type Plan = plans.Plan
+pub type Order = plans.Order
+pub type Batch = plans.Batch
+pub type Line = plans.Line
+pub type Changes = changes.Changes
+pub type Change = changes.Change
+pub type Problem = problems.Problem
 
 // How the `extra` loaves that an order asked for are found.
 pub type Increase {
@@ -30,7 +43,7 @@ pub data Revision {
 pub Revision is Json
 pub Increase is Json
 
-// Fails with a `problems.Problem` if the input contradicts itself.
+// Fails with a Problem if the input contradicts itself.
 pub fn revise(doughs: [Dough], plan: Plan, changes: Changes) -> Revision {
   // The tally counts every loaf of every batch.
   claim if succeeds { result.loaves.planned == plan.total_loaves() }

@@ -1,4 +1,3 @@
-import ./recipes { RushTerms }
 import ./samples { batch, changes, order, sample_doughs, stage }
 
 fn night() -> Plan {

@@ -5,10 +5,7 @@ import cli
 import io
 import json { Json }
 import system
-import ./changes { Changes }
-import ./late_bread
-import ./plans { Plan }
-import ./recipes { Dough }
+import ./late_bread { Changes, Dough, Plan }
 import ./report
 
 // Prices late changes to bread orders.
