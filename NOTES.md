@@ -23,3 +23,26 @@ SPEC.md is a short brief. These are the guesses that the owner is most likely to
 5. No dough is thrown away while an increase that could have used it is rushed or left short.
 6. Rush charges add up to the fees of the extra batches, and sharing a batch never costs me more
    than rushing alone.
+
+## Other rules
+- When released loaves are scarce, increases that are too late to rush get them first, and then the
+  others in order of arrival. The pairing doesn't try to save a rush batch by favoring anyone.
+- When takers are scarce, the dough that has cost most is saved first. Among equals, the earlier cut
+  is spared.
+- If an order is spread over several batches, its cut comes from those that someone else can use,
+  and then from the cheapest. Its remaining loaves may then come later, though still in time.
+- Released loaves of a batch that hasn't started can go to any product of that dough. They count as
+  redirected, and carry no rush charge.
+- If an order is changed twice in one set of changes, the last counts, and sets its place in line.
+- Wasted loaves are gone: a later set of changes can't take them, and refunds nothing.
+- A set of changes is refused as a whole if it names an unknown order, or alters one that was due
+  before `at`.
+- A plan is refused if a batch mixes doughs or would be late for one of its orders, or if an order's
+  batches don't make exactly its loaves.
+- Orders, batches, doughs and products need unique names. Other stages don't.
+- A cost per loaf has up to four decimal places, and a fee two. Odd cents of a shared fee go to the
+  largest remainders, and then to whoever asked first.
+- A loaf's normal price isn't the library's business: it returns only the extra charges.
+- In the revised plan, an order cut to 0 stays and a batch left empty goes. One dough's rush batches
+  are one entry, which starts at `at` and has the first free id of `rush-1`, `rush-2` and so on.
+- The command refuses a JSON field that it doesn't know.
