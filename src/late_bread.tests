@@ -54,6 +54,32 @@ test "customers share a rush batch, and each pays once for all of their orders" 
     == batch("rush-1", 100, [("cy/north", 10), ("ed", 20), ("cy/south", 30)])
 }
 
+fn rush_bills(revision: Revision) -> List<Text> {
+  revision.rushes.map(rush => {
+    "{rush.batches} {rush.dough}: {rush.charges.map(each => "{each.customer} {each.charge}").join(", ")}"
+  })
+}
+
+test "each dough is rushed at its own fee and batch size" {
+  expect rush_bills(revised(night(), 10, [("di", 70)])) == ["2 rye: di 90.00"]
+
+  both = revised(night(), 10, [("di", 70), ("ed", 50)])
+  expect rush_bills(both) == ["1 white: ed 30.00", "2 rye: di 90.00"]
+  expect both.plan.batches[3..]
+    == [batch("rush-1", 10, [("ed", 50)]), batch("rush-2", 10, [("di", 50)])]
+}
+
+test "the odd cents of a shared fee go to the largest remainders, and then to whoever asked first" {
+  doughs = [Dough { ..sample_doughs()[0], rush: RushTerms { batch_size: 100, fee: 0.05 } }]
+  plan = Plan { orders: ["ann/1", "ann/2", "bo"].map(id => order(id, "thin", 0)), batches: [] }
+  expect rush_bills(revise(doughs, plan, changes(0, [("bo", 1), ("ann/1", 1)])))
+    == ["1 white: bo 0.03, ann 0.02"]
+  expect rush_bills(revise(doughs, plan, changes(0, [("ann/2", 1), ("bo", 1), ("ann/1", 1)])))
+    == ["1 white: ann 0.03, bo 0.02"]
+  expect rush_bills(revise(doughs, plan, changes(0, [("bo", 1), ("ann/1", 101)])))
+    == ["2 white: bo 0.03, ann 0.07"]
+}
+
 test "an increase that's too late to rush is short, and costs nothing" {
   expect revised(night(), 50, [("di", 25)]).plan.orders[4].loaves == 25
 

@@ -6,7 +6,7 @@ import ./late_bread { Revision }
 import ./plans { Batch, Line, Order, Plan }
 import ./recipes { Dough, RushTerms, Stage }
 import ./samples { minute }
-import ./units { ExactAmount }
+import ./units { Amount, ExactAmount }
 
 // Every order has a change, at the same position, though it may leave the total as it is.
 data Night { doughs: List<Dough>, plan: Plan, changes: Changes }
@@ -34,7 +34,7 @@ fn random_night(seed: u64) -> Night {
   var orders = List<Order>()
   var batches = List<Batch>()
   for name in ["w", "r"] {
-    rush = RushTerms { batch_size: 1 + rng.below(4), fee: 10 }
+    rush = RushTerms { batch_size: 1 + rng.below(4), fee: Amount.units(rng.below(1000)) }
     doughs.push(Dough { first_stage: random_stage(edit rng, name, 3), rush })
   }
 
@@ -251,23 +251,47 @@ fn expect_every_order_met(night: Night, revision: Revision) {
   }
 }
 
+// Splits cents by weight. Each odd cent goes to the first of those who are furthest below their
+// exact part.
+fn split(cents: Int, weights: [Int]) -> List<Int> {
+  var shares = weights.map(weight => cents * weight / weights.sum())
+  while shares.sum() < cents {
+    owed = List.filled_by(shares.size, at => cents * weights[at] - shares[at] * weights.sum())
+    shares[owed.find_where(each => each == owed.max()) else panic("someone pays")] += 1
+  }
+
+  shares
+}
+
 fn expect_rushes_billed(night: Night, revision: Revision) {
+  var rushes = revision.rushes[..]
   for dough in night.doughs {
     rushed = revision.increases.filter(each => {
-      makes(dough.first_stage, night.plan.orders[night.position(each.order)].product)
+      each.rushed > 0
+        and makes(dough.first_stage, night.plan.orders[night.position(each.order)].product)
     })
 
-    charges = revision.rushes
-      .filter(rush => rush.dough == dough.first_stage.name)
-      .flat_map(rush => rush.charges)
+    if rushed.is_empty() { continue }
+    rush = rushes[0]
+    rushes = rushes[1..]
     batches = rushed.sum(each => each.rushed).ceil_div(dough.rush.batch_size)
-    expect charges.sum(each => each.charge) == dough.rush.fee * batches
-    for customer in ["c0", "c1", "c2"] {
-      loaves = rushed.filter(each => each.customer == customer).sum(each => each.rushed)
-      billed = charges.filter(each => each.customer == customer).map(each => Int(each.loaves))
-      expect if loaves == 0 { billed.is_empty() } else { billed == [loaves] }
-    }
+    expect rush.dough == dough.first_stage.name and rush.terms == dough.rush
+    expect rush.batches == batches
+
+    var customers = List<Text>()
+    for each in rushed { customers.push_unique(each.customer) }
+    loaves = customers.map(customer => {
+      rushed.filter(each => each.customer == customer).sum(each => each.rushed)
+    })
+
+    alone = loaves.map(count => count.ceil_div(dough.rush.batch_size))
+    expect rush.charges.map(each => each.customer) == customers
+    expect rush.charges.map(each => Int(each.loaves)) == loaves
+    expect rush.charges.map(each => each.charge.units)
+      == split(dough.rush.fee.units * batches, alone)
   }
+
+  expect rushes.is_empty()
 }
 
 test "a revision is fair, and as good as the best that the model can find" (seed: u64) {
