@@ -8,7 +8,6 @@ import ./recipes { Dough, RushTerms, Stage }
 import ./samples { minute }
 import ./units { Amount, ExactAmount }
 
-// Every order has a change, at the same position, though it may leave the total as it is.
 data Night { doughs: List<Dough>, plan: Plan, changes: Changes }
 
 // Times are multiples of ten minutes and costs are few, so that ties are common.
@@ -58,9 +57,11 @@ fn random_night(seed: u64) -> Night {
       if makes(dough, order.product)
           and is_in_time(doughs, batch.start, order)
           and rng.below(2) == 0 {
-        loaves = 1 + rng.below(2)
-        batch.lines.push(Line { order: order.id, loaves })
-        order.loaves += loaves
+        // Now and then an order has a second line in a batch, which may be for no loaves.
+        var lines: List<Int> = [1 + rng.below(2)]
+        if rng.below(8) == 0 { lines.push(rng.below(2)) }
+        for loaves in lines { batch.lines.push(Line { order: order.id, loaves }) }
+        order.loaves += lines.sum()
       }
     }
 
@@ -68,7 +69,16 @@ fn random_night(seed: u64) -> Night {
   }
 
   rng.shuffle(edit orders)
-  totals = orders.map(order => Change { order: order.id, loaves: rng.below(order.loaves + 3) })
+
+  // Most orders are changed once, but some aren't changed and some are changed twice.
+  var totals = List<Change>()
+  for order in orders {
+    for _ in 0..[0, 1, 1, 1, 1, 1, 2, 2][rng.below(8)] {
+      totals.push(Change { order: order.id, loaves: rng.below(order.loaves + 3) })
+    }
+  }
+
+  rng.shuffle(edit totals)
   Night {
     doughs,
     plan: Plan { orders, batches },
@@ -123,12 +133,65 @@ fn Night.position(self, id: Str) -> Size {
   @plan.orders.find_where(order => order.id == id) else panic("no order {id}")
 }
 
+// The position of the order's last change, which is its place in line.
+fn Night.arrival(self, order: Size) -> Size? {
+  @changes.orders.find_last_where(change => change.order == @plan.orders[order].id)
+}
+
 fn Night.difference(self, order: Size) -> Int {
-  @changes.orders[order].loaves - @plan.orders[order].loaves
+  @changes.orders[@arrival(order) else return 0].loaves - @plan.orders[order].loaves
+}
+
+// The orders that go up (1) or down (-1), in order of arrival.
+fn Night.changed(self, sign: Int) -> List<Size> {
+  List
+    .filled_by(@plan.orders.size, order => Size(order))
+    .filter(order => @difference(order).sign() == sign)
+    .sorted_by(order => @arrival(order) else 0)
+}
+
+fn Night.can_rush(self, order: Size) -> Bool {
+  is_in_time(@doughs, @changes.at, @plan.orders[order])
+}
+
+fn Night.start_of(self, id: Str) -> Moment {
+  @plan.batches.first_where(batch => batch.id == id)?.start else panic("no batch {id}")
+}
+
+// How bad it is to cancel some loaves. Each field only settles a tie in the ones above it.
+data Loss {
+  spent: Int = 0,
+  started: Int = 0,
+  loaves: Int = 0,
+  notice: Int = 0,     // This is higher for a cut that arrived earlier.
+  earliness: Int = 0,  // This is higher for a batch that starts earlier.
+}
+
+Loss is Ordered
+
+fn Loss.plus(self, other: Loss, times: Int = 1) -> Loss {
+  Loss {
+    spent: @spent + times * other.spent,
+    started: @started + times * other.started,
+    loaves: @loaves + times * other.loaves,
+    notice: @notice + times * other.notice,
+    earliness: @earliness + times * other.earliness,
+  }
+}
+
+// The loss from cancelling one loaf of an order, in a batch that starts at `start`.
+fn Night.loss(self, order: Size, start: Moment) -> Loss {
+  Loss {
+    spent: @spent(@plan.orders[order].product, start),
+    started: if start <= @changes.at { 1 } else { 0 },
+    loaves: 1,
+    notice: -(@arrival(order) else panic("it was cut")),
+    earliness: (@changes.at - start) / 1m,
+  }
 }
 
 // A loaf of an order that has been cut, and the increases that it would suit.
-data Loaf { order: Size, spent: Int, suits: List<Size> }
+data Loaf { order: Size, loss: Loss, suits: List<Size> }
 
 fn Night.loaves_of_cut_orders(self) -> List<Loaf> {
   var loaves = List<Loaf>()
@@ -136,38 +199,35 @@ fn Night.loaves_of_cut_orders(self) -> List<Loaf> {
     for line in batch.lines {
       order = @position(line.order)
       if @difference(order) >= 0 { continue }
-      product = @plan.orders[order].product
-      var suits = List<Size>()
-      for other, taker in @plan.orders {
-        if @difference(other) > 0
-            and @can_become(product, batch.start, taker.product)
-            and is_in_time(@doughs, batch.start, taker) {
-          suits.push(other)
-        }
-      }
+      suits = @changed(1).filter(other => {
+        taker = @plan.orders[other]
+        @can_become(@plan.orders[order].product, batch.start, taker.product)
+          and is_in_time(@doughs, batch.start, taker)
+      })
 
-      loaves.grow_by(line.loaves, Loaf { order, spent: @spent(product, batch.start), suits })
+      loaves.grow_by(line.loaves, Loaf { order, loss: @loss(order, batch.start), suits })
     }
   }
 
   loaves
 }
 
-// The least waste for each way that the loaves can leave the orders' differences. Each loaf is
+// The least loss for each way that the loaves can leave the orders' differences. Each loaf is
 // kept, cancelled, or given to an increase that it suits.
-fn Night.all_endings(self) -> Map<List<Int>, Int> {
-  var endings = Map.of_pairs([(List.filled_by(@plan.orders.size, order => @difference(order)), 0)])
+fn Night.all_endings(self) -> Map<List<Int>, Loss> {
+  var endings =
+    Map.of_pairs([(List.filled_by(@plan.orders.size, order => @difference(order)), Loss {})])
   for loaf in @loaves_of_cut_orders() {
     var next = copy endings
-    for left, waste in endings {
+    for left, loss in endings {
       if left[loaf.order] == 0 { continue }
       var released = copy left
       released[loaf.order] += 1
-      keep_least(edit next, released, waste + loaf.spent)
+      keep_least(edit next, released, loss.plus(loaf.loss))
       for taker in loaf.suits {
         var taken = copy released
         taken[taker] -= 1
-        if taken[taker] >= 0 { keep_least(edit next, taken, waste) }
+        if taken[taker] >= 0 { keep_least(edit next, taken, loss) }
       }
     }
 
@@ -178,65 +238,80 @@ fn Night.all_endings(self) -> Map<List<Int>, Int> {
   endings
 }
 
-fn keep_least(edit endings: Map<List<Int>, Int>, left: List<Int>, waste: Int) {
-  endings[left] = min(waste, endings.get(left) else waste)
+fn keep_least(edit endings: Map<List<Int>, Loss>, left: List<Int>, loss: Loss) {
+  if endings.get(left) is some(least) and least <= loss { return }
+  endings[left] = loss
 }
 
 fn expect_the_best_pairing(night: Night, revision: Revision) {
   short = revision.increases.sum(each => each.short)
-  unfilled = short + revision.increases.sum(each => each.rushed)
-  waste = revision.cancellations.sum(cut => {
-    cut.accounts.sum(account => account.loaves.wasted * account.spent_per_loaf.units)
-  })
-
-  var is_possible = false
-  for left, other_waste in night.all_endings() {
-    var other_short = 0
-    for at, order in night.plan.orders {
-      if not is_in_time(night.doughs, night.changes.at, order) { other_short += left[at] }
-    }
-
-    expect short <= other_short and unfilled <= left.sum() and waste <= other_waste
-    if (short, unfilled, waste) == (other_short, left.sum(), other_waste) { is_possible = true }
+  var unfilled = List.filled(night.plan.orders.size, 0)
+  for each in revision.increases {
+    unfilled[night.position(each.order)] = each.rushed + each.short
   }
 
-  expect is_possible
+  var loss = Loss {}
+  for cut in revision.cancellations {
+    for account in cut.accounts {
+      cancelled = account.loaves.wasted + account.loaves.never_started
+      loss =
+        loss.plus(night.loss(night.position(cut.order), night.start_of(account.batch)), cancelled)
+    }
+  }
+
+  urgent = night.changed(1).filter(order => not night.can_rush(order))
+  line = urgent + night.changed(1).filter(order => night.can_rush(order))
+  endings = night.all_endings()
+  expect endings.get(unfilled) == loss and short == urgent.sum(order => unfilled[order])
+  for left, other_loss in endings {
+    expect short <= urgent.sum(order => left[order])
+    expect unfilled.sum() <= left.sum() and loss <= other_loss
+
+    // An increase could only get more at the expense of one that's ahead of it in line.
+    expect line.map(order => unfilled[order]) <= line.map(order => left[order])
+  }
 }
 
 fn expect_fair_cancellations(night: Night, revision: Revision) {
   for cut in revision.cancellations {
     order = night.position(cut.order)
     product = night.plan.orders[order].product
-    expect cut.loaves.delivered == night.changes.orders[order].loaves
+    expect cut.loaves.delivered == night.plan.orders[order].loaves + night.difference(order)
 
     var waste = 0
     for account in cut.accounts {
-      batch =
-        night.plan.batches.first_where(each => each.id == account.batch) else panic("no batch")
-      waste += account.loaves.wasted * night.spent(product, batch.start)
-      expect account.stage == night.begun(product, batch.start).last()?.name
+      start = night.start_of(account.batch)
+      waste += account.loaves.wasted * night.spent(product, start)
+      expect account.stage == night.begun(product, start).last()?.name
       for to in account.redirections {
         taker = night.plan.orders[night.position(to.order)]
-        expect night.can_become(product, batch.start, taker.product)
-        expect is_in_time(night.doughs, batch.start, taker)
+        expect night.can_become(product, start, taker.product)
+        expect is_in_time(night.doughs, start, taker)
       }
     }
 
     // Other customers can only lower the bill for a cut.
-    costs = night.loaves_of_cut_orders().filter(loaf => loaf.order == order).map(loaf => loaf.spent)
+    costs =
+      night.loaves_of_cut_orders().filter(loaf => loaf.order == order).map(loaf => loaf.loss.spent)
     expect waste <= costs.sorted()[..-night.difference(order)].sum()
     expect cut.charge.units == waste / 100
   }
 }
 
+fn loaves_for(order: Str, lines: [Line]) -> Int {
+  lines.filter(line => line.order == order).sum(line => line.loaves)
+}
+
 fn expect_every_order_met(night: Night, revision: Revision) {
+  expect revision.cancellations.map(cut => night.position(cut.order)) == night.changed(-1)
+  expect revision.increases.map(each => night.position(each.order)) == night.changed(1)
+
   lines = revision.plan.batches.flat_map(batch => batch.lines)
   for at, order in night.plan.orders {
     short = revision.increases.first_where(each => each.order == order.id)?.short else 0
-    loaves = night.changes.orders[at].loaves - short
+    loaves = order.loaves + night.difference(at) - short
     expect revision.plan.orders[at] == Order { ..order, loaves }
-    expect lines.filter(line => line.order == order.id).sum(line => line.loaves) == loaves
-    expect revision.cancellations.any(cut => cut.order == order.id) == (night.difference(at) < 0)
+    expect loaves_for(order.id, lines) == loaves
   }
 
   // A planned batch never grows, and keeps all that it makes for an order that wasn't cut.
@@ -245,7 +320,7 @@ fn expect_every_order_met(night: Night, revision: Revision) {
     expect after.sum(line => line.loaves) <= batch.lines.sum(line => line.loaves)
     for line in batch.lines {
       if night.difference(night.position(line.order)) >= 0 {
-        expect after.any(each => each.order == line.order and each.loaves >= line.loaves)
+        expect loaves_for(line.order, after) >= loaves_for(line.order, batch.lines)
       }
     }
   }

@@ -1,9 +1,16 @@
 import ./plans { Batch, Order }
-import ./samples { batch, changes, order, sample_recipes }
+import ./recipes { Dough }
+import ./samples { batch, changes, dough, order, sample_doughs, stage }
 
 // A line for each lot that loses loaves, such as "ann B1: 3 to bo, 2 wasted".
-fn released(orders: [Order], batches: [Batch], at: Int, totals: [(Str, Int)]) -> List<Text> {
-  recipes = sample_recipes()
+fn released(
+  orders: [Order],
+  batches: [Batch],
+  at: Int,
+  totals: [(Str, Int)],
+  doughs: [Dough] = sample_doughs(),
+) -> List<Text> {
+  recipes = Recipes.new(doughs)
   plan = Plan { orders, batches }
   schedule = Schedule.new(recipes, plan)
   requests = Requests.new(schedule, changes(at, totals))
@@ -73,6 +80,25 @@ test "the dearest dough is saved first, and then that of the earlier cut" {
   batches = [batch("B1", 100, [("ann", 5), ("bo", 5)]), batch("B2", 0, [("cy", 5)])]
   expect released(orders, batches, 130, [("bo", 0), ("ann", 0), ("cy", 0), ("di", 8)])
     == ["bo B1: 3 to di, 2 wasted", "ann B1: 5 wasted", "cy B2: 5 to di"]
+}
+
+test "a batch that hasn't started is cancelled before one that has, even if that has cost nothing" {
+  free = [dough(stage("water", 60, 0, [stage("roll", 10, 0.10)]))]
+  orders = [order("ann", "roll", 5), order("bo", "roll", 5), order("cy", "roll", 0)]
+  batches = [batch("later", 30, [("ann", 5)]), batch("begun", 0, [("bo", 5)])]
+
+  // Bo's cut is the later one, so it would be left untaken if only the costs were compared.
+  expect released(orders, batches, 10, [("ann", 0), ("bo", 0), ("cy", 5)], free)
+    == ["ann later: 5 unstarted", "bo begun: 5 to cy"]
+}
+
+test "of a cut's batches that have cost the same, the later one is cancelled first" {
+  orders = [order("ann", "thin", 10)]
+  early = batch("early", 0, [("ann", 5)])
+  late = batch("late", 10, [("ann", 5)])
+  batches = each([early, late], [late, early])
+  expect released(orders, batches, 20, [("ann", 7)]) == ["ann late: 3 wasted"]
+  expect released(orders, batches, -1, [("ann", 7)]) == ["ann late: 3 unstarted"]
 }
 
 test "an increase that can't be rushed is served first, and then the earlier one" {
