@@ -1,6 +1,7 @@
 // Compares the library with a slow model on small random bakeries. The model shares no logic with
 // the library: it walks the tree as given, and tries every fate for every loaf.
 import random
+import ./accounts { Tally }
 import ./changes { Change, Changes }
 import ./late_bread { Revision }
 import ./plans { Batch, Line, Order, Plan }
@@ -20,7 +21,8 @@ fn random_stage(edit rng: random.Rng, name: Str, depth: Int) -> Stage {
   }
 
   Stage {
-    name,
+    // Only doughs and products need names of their own.
+    name: if name.size == 1 or next.is_empty() { name } else { ["shaped", "baked"][rng.below(2)] },
     minutes: 10 * rng.below(3),
     cost_per_loaf: ExactAmount.units(1234 * rng.below(3)),
     next,
@@ -94,6 +96,10 @@ fn makes(stage: Stage, product: Str) -> Bool {
   }
 }
 
+fn products_of(stage: Stage) -> List<Text> {
+  if stage.next.is_empty() { [stage.name] } else { stage.next.flat_map(next => products_of(next)) }
+}
+
 // The stages from the dough down to the product.
 fn stages_of(doughs: [Dough], product: Str) -> List<Stage> {
   var stages = List<Stage>(), choices = doughs.map(dough => dough.first_stage)
@@ -120,8 +126,12 @@ fn Night.begun(self, product: Str, start: Moment) -> List<Stage> {
   begun
 }
 
+fn Night.choices(self, product: Str, start: Moment) -> List<Text> {
+  products_of(@begun(product, start).last() else stages_of(@doughs, product)[0])
+}
+
 fn Night.can_become(self, product: Str, start: Moment, other: Str) -> Bool {
-  makes(@begun(product, start).last() else stages_of(@doughs, product)[0], other)
+  @choices(product, start).has(other)
 }
 
 // In hundredths of a cent.
@@ -278,13 +288,24 @@ fn expect_fair_cancellations(night: Night, revision: Revision) {
     product = night.plan.orders[order].product
     expect cut.loaves.delivered == night.plan.orders[order].loaves + night.difference(order)
 
+    expect cut.customer == night.plan.orders[order].customer
+
+    lots = night.plan.batches.flat_map(batch => {
+      batch.lines.filter(line => line.order == cut.order).map(line => (batch.id, line.loaves))
+    })
+
+    expect cut.accounts.map(account => (account.batch, account.loaves.planned)) == lots
+
     var waste = 0
     for account in cut.accounts {
       start = night.start_of(account.batch)
       waste += account.loaves.wasted * night.spent(product, start)
       expect account.stage == night.begun(product, start).last()?.name
+      expect account.spent_per_loaf.units == night.spent(product, start)
+      expect account.can_become == night.choices(product, start)
       for to in account.redirections {
         taker = night.plan.orders[night.position(to.order)]
+        expect to.product == taker.product and to.loaves > 0
         expect night.can_become(product, start, taker.product)
         expect is_in_time(night.doughs, start, taker)
       }
@@ -324,6 +345,66 @@ fn expect_every_order_met(night: Night, revision: Revision) {
       }
     }
   }
+}
+
+fn fates(tally: Tally) -> List<Int> {
+  [tally.delivered, tally.redirected, tally.wasted, tally.never_started]
+}
+
+// The tally, the increases and the revised batches all tell the same story as the accounts.
+fn expect_the_books_agree(night: Night, revision: Revision) {
+  accounts = revision.cancellations.flat_map(cut => cut.accounts)
+  uncut = night.plan.orders.filter(order => night.difference(night.position(order.id)) >= 0)
+  var totals = List.filled_by(4, fate => accounts.sum(account => fates(account.loaves)[fate]))
+  totals[0] += uncut.sum(order => order.loaves)
+  expect fates(revision.loaves) == totals
+
+  redirections = accounts.flat_map(account => account.redirections)
+  for each in revision.increases {
+    order = night.position(each.order)
+    expect each.customer == night.plan.orders[order].customer
+    expect each.extra == night.difference(order)
+    expect each.redirected == redirections.filter(to => to.order == each.order).sum(to => to.loaves)
+    expect if night.can_rush(order) { each.short == 0 } else { each.rushed == 0 }
+  }
+
+  // The loaves that each batch makes for each order.
+  var made = Map<(Text, Text), Int>()
+  for batch in night.plan.batches {
+    for line in batch.lines {
+      if uncut.any(order => order.id == line.order) {
+        made.get_or_insert((batch.id, line.order), 0) += line.loaves
+      }
+    }
+  }
+
+  for cut in revision.cancellations {
+    for account in cut.accounts {
+      made.get_or_insert((account.batch, cut.order), 0) += account.loaves.delivered
+      for to in account.redirections {
+        made.get_or_insert((account.batch, to.order), 0) += to.loaves
+      }
+    }
+  }
+
+  made.retain((_, loaves) => loaves > 0)
+  for batch in revision.plan.batches {
+    expect not batch.lines.is_empty()
+    is_rush = batch.id.starts_with("rush-")
+    expect batch.start == if is_rush { night.changes.at } else { night.start_of(batch.id) }
+    for line in batch.lines {
+      expect is_in_time(night.doughs, batch.start, night.plan.orders[night.position(line.order)])
+      if is_rush {
+        expect revision.increases.any(
+          each => each.order == line.order and each.rushed == line.loaves
+        )
+      } else {
+        expect made.swap_remove((batch.id, line.order)) == line.loaves
+      }
+    }
+  }
+
+  expect made.is_empty()
 }
 
 // Splits cents by weight. Each odd cent goes to the first of those who are furthest below their
@@ -376,6 +457,7 @@ test "a revision is fair, and as good as the best that the model can find" (seed
     expect_the_best_pairing(night, revision)
     expect_fair_cancellations(night, revision)
     expect_every_order_met(night, revision)
+    expect_the_books_agree(night, revision)
     expect_rushes_billed(night, revision)
   }
 }
