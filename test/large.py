@@ -1,6 +1,7 @@
 #!/usr/bin/env python3
 """Runs the built program on a large night, in which every order changes, and audits its answer."""
 import json
+import math
 import os
 import random
 import subprocess
@@ -22,7 +23,12 @@ def stage(name, depth):
     return {"name": name, "minutes": STAGE_MINUTES, "cost_per_loaf": 0.05, "next": following}
 
 
-doughs = [{"rush": {"batch_size": 500, "fee": 80}, "first_stage": stage(str(dough), BRANCHINGS)}
+def rush_cents(terms, loaves):
+    return math.ceil(loaves / terms["batch_size"]) * terms["fee"] * 100
+
+
+doughs = [{"rush": {"batch_size": 500 + dough, "fee": 80 + dough},
+           "first_stage": stage(str(dough), BRANCHINGS)}
           for dough in range(DOUGHS)]
 starts = {f"{dough}/{n}": 12 * n for dough in range(DOUGHS) for n in range(BATCHES_PER_DOUGH)}
 lines = {batch: [] for batch in starts}
@@ -40,8 +46,8 @@ for order in map(str, range(ORDERS)):
         "loaves": sum(lots.values()),
         "due": minute(max(NOW, ready) + rng.randrange(60)),
     }
-    # Demand falls for every other dough, so that some loaves find no taker.
-    wanted[order] = rng.randrange(int((1.3 if dough % 2 else 2) * sum(lots.values())))
+    # Demand holds, falls or rises by dough, so that some loaves find no taker and some are rushed.
+    wanted[order] = rng.randrange(int((2, 1.3, 3)[dough % 3] * sum(lots.values())))
 
 batches = [{"id": batch, "start": minute(starts[batch]), "lines": lines[batch]} for batch in starts]
 inputs = {
@@ -60,6 +66,7 @@ tally = revision["loaves"]
 fates = [tally[fate] for fate in ("delivered", "redirected", "wasted", "never_started")]
 assert all(fates) and sum(fates) == sum(order["loaves"] for order in orders.values()), tally
 
+wasted = set()  # What the wasted dough could have become, as a prefix, and when it would be ready.
 for cut in revision["cancellations"]:
     cents = 0
     for account in cut["accounts"]:
@@ -67,6 +74,8 @@ for cut in revision["cancellations"]:
         shared = orders[cut["order"]]["product"][:max(begun, 1)]
         assert all(to["product"].startswith(shared) for to in account["redirections"]), account
         cents += account["loaves"]["wasted"] * begun * 5
+        if account["loaves"]["wasted"]:
+            wasted.add((shared, minute(starts[account["batch"]] + STAGE_MINUTES * (BRANCHINGS + 1))))
     assert round(cut["charge"] * 100) == cents, cut
 
 made = Counter()
@@ -75,3 +84,22 @@ for batch in revision["plan"]["batches"]:
         made[line["order"]] += line["loaves"]
 short = Counter({increase["order"]: increase["short"] for increase in revision["increases"]})
 assert all(made[order] + short[order] == loaves for order, loaves in wanted.items())
+
+# No dough is thrown away while an increase that could have used it is rushed or left short.
+rushed = {str(dough): Counter() for dough in range(DOUGHS)}
+for increase in revision["increases"]:
+    order = orders[increase["order"]]
+    rushed[order["product"][0]][order["customer"]] += increase["rushed"]
+    if increase["redirected"] < increase["extra"]:
+        assert not any(order["product"].startswith(shared) and ready <= order["due"]
+                       for shared, ready in wasted), increase
+
+# Rush charges add up to their own dough's fees, and nobody pays more than they would alone.
+assert [rush["dough"] for rush in revision["rushes"]] == [name for name in rushed if +rushed[name]]
+assert wasted and len(revision["rushes"]) > 1
+for rush in revision["rushes"]:
+    terms, needs = doughs[int(rush["dough"])]["rush"], +rushed[rush["dough"]]
+    cents = {each["customer"]: round(each["charge"] * 100) for each in rush["charges"]}
+    assert len(rush["charges"]) == len(needs) and cents.keys() == needs.keys(), rush
+    assert sum(cents.values()) == rush_cents(terms, sum(needs.values())), rush
+    assert all(cents[customer] <= rush_cents(terms, needs[customer]) for customer in needs), rush
