@@ -1,4 +1,6 @@
 // The tree of stages that shows which products share a dough, and what dough can still become.
+part proofs/recipes
+
 import json { Json }
 import ./problems { Problem }
 import ./units { Charge, Cost, ExactAmount, Minutes }
@@ -17,7 +19,9 @@ pub data Stage { name: Text, minutes: Minutes, cost_per_loaf: Cost, next: List<S
 
 // A stage, as seen on the way to a product.
 pub data Step {
-  id: Size,  // Names such as "baked" may repeat in the tree, so stages are compared by this.
+  // Its position in the `next` of the stage before, or 0 if it's the first. Names such as "baked"
+  // may repeat in the tree, so routes are compared by this.
+  branch: Size,
   name: Text,
   begins: Duration,  // This counts from the start of the batch, and so does `ends`.
   ends: Duration,
@@ -39,6 +43,15 @@ pub fn Product.lead_time(self) -> Duration { @route[@route.size - 1].ends }
 pub fn Product.stage_after(self, elapsed: Duration) -> read Step? {
   claim (result is none) == @route.all(step => step.begins > elapsed)
 
+  // It's the last stage to have begun.
+  claim if result is some(step) {
+    any i in 0..@route.size {
+      step == @route[i]
+        and step.begins <= elapsed
+        and every later in i + 1..@route.size { @route[later].begins > elapsed }
+    }
+  }
+
   @route[try @route.find_last_where(step => step.begins <= elapsed)]
 }
 
@@ -47,12 +60,14 @@ pub fn Product.can_become(self, other: Product, elapsed: Duration) -> Bool {
   // It's the same dough, and all that has been done to it is part of the other recipe too.
   claim result
     == (@dough == other.dough and every i in 0..@route.size {
-      if @route[i].begins <= elapsed { i < other.route.size and other.route[i].id == @route[i].id }
+      if @route[i].begins <= elapsed {
+        i < other.route.size and other.route[i].branch == @route[i].branch
+      }
     })
 
   if @dough != other.dough { return false }
   for i, step in @route {
-    is_shared = i < other.route.size and other.route[i].id == step.id
+    is_shared = i < other.route.size and other.route[i].branch == step.branch
     if step.begins <= elapsed and not is_shared { return false }
   }
 
@@ -65,45 +80,115 @@ pub proof fn choices_only_narrow(from: Product, to: Product, now: Duration, late
   claim if from.can_become(to, later) { from.can_become(to, now) }
 }
 
+// The stage of the tree that these steps lead to, if they're a path through it from its first
+// stage.
+pub spec fn Dough.stage_at(self, steps: [Step]) -> Stage? {
+  last = try steps.last()
+  if steps.size == 1 {
+    return if last.branch == 0 { @first_stage } else { none }
+  }
+
+  (try @stage_at(steps[..steps.size - 1])).next.get(last.branch)
+}
+
+// Whether these steps are a path through the tree, with its names, times and costs.
+pub spec fn Dough.has_path(self, steps: [Step]) -> Bool {
+  step = steps.last() else return true
+  before = steps[..steps.size - 1]
+  @has_path(before)
+    and @stage_at(steps) is some(stage)
+    and step.name == stage.name
+    and step.begins == (before.last()?.ends else 0s)
+    and step.ends == step.begins + stage.minutes * 1m
+    and step.cost_so_far.units
+      == (before.last()?.cost_so_far.units else 0) + stage.cost_per_loaf.units
+}
+
+// Whether the route goes all the way through the tree, to a product.
+pub spec fn Dough.has_route(self, route: [Step]) -> Bool {
+  @has_path(route) and @stage_at(route) is some(stage) and stage.next.is_empty()
+}
+
+// Whether there's a product with this name at or below this stage.
+pub spec fn Stage.leads_to(self, product: Str) -> Bool {
+  if @next.is_empty() {
+    @name == product
+  } else {
+    any stage in @next { stage.leads_to(product) }
+  }
+}
+
 // A bakery's checked recipes.
 pub type Recipes {
   pub readonly doughs: List<Dough>,
   pub readonly products: List<Product> = [],
   by_name: Map<Text, Size> = Map(),
 }
+  claim every product in @products {
+    product.dough < @doughs.size and @doughs[product.dough].has_route(product.route)
+  }
+  claim every name, at in @by_name { at < @products.size and @products[at].name() == name }
+  claim every at, product in @products { @by_name.get(product.name()) == at }
 
 pub fn Recipes.new(doughs: [Dough]) -> Recipes {
-  var recipes = Recipes { doughs: copy doughs }, names = Set<Text>(), next_id: Size = 0
+  claim if succeeds { result.doughs == doughs }
+
+  // No product of the tree is left out.
+  claim if succeeds {
+    every dough in doughs {
+      every name: Text {
+        if dough.first_stage.leads_to(name) { result.find(name) is not none }
+      }
+    }
+  }
+
+  var recipes = Recipes { doughs: copy doughs }, names = Set<Text>()
   for position, dough in doughs {
     name = dough.first_stage.name
     if names.has(name) { fail Problem.repeated_dough(name) }
     names.add(name)
-    recipes.add_products(position, [], dough.first_stage, edit next_id)
+    recipes.add_products(position, [], 0, dough.first_stage)
   }
 
   recipes
 }
 
 // The position in `products` of the one with this name.
-pub fn Recipes.find(self, name: Str) -> Size? { try @by_name.get(name) }
+pub fn Recipes.find(self, name: Str) -> Size? {
+  claim result == @products.find_where(product => product.name() == name)
+
+  try @by_name.get(name)
+}
 
 // Adds each product at or below `stage`, which dough reaches by the steps in `before`.
-fn Recipes.add_products(edit self, dough: Size, before: [Step], stage: Stage, edit next_id: Size) {
+fn Recipes.add_products(edit self, dough: Size, before: [Step], branch: Size, stage: Stage) {
+  proved require dough < @doughs.size and @doughs[dough].has_path(before)
+  proved require if before.is_empty() {
+    branch == 0 and stage == @doughs[dough].first_stage
+  } else {
+    @doughs[dough].stage_at(before) is some(parent) and parent.next.get(branch) == stage
+  }
+
+  claim @doughs == old @doughs
+  claim if succeeds {
+    every name: Text {
+      @by_name.has(name) == ((old @by_name).has(name) or stage.leads_to(name))
+    }
+  }
+
   begins = before.last()?.ends else 0s
   spent: ExactAmount = before.last()?.cost_so_far else 0
   cost_so_far = spent.checked_add(stage.cost_per_loaf) else fail Problem.too_much_money
   var route = copy before
   route.push(Step {
-    id: next_id,
+    branch,
     name: stage.name,
     begins,
     ends: begins + stage.minutes * 1m,
     cost_so_far,
   })
 
-  next_id += 1
-
-  for following in stage.next { @add_products(dough, route, following, edit next_id) }
+  for way, following in stage.next { @add_products(dough, route, way, following) }
   if stage.next.is_empty() {
     if @by_name.has(stage.name) { fail Problem.repeated_product(stage.name) }
     @by_name[stage.name] = @products.size
