@@ -11,8 +11,37 @@ pub spec fn Plan.total_loaves(self) -> Int {
   @batches.sum(batch => batch.lines.sum(line => line.loaves))
 }
 
+// The loaves that all of the batches make for one order.
+pub spec fn Plan.loaves_for(self, order: Str) -> Int {
+  @batches.sum(batch => batch.loaves_for(order))
+}
+
+spec fn Batch.loaves_for(self, order: Str) -> Int {
+  @lines.sum(line => if line.order == order { line.loaves } else { 0 })
+}
+
+// Whether the batches make exactly what was ordered, in time.
+pub spec fn Plan.is_met(self, recipes: Recipes) -> Bool {
+  (every order in @orders { @loaves_for(order.id) == order.loaves }) and every batch in @batches {
+    every line in batch.lines { @is_in_time(line, batch.start, recipes) }
+  }
+}
+
+spec fn Plan.is_in_time(self, line: Line, start: Moment, recipes: Recipes) -> Bool {
+  any order in @orders {
+    order.id == line.order and order.is_ready_from(start, recipes)
+  }
+}
+
 // `due` is when the loaves have to be ready.
 pub data Order { id: Text, customer: Text, product: Text, loaves: Loaves, due: Moment }
+
+// Whether a batch that starts at this time has been through every stage when the order is due.
+pub spec fn Order.is_ready_from(self, start: Moment, recipes: Recipes) -> Bool {
+  any product in recipes.products {
+    product.name() == @product and start + product.route[product.route.size - 1].ends <= @due
+  }
+}
 
 // One mix of one dough. It may serve many orders, and an order may be spread over many batches.
 pub data Batch { id: Text, start: Moment, lines: List<Line> }
@@ -20,6 +49,14 @@ pub data Line { order: Text, loaves: Loaves }
 
 // The loaves that one batch makes for one order. `batch` and `line` are positions in the plan.
 pub data Lot { batch: Size, line: Size, start: Moment, loaves: Loaves }
+
+pub spec fn Lot.is_in(self, plan: Plan, order: Str) -> Bool {
+  plan.batches.get(@batch) is some(batch)
+    and batch.start == @start
+    and batch.lines.get(@line) is some(line)
+    and line.order == order
+    and line.loaves == @loaves
+}
 
 // An order and where its loaves come from. `product` is a position in the recipes' products.
 pub data Booking { order: Order, product: Size, lots: List<Lot> = [] }
@@ -31,6 +68,22 @@ pub type Schedule {
   by_id: Map<Text, Size>,
 }
   claim every booking in @bookings { booking.lots.sum(lot => lot.loaves) == booking.order.loaves }
+  claim @total_loaves == @bookings.sum(booking => booking.order.loaves)
+  claim every id, at in @by_id { at < @bookings.size and @bookings[at].order.id == id }
+  claim every at, booking in @bookings { @by_id.get(booking.order.id) == at }
+
+// Whether this is the order, with its own product and lots.
+pub spec fn Booking.is_of(self, order: Order, recipes: Recipes, plan: Plan) -> Bool {
+  @order == order
+    and @product < recipes.products.size
+    and recipes.products[@product].name() == order.product
+    and every lot in @lots { lot.is_in(plan, order.id) }
+}
+
+pub spec fn Schedule.is_of(self, recipes: Recipes, plan: Plan) -> Bool {
+  @bookings.size == plan.orders.size
+    and every at, booking in @bookings { booking.is_of(plan.orders[at], recipes, plan) }
+}
 
 // Whether loaves from a batch that starts at this time are ready when the order is due. That goes
 // for redirected dough too, since it has been through the same stages as the order's own would.
@@ -40,9 +93,19 @@ pub fn Booking.can_start_at(self, recipes: Recipes, start: Moment) -> Bool {
 
 pub fn Schedule.new(recipes: Recipes, plan: Plan) -> Schedule {
   claim if succeeds { result.total_loaves == plan.total_loaves() }
+  claim if succeeds { result.is_of(recipes, plan) }
+  claim if succeeds { plan.is_met(recipes) }
 
   var bookings = List<Booking>(), by_id = Map<Text, Size>()
-  for order in plan.orders {
+  for done, order in plan.orders {
+    invariant bookings.size == done
+    invariant every at, booking in bookings {
+      booking.is_of(plan.orders[at], recipes, plan) and booking.lots.is_empty()
+    }
+
+    invariant every id, at in by_id { at < bookings.size and plan.orders[at].id == id }
+    invariant every at in 0..done { by_id.get(plan.orders[at].id) == at }
+
     if by_id.has(order.id) { fail Problem.repeated_order(order.id) }
     product = recipes.find(order.product) else fail Problem.unknown_product(order.id, order.product)
     by_id[order.id] = bookings.size
@@ -51,11 +114,43 @@ pub fn Schedule.new(recipes: Recipes, plan: Plan) -> Schedule {
 
   var batch_ids = Set<Text>(), total_loaves: Loaves = 0
   for position, batch in plan.batches {
+    invariant bookings.size == plan.orders.size
+    invariant every at, booking in bookings { booking.is_of(plan.orders[at], recipes, plan) }
+    invariant total_loaves == bookings.sum(booking => booking.lots.sum(lot => lot.loaves))
+    invariant total_loaves
+      == plan.batches[..position].sum(each => each.lines.sum(line => line.loaves))
+    invariant every at, booking in bookings {
+      booking.lots.sum(lot => lot.loaves)
+        == plan.batches[..position].sum(each => each.loaves_for(plan.orders[at].id))
+    }
+
+    invariant every each in plan.batches[..position] {
+      every line in each.lines { plan.is_in_time(line, each.start, recipes) }
+    }
+
     if batch_ids.has(batch.id) { fail Problem.repeated_batch(batch.id) }
     batch_ids.add(batch.id)
 
     var dough: Size? = none
+    spec before = bookings
+    spec total_before = total_loaves
     for place, line in batch.lines {
+      invariant bookings.size == plan.orders.size
+      invariant every at, booking in bookings { booking.is_of(plan.orders[at], recipes, plan) }
+      invariant total_loaves == bookings.sum(booking => booking.lots.sum(lot => lot.loaves))
+      invariant total_loaves == total_before + batch.lines[..place].sum(each => each.loaves)
+      invariant every at, booking in bookings {
+        booking.lots.sum(lot => lot.loaves)
+          == before[at].lots.sum(lot => lot.loaves)
+            + batch.lines[..place].sum(each => if each.order == plan.orders[at].id {
+              each.loaves
+            } else {
+              0
+            })
+      }
+
+      invariant every each in batch.lines[..place] { plan.is_in_time(each, batch.start, recipes) }
+
       edit booking = bookings[by_id.get(line.order) else fail Problem.unknown_order(line.order)]
       product = recipes.products[booking.product]
       if dough is some(first) and first != product.dough { fail Problem.mixed_doughs(batch.id) }
@@ -86,4 +181,8 @@ pub fn Schedule.new(recipes: Recipes, plan: Plan) -> Schedule {
 }
 
 // The position in `bookings` of the order with this id.
-pub fn Schedule.find(self, id: Str) -> Size? { try @by_id.get(id) }
+pub fn Schedule.find(self, id: Str) -> Size? {
+  claim result == @bookings.find_where(booking => booking.order.id == id)
+
+  try @by_id.get(id)
+}
