@@ -1,12 +1,17 @@
 // What customers ask for, sorted into cuts and increases.
 import json { Json }
-import ./plans { Schedule }
+import ./plans { Order, Schedule }
 import ./problems { Problem }
 import ./units { Loaves }
 
 // Changes that are priced together, in the order that they arrived. `at` is when they take effect.
 pub data Changes { at: Moment, orders: List<Change> }
 pub Changes is Json
+
+// The total that was last asked for.
+pub spec fn Changes.total_for(self, order: Order) -> Int {
+  @orders.last_where(change => change.order == order.id)?.loaves else order.loaves
+}
 
 // `loaves` is the order's new total.
 pub data Change { order: Text, loaves: Loaves }
@@ -17,12 +22,44 @@ pub data Request { booking: Size, loaves: Loaves } where loaves > 0
 // An order is in here at most once. Each list is in order of arrival.
 pub data Requests { at: Moment, cuts: List<Request> = [], increases: List<Request> = [] }
 
+// Whether each order that goes down has one cut, each that goes up has one increase, and those are
+// for the difference.
+pub spec fn Requests.is_of(self, schedule: Schedule, changes: Changes) -> Bool {
+  @are_for(
+    schedule.bookings.map(booking => changes.total_for(booking.order) - booking.order.loaves)
+  ) and @at == changes.at
+}
+
+spec fn Requests.are_for(self, differences: [Int]) -> Bool {
+  (every cut in @cuts { differences.get(cut.booking) == -cut.loaves })
+    and (every increase in @increases { differences.get(increase.booking) == increase.loaves })
+    and every at, difference in differences {
+      @cuts.count(cut => cut.booking == at) == (if difference < 0 { 1 } else { 0 })
+        and @increases.count(increase => increase.booking == at)
+          == (if difference > 0 { 1 } else { 0 })
+    }
+}
+
 pub fn Requests.new(schedule: Schedule, changes: Changes) -> Requests {
+  claim if succeeds { result.is_of(schedule, changes) }
+
   var latest = Map<Text, Size>()
-  for position, change in changes.orders { latest[change.order] = position }
+  for position, change in changes.orders {
+    invariant every id: Text {
+      latest.get(id) == changes.orders[..position].find_last_where(each => each.order == id)
+    }
+
+    latest[change.order] = position
+  }
 
   var requests = Requests { at: changes.at }, most_loaves = schedule.total_loaves
   for position, change in changes.orders {
+    invariant requests.at == changes.at
+    invariant requests.are_for(schedule.bookings.map(booking => {
+      is_done = latest.get(booking.order.id) is some(last) and last < position
+      if is_done { changes.total_for(booking.order) - booking.order.loaves } else { 0 }
+    }))
+
     if latest[change.order] != position { continue }
     booking = schedule.find(change.order) else fail Problem.unknown_order(change.order)
     order = schedule.bookings[booking].order
