@@ -49,6 +49,16 @@ pub type Account {
 
 pub Account is Json
 
+// Whether this has the stage, the cost and all the choices of dough for `product`, `elapsed` after
+// its batch starts.
+pub spec fn Account.is_at(self, product: Product, elapsed: Duration, products: [Product]) -> Bool {
+  @stage == product.stage_after(elapsed)?.name
+    and @spent_per_loaf == (product.stage_after(elapsed)?.cost_so_far else 0)
+    and @can_become == products
+      .filter(other => product.can_become(other, elapsed))
+      .map(other => Text(other.name()))
+}
+
 // The account of `loaves` of `product`, `elapsed` after their batch starts, before any are
 // released.
 pub fn Account.new(
@@ -59,10 +69,10 @@ pub fn Account.new(
   products: [Product],
 ) -> Account {
   claim result.loaves.planned == loaves and result.loaves.delivered == loaves
-  claim result.spent_per_loaf == (product.stage_after(elapsed)?.cost_so_far else 0)
-  claim every name in result.can_become {
-    any other in products { other.name() == name and product.can_become(other, elapsed) }
-  }
+  claim result.batch == batch and result.is_at(product, elapsed, products)
+
+  // Dough can always go on to be what it was meant for, so it's never listed as good for nothing.
+  claim if products.has(product) { result.can_become.has(product.name()) }
 
   step = product.stage_after(elapsed)
   possible = products.filter(other => product.can_become(other, elapsed))
@@ -120,6 +130,7 @@ pub type Cancellation {
   claim @loaves.delivered == @accounts.sum(account => account.loaves.delivered)
   claim @loaves.redirected == @accounts.sum(account => account.loaves.redirected)
   claim @loaves.wasted == @accounts.sum(account => account.loaves.wasted)
+  claim @loaves.never_started == @accounts.sum(account => account.loaves.never_started)
   claim @charge.units == @accounts.sum(account => account.waste()) / 100
 
   // If nothing is thrown away, there's nothing to pay.
@@ -129,6 +140,9 @@ pub Cancellation is Json
 
 pub fn Cancellation.new(order: Order, take accounts: List<Account>) -> Cancellation {
   claim if succeeds { result.accounts == old accounts }
+  claim if succeeds {
+    result.order == order.id and result.customer == order.customer
+  }
 
   var loaves = Tally {}, waste = 0
   for account in accounts {
