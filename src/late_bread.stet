@@ -1,6 +1,8 @@
 // Prices last-minute changes to wholesale bread orders. `revise` is the library's one call.
+part promises, proofs/late_bread
+
 import json { Json }
-import ./accounts { Account, Cancellation, Tally }
+import ./accounts { Account, Cancellation, Redirection, Tally }
 import ./changes { Requests }
 import ./plans { Schedule }
 import ./problems
@@ -47,6 +49,10 @@ pub Increase is Json
 pub fn revise(doughs: [Dough], plan: Plan, changes: Changes) -> Revision {
   // The tally counts every loaf of every batch.
   claim if succeeds { result.loaves.planned == plan.total_loaves() }
+  claim if succeeds { cuts_are_billed(result.cancellations, plan, changes) }
+  claim if succeeds and Recipes.new(doughs) returns recipes {
+    every cut in result.cancellations { accounts_are_true(cut, recipes, plan, changes) }
+  }
 
   recipes = Recipes.new(doughs)
   schedule = Schedule.new(recipes, plan)
@@ -77,16 +83,42 @@ pub fn revise(doughs: [Dough], plan: Plan, changes: Changes) -> Revision {
     panic("the revised plan makes the loaves that are delivered, redirected or rushed")
   }
 
+  proof cuts_as_promised(recipes, plan, changes, schedule, requests, cancellations)
+  proof accounts_as_promised(recipes, plan, changes, schedule, requests, released, cancellations)
   Revision { cancellations, increases, rushes, loaves, plan: revised }
 }
 
 fn price_cuts(schedule: Schedule, requests: Requests, released: [Release]) -> List<Cancellation> {
+  proved require every at, cut in requests.cuts {
+    schedule.bookings.get(cut.booking)?.order.loaves == releases.planned_for(released, at)
+  }
+
+  claim if succeeds { match_cuts(result, schedule, requests) }
+  claim if succeeds {
+    every at, cut in result { cut.accounts == accounts_of(released, at) }
+  }
+
   var accounts = List.filled(requests.cuts.size, List<Account>())
-  for release in released { accounts[release.cut].push(release.account) }
+  for done, release in released {
+    invariant accounts.size == requests.cuts.size
+    invariant every at, list in accounts { list == accounts_of(released[..done], at) }
+    invariant every at, list in accounts {
+      list.sum(each => each.loaves.planned) == releases.planned_for(released[..done], at)
+    }
+
+    accounts[release.cut].push(release.account)
+  }
 
   var cancellations = List<Cancellation>()
   for position, cut in requests.cuts {
-    cancellations.push(Cancellation.new(schedule.bookings[cut.booking].order, accounts[position]))
+    cancellation = Cancellation.new(schedule.bookings[cut.booking].order, accounts[position])
+
+    // This is up to the pairing, which isn't proved.
+    if cancellation.loaves.planned - cancellation.loaves.delivered != cut.loaves {
+      panic("a cut releases exactly the loaves that were cut")
+    }
+
+    cancellations.push(cancellation)
   }
 
   cancellations

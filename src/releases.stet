@@ -1,5 +1,5 @@
 // Decides which loaves each cut releases, and which increases take them.
-import ./accounts { Account }
+import ./accounts { Account, Redirection }
 import ./changes { Requests }
 import ./pairing { Market, Offer, Taker }
 import ./plans { Lot, Plan, Schedule }
@@ -7,6 +7,51 @@ import ./recipes { Recipes }
 
 // A lot of an order that has been cut. `cut` is a position in the requests' cuts.
 pub data Release { cut: Size, lot: Lot, account: Account }
+
+// Whether the account is that of its lot at the time of the changes, and gives only to increases.
+pub spec fn Release.is_of(
+  self,
+  recipes: Recipes,
+  plan: Plan,
+  schedule: Schedule,
+  requests: Requests,
+) -> Bool {
+  requests.cuts.get(@cut) is some(cut)
+    and schedule.bookings.get(cut.booking) is some(booking)
+    and recipes.products.get(booking.product) is some(product)
+    and booking.lots.has(@lot)
+    and plan.batches.get(@lot.batch)?.id == @account.batch
+    and @account.loaves.planned == @lot.loaves
+    and @account.is_at(product, requests.at - @lot.start, recipes.products)
+    and every to in @account.redirections { goes_to_an_increase(to, schedule, requests) }
+}
+
+spec fn goes_to_an_increase(to: Redirection, schedule: Schedule, requests: Requests) -> Bool {
+  any increase in requests.increases {
+    schedule.bookings.get(increase.booking)?.order is some(order)
+      and order.id == to.order
+      and order.product == to.product
+  }
+}
+
+// The planned loaves in the accounts of one cut.
+pub spec fn planned_for(releases: [Release], cut: Int) -> Int {
+  releases.sum(each => if each.cut == cut { each.account.loaves.planned } else { 0 })
+}
+
+// Whether these account for all the loaves of the orders that were cut, and for nothing else.
+pub spec fn are_of(
+  releases: [Release],
+  recipes: Recipes,
+  plan: Plan,
+  schedule: Schedule,
+  requests: Requests,
+) -> Bool {
+  (every each in releases { each.is_of(recipes, plan, schedule, requests) })
+    and every at, cut in requests.cuts {
+      schedule.bookings.get(cut.booking)?.order.loaves == planned_for(releases, at)
+    }
+}
 
 // Returns every lot of every cut order, with what becomes of its loaves.
 //
@@ -19,6 +64,8 @@ pub fn release(
   schedule: Schedule,
   requests: Requests,
 ) -> List<Release> {
+  claim are_of(result, recipes, plan, schedule, requests)
+
   var releases = open_accounts(recipes, plan, schedule, requests)
   var market = Market {
     cuts: requests.cuts.map(cut => cut.loaves),
@@ -51,8 +98,12 @@ pub fn release(
   }
 
   for offer, shares in pairing.pair(market) {
-    edit account = releases[offer].account
+    invariant are_of(releases, recipes, plan, schedule, requests)
+
     for taker in shares.keys().sorted() {
+      invariant are_of(releases, recipes, plan, schedule, requests)
+
+      edit account = releases[offer].account
       if increases.get(taker) is some(increase) {
         // allow(slow-guard): it reads one short list of products, and holds the pairing to the rule.
         account.redirect(schedule.bookings[increase.booking].order, shares[taker])
@@ -71,11 +122,31 @@ fn open_accounts(
   schedule: Schedule,
   requests: Requests,
 ) -> List<Release> {
+  claim are_of(result, recipes, plan, schedule, requests)
+
   var releases = List<Release>()
   for cut, request in requests.cuts {
+    invariant every each in releases {
+      each.cut < cut and each.is_of(recipes, plan, schedule, requests)
+    }
+
+    invariant every at in 0..cut {
+      schedule.bookings.get(requests.cuts[at].booking)?.order.loaves == planned_for(releases, at)
+    }
+
     booking = schedule.bookings[request.booking]
     product = recipes.products[booking.product]
-    for lot in booking.lots {
+    for done, lot in booking.lots {
+      invariant every each in releases {
+        each.cut <= cut and each.is_of(recipes, plan, schedule, requests)
+      }
+
+      invariant every at in 0..cut {
+        schedule.bookings.get(requests.cuts[at].booking)?.order.loaves == planned_for(releases, at)
+      }
+
+      invariant planned_for(releases, cut) == booking.lots[..done].sum(each => each.loaves)
+
       batch = plan.batches[lot.batch].id
       account = Account.new(batch, lot.loaves, product, requests.at - lot.start, recipes.products)
       releases.push(Release { cut, lot, account })

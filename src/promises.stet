@@ -1,0 +1,60 @@
+// The words that the claims on `revise` use. They speak of what a caller gives and gets, and never
+// of the positions that the library works with.
+part of late_bread
+
+// Each order that goes down has one cancellation, and no other has any. It covers all of the
+// order's loaves, and leaves exactly those that were last asked for.
+spec fn cuts_are_billed(cancellations: [Cancellation], plan: Plan, changes: Changes) -> Bool {
+  (every order in plan.orders {
+    cancellations.count(cut => cut.order == order.id)
+      == (if changes.total_for(order) < order.loaves { 1 } else { 0 })
+  })
+    and every cut in cancellations {
+      any order in plan.orders {
+        cut.order == order.id
+          and cut.customer == order.customer
+          and cut.loaves.planned == order.loaves
+          and cut.loaves.delivered == changes.total_for(order)
+      }
+    }
+}
+
+// Each account is for a line of its order in the batch that it names. It has the stage, the cost
+// and the choices of that dough at the time of the changes, and gives only to orders that go up.
+spec fn accounts_are_true(
+  cut: Cancellation,
+  recipes: Recipes,
+  plan: Plan,
+  changes: Changes,
+) -> Bool {
+  every account in cut.accounts {
+    (any order in plan.orders {
+      order.id == cut.order and is_account_of(account, order, recipes, plan, changes.at)
+    }) and every to in account.redirections { is_wanted(to, plan, changes) }
+  }
+}
+
+spec fn is_account_of(
+  account: Account,
+  order: Order,
+  recipes: Recipes,
+  plan: Plan,
+  at: Moment,
+) -> Bool {
+  any batch in plan.batches {
+    batch.id == account.batch
+      and (any line in batch.lines {
+        line.order == order.id and line.loaves == account.loaves.planned
+      })
+      and any product in recipes.products {
+        product.name() == order.product
+          and account.is_at(product, at - batch.start, recipes.products)
+      }
+  }
+}
+
+spec fn is_wanted(to: Redirection, plan: Plan, changes: Changes) -> Bool {
+  any order in plan.orders {
+    order.id == to.order and order.product == to.product and changes.total_for(order) > order.loaves
+  }
+}

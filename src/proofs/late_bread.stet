@@ -1,0 +1,65 @@
+// From what's known of the schedule's positions to what a caller is promised.
+part of late_bread
+
+// Whether the cancellations are those of the cuts, in the same order.
+spec fn match_cuts(cancellations: [Cancellation], schedule: Schedule, requests: Requests) -> Bool {
+  cancellations.size == requests.cuts.size and every at, cut in cancellations {
+    schedule.bookings.get(requests.cuts[at].booking)?.order is some(order)
+      and cut.order == order.id
+      and cut.customer == order.customer
+      and cut.loaves.planned == order.loaves
+      and cut.loaves.delivered == order.loaves - requests.cuts[at].loaves
+  }
+}
+
+spec fn accounts_of(released: [Release], cut: Int) -> [Account] {
+  released.filter(each => each.cut == cut).map(each => each.account)
+}
+
+proof fn cuts_as_promised(
+  recipes: Recipes,
+  plan: Plan,
+  changes: Changes,
+  schedule: Schedule,
+  requests: Requests,
+  cancellations: [Cancellation],
+) {
+  require schedule.is_of(recipes, plan), requests.is_of(schedule, changes)
+  require match_cuts(cancellations, schedule, requests)
+  claim cuts_are_billed(cancellations, plan, changes)
+
+  prove every at, order in plan.orders {
+    cancellations.count(cut => cut.order == order.id)
+      == requests.cuts.count(cut => cut.booking == at)
+  }
+}
+
+proof fn accounts_as_promised(
+  recipes: Recipes,
+  plan: Plan,
+  changes: Changes,
+  schedule: Schedule,
+  requests: Requests,
+  released: [Release],
+  cancellations: [Cancellation],
+) {
+  require schedule.is_of(recipes, plan), requests.is_of(schedule, changes)
+  require releases.are_of(released, recipes, plan, schedule, requests)
+  require match_cuts(cancellations, schedule, requests)
+  require every at, cut in cancellations { cut.accounts == accounts_of(released, at) }
+  claim every cut in cancellations { accounts_are_true(cut, recipes, plan, changes) }
+
+  prove every each in released {
+    is_account_of(
+      each.account,
+      plan.orders[requests.cuts[each.cut].booking],
+      recipes,
+      plan,
+      changes.at,
+    )
+  }
+
+  prove every each in released {
+    every to in each.account.redirections { is_wanted(to, plan, changes) }
+  }
+}
