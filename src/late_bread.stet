@@ -3,7 +3,7 @@ part promises, proofs/late_bread
 
 import json { Json }
 import ./accounts { Account, Cancellation, Redirection, Tally }
-import ./changes { Requests }
+import ./changes { Request, Requests }
 import ./plans { Schedule }
 import ./problems
 import ./recipes { Recipes }
@@ -49,6 +49,7 @@ pub Increase is Json
 pub fn revise(doughs: [Dough], plan: Plan, changes: Changes) -> Revision {
   // The tally counts every loaf of every batch.
   claim if succeeds { result.loaves.planned == plan.total_loaves() }
+  claim if succeeds { tally_is_true(result, plan, changes) }
   claim if succeeds { cuts_are_billed(result.cancellations, plan, changes) }
   claim if succeeds and Recipes.new(doughs) returns recipes {
     every cut in result.cancellations { accounts_are_true(cut, recipes, plan, changes) }
@@ -63,10 +64,7 @@ pub fn revise(doughs: [Dough], plan: Plan, changes: Changes) -> Revision {
   rushed = rushed_by_dough(recipes, schedule, requests, increases)
   rushes = rushed.map(group => group.price(recipes))
 
-  var loaves = Tally.all_delivered(0)
-  for cancellation in cancellations { loaves = loaves.plus(cancellation.loaves) }
-  loaves = loaves.plus(Tally.all_delivered(schedule.total_loaves - loaves.planned))
-
+  loaves = overall_tally(schedule, cancellations)
   revised = Plan {
     orders: revised_orders(schedule, requests, increases),
     batches: revised_batches(plan, released) + rush_batches(plan, changes.at, rushed),
@@ -83,6 +81,7 @@ pub fn revise(doughs: [Dough], plan: Plan, changes: Changes) -> Revision {
     panic("the revised plan makes the loaves that are delivered, redirected or rushed")
   }
 
+  proof kept_as_promised(recipes, plan, changes, schedule, requests, cancellations)
   proof cuts_as_promised(recipes, plan, changes, schedule, requests, cancellations)
   proof accounts_as_promised(recipes, plan, changes, schedule, requests, released, cancellations)
   Revision { cancellations, increases, rushes, loaves, plan: revised }
@@ -122,6 +121,17 @@ fn price_cuts(schedule: Schedule, requests: Requests, released: [Release]) -> Li
   }
 
   cancellations
+}
+
+// The orders that weren't cut have no accounts, and get all of their loaves.
+fn overall_tally(schedule: Schedule, cancellations: [Cancellation]) -> Tally {
+  claim result.planned == schedule.total_loaves and is_total_of(result, cancellations)
+  claim result.planned - result.delivered
+    == cancellations.sum(cut => cut.loaves.planned - cut.loaves.delivered)
+
+  var loaves = Tally.all_delivered(0)
+  for cancellation in cancellations { loaves = loaves.plus(cancellation.loaves) }
+  loaves.plus(Tally.all_delivered(schedule.total_loaves - loaves.planned))
 }
 
 // What redirected dough doesn't cover is rushed if there's time, and is otherwise short.

@@ -2,6 +2,19 @@
 // of the positions that the library works with.
 part of late_bread
 
+// Each order is delivered the loaves that it had and still wants. The other fates are those of the
+// cancellations.
+spec fn tally_is_true(revision: Revision, plan: Plan, changes: Changes) -> Bool {
+  revision.loaves.delivered == plan.orders.sum(order => min(order.loaves, changes.total_for(order)))
+    and is_total_of(revision.loaves, revision.cancellations)
+}
+
+spec fn is_total_of(tally: Tally, cancellations: [Cancellation]) -> Bool {
+  tally.redirected == cancellations.sum(cut => cut.loaves.redirected)
+    and tally.wasted == cancellations.sum(cut => cut.loaves.wasted)
+    and tally.never_started == cancellations.sum(cut => cut.loaves.never_started)
+}
+
 // Each order that goes down has one cancellation, and no other has any. It covers all of the
 // order's loaves, and leaves exactly those that were last asked for.
 spec fn cuts_are_billed(cancellations: [Cancellation], plan: Plan, changes: Changes) -> Bool {

@@ -63,3 +63,37 @@ proof fn accounts_as_promised(
     every to in each.account.redirections { is_wanted(to, plan, changes) }
   }
 }
+
+proof fn kept_as_promised(
+  recipes: Recipes,
+  plan: Plan,
+  changes: Changes,
+  schedule: Schedule,
+  requests: Requests,
+  cancellations: [Cancellation],
+) {
+  require schedule.is_of(recipes, plan), requests.is_of(schedule, changes)
+  require match_cuts(cancellations, schedule, requests)
+  claim schedule.total_loaves - cancellations.sum(cut => cut.loaves.planned - cut.loaves.delivered)
+    == plan.orders.sum(order => min(order.loaves, changes.total_for(order)))
+
+  amounts = plan.orders.map(order => max(order.loaves - changes.total_for(order), 0))
+  sum_of_requests(requests.cuts, amounts)
+  prove cancellations.sum(cut => cut.loaves.planned - cut.loaves.delivered)
+    == requests.cuts.sum(cut => cut.loaves)
+  prove schedule.total_loaves == plan.orders.sum(order => order.loaves)
+}
+
+// If each amount but 0 has one request, the requests add up to the amounts.
+proof fn sum_of_requests(requests: [Request], amounts: [Int]) {
+  require every each in requests { amounts.get(each.booking) == each.loaves }
+  require every at, amount in amounts {
+    requests.count(each => each.booking == at) == (if amount == 0 { 0 } else { 1 })
+  }
+
+  claim requests.sum(each => each.loaves) == amounts.sum()
+
+  if requests.last() is some(last) {
+    sum_of_requests(requests[..requests.size - 1], amounts.with_item_at(last.booking, 0))
+  }
+}
