@@ -55,6 +55,17 @@ pub fn revise(doughs: [Dough], plan: Plan, changes: Changes) -> Revision {
     every cut in result.cancellations { accounts_are_true(cut, recipes, plan, changes) }
   }
 
+  claim if succeeds and Recipes.new(doughs) returns recipes {
+    increases_are_answered(result.increases, recipes, plan, changes)
+  }
+
+  // What a cut is let off for is just what the increases get.
+  claim if succeeds {
+    every each in result.increases {
+      each.redirected == redirected_to(each.order, result.cancellations)
+    }
+  }
+
   recipes = Recipes.new(doughs)
   schedule = Schedule.new(recipes, plan)
   requests = Requests.new(schedule, changes)
@@ -84,6 +95,11 @@ pub fn revise(doughs: [Dough], plan: Plan, changes: Changes) -> Revision {
   proof kept_as_promised(recipes, plan, changes, schedule, requests, cancellations)
   proof cuts_as_promised(recipes, plan, changes, schedule, requests, cancellations)
   proof accounts_as_promised(recipes, plan, changes, schedule, requests, released, cancellations)
+  proof increases_as_promised(recipes, plan, changes, schedule, requests, increases)
+  prove every each in increases { each.redirected == redirected_to(each.order, cancellations) } by {
+    redirected_by_cuts(each.order, released, cancellations)
+  }
+
   Revision { cancellations, increases, rushes, loaves, plan: revised }
 }
 
@@ -141,9 +157,27 @@ fn fill_increases(
   requests: Requests,
   released: [Release],
 ) -> List<Increase> {
+  claim match_increases(result, recipes, schedule, requests)
+  claim every each in result {
+    each.redirected == released.sum(release => given_to(each.order, release.account.redirections))
+  }
+
   var received = Map<Text, Loaves>()
-  for release in released {
-    for to in release.account.redirections { received.get_or_insert(to.order, 0) += to.loaves }
+  for done, release in released {
+    invariant every order: Text {
+      (received.get(order) else 0)
+        == released[..done].sum(each => given_to(order, each.account.redirections))
+    }
+
+    spec before = received
+    for at, to in release.account.redirections {
+      invariant every order: Text {
+        (received.get(order) else 0)
+          == (before.get(order) else 0) + given_to(order, release.account.redirections[..at])
+      }
+
+      received.get_or_insert(to.order, 0) += to.loaves
+    }
   }
 
   requests.increases.map(request => {

@@ -71,3 +71,37 @@ spec fn is_wanted(to: Redirection, plan: Plan, changes: Changes) -> Bool {
     order.id == to.order and order.product == to.product and changes.total_for(order) > order.loaves
   }
 }
+
+// Each order that goes up has one increase, for the difference, and no other has any. It's only
+// short if a batch started now would be too late, and only rushed if that would be in time.
+spec fn increases_are_answered(
+  increases: [Increase],
+  recipes: Recipes,
+  plan: Plan,
+  changes: Changes,
+) -> Bool {
+  (every order in plan.orders {
+    increases.count(each => each.order == order.id)
+      == (if changes.total_for(order) > order.loaves { 1 } else { 0 })
+  })
+    and every each in increases {
+      any order in plan.orders {
+        each.order == order.id
+          and each.customer == order.customer
+          and each.extra == changes.total_for(order) - order.loaves
+          and if order.is_ready_from(changes.at, recipes) {
+            each.short == 0
+          } else {
+            each.rushed == 0
+          }
+      }
+    }
+}
+
+spec fn redirected_to(order: Str, cancellations: [Cancellation]) -> Int {
+  cancellations.sum(cut => cut.accounts.sum(account => given_to(order, account.redirections)))
+}
+
+spec fn given_to(order: Str, redirections: [Redirection]) -> Int {
+  redirections.sum(to => if to.order == order { to.loaves } else { 0 })
+}

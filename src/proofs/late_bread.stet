@@ -97,3 +97,61 @@ proof fn sum_of_requests(requests: [Request], amounts: [Int]) {
     sum_of_requests(requests[..requests.size - 1], amounts.with_item_at(last.booking, 0))
   }
 }
+
+// Whether the increases are those that were requested, in the same order.
+spec fn match_increases(
+  increases: [Increase],
+  recipes: Recipes,
+  schedule: Schedule,
+  requests: Requests,
+) -> Bool {
+  increases.size == requests.increases.size and every at, each in increases {
+    schedule.bookings.get(requests.increases[at].booking) is some(booking)
+      and each.order == booking.order.id
+      and each.customer == booking.order.customer
+      and each.extra == requests.increases[at].loaves
+      and booking.product < recipes.products.size
+      and if booking.can_start_at(recipes, requests.at) {
+        each.short == 0
+      } else {
+        each.rushed == 0
+      }
+  }
+}
+
+proof fn increases_as_promised(
+  recipes: Recipes,
+  plan: Plan,
+  changes: Changes,
+  schedule: Schedule,
+  requests: Requests,
+  increases: [Increase],
+) {
+  require schedule.is_of(recipes, plan), requests.is_of(schedule, changes)
+  require match_increases(increases, recipes, schedule, requests)
+  claim increases_are_answered(increases, recipes, plan, changes)
+
+  prove every at, order in plan.orders {
+    increases.count(each => each.order == order.id)
+      == requests.increases.count(each => each.booking == at)
+  }
+
+  prove every booking in schedule.bookings {
+    booking.can_start_at(recipes, changes.at) == booking.order.is_ready_from(changes.at, recipes)
+  }
+}
+
+// Grouping the accounts by their cuts loses none of their redirections.
+proof fn redirected_by_cuts(order: Str, released: [Release], cancellations: [Cancellation]) {
+  require every at, cut in cancellations { cut.accounts == accounts_of(released, at) }
+  claim redirected_to(order, cancellations)
+    == released.sum(each => if each.cut < cancellations.size {
+      given_to(order, each.account.redirections)
+    } else {
+      0
+    })
+
+  if not cancellations.is_empty() {
+    redirected_by_cuts(order, released, cancellations[..cancellations.size - 1])
+  }
+}
