@@ -66,6 +66,9 @@ pub fn revise(doughs: [Dough], plan: Plan, changes: Changes) -> Revision {
     }
   }
 
+  claim if succeeds { orders_are_revised(result, plan, changes) }
+  claim if succeeds and Recipes.new(doughs) returns recipes { result.plan.is_met(recipes) }
+
   recipes = Recipes.new(doughs)
   schedule = Schedule.new(recipes, plan)
   requests = Requests.new(schedule, changes)
@@ -95,6 +98,7 @@ pub fn revise(doughs: [Dough], plan: Plan, changes: Changes) -> Revision {
   proof kept_as_promised(recipes, plan, changes, schedule, requests, cancellations)
   proof cuts_as_promised(recipes, plan, changes, schedule, requests, cancellations)
   proof accounts_as_promised(recipes, plan, changes, schedule, requests, released, cancellations)
+  proof orders_as_promised(recipes, plan, changes, schedule, requests, increases, revised.orders)
   proof increases_as_promised(recipes, plan, changes, schedule, requests, increases)
   prove every each in increases { each.redirected == redirected_to(each.order, cancellations) } by {
     redirected_by_cuts(each.order, released, cancellations)
@@ -230,9 +234,35 @@ fn Rushed.price(self, recipes: Recipes) -> Rush {
 }
 
 fn revised_orders(schedule: Schedule, requests: Requests, increases: [Increase]) -> List<Order> {
+  proved require increases.size == requests.increases.size
+  proved require every at, each in increases {
+    schedule.bookings.get(requests.increases[at].booking)?.order.id == each.order
+  }
+
+  claim match_orders(result, schedule, requests, increases)
+
   var orders = schedule.bookings.map(booking => booking.order)
-  for cut in requests.cuts { orders[cut.booking].loaves -= cut.loaves }
+  for done, cut in requests.cuts {
+    invariant orders.size == schedule.bookings.size
+    invariant every at, order in orders {
+      is_but_for_loaves(order, schedule.bookings[at].order)
+        and order.loaves == schedule.bookings[at].order.loaves - asked_of(at, requests.cuts[..done])
+    }
+
+    orders[cut.booking].loaves -= cut.loaves
+  }
+
   for position, request in requests.increases {
+    invariant orders.size == schedule.bookings.size and position <= increases.size
+    invariant every at, order in orders {
+      is_but_for_loaves(order, schedule.bookings[at].order)
+        and order.loaves
+          == schedule.bookings[at].order.loaves
+            - asked_of(at, requests.cuts)
+            + asked_of(at, requests.increases[..position])
+            - shortfall(order.id, increases[..position])
+    }
+
     orders[request.booking].loaves += request.loaves - increases[position].short
   }
 

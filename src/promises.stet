@@ -105,3 +105,21 @@ spec fn redirected_to(order: Str, cancellations: [Cancellation]) -> Int {
 spec fn given_to(order: Str, redirections: [Redirection]) -> Int {
   redirections.sum(to => if to.order == order { to.loaves } else { 0 })
 }
+
+// Each order ends at the total that was last asked for, less what it's told that it's short.
+// Nothing else about it changes, whatever other customers do.
+spec fn orders_are_revised(revision: Revision, plan: Plan, changes: Changes) -> Bool {
+  revision.plan.orders.size == plan.orders.size and every at, order in revision.plan.orders {
+    is_but_for_loaves(order, plan.orders[at])
+      and order.loaves
+        == changes.total_for(plan.orders[at]) - shortfall(order.id, revision.increases)
+  }
+}
+
+spec fn is_but_for_loaves(order: Order, other: Order) -> Bool {
+  order == Order { ..other, loaves: order.loaves }
+}
+
+spec fn shortfall(order: Str, increases: [Increase]) -> Int {
+  increases.sum(each => if each.order == order { each.short } else { 0 })
+}

@@ -155,3 +155,55 @@ proof fn redirected_by_cuts(order: Str, released: [Release], cancellations: [Can
     redirected_by_cuts(order, released, cancellations[..cancellations.size - 1])
   }
 }
+
+spec fn asked_of(booking: Int, requests: [Request]) -> Int {
+  requests.sum(each => if each.booking == booking { each.loaves } else { 0 })
+}
+
+spec fn match_orders(
+  orders: [Order],
+  schedule: Schedule,
+  requests: Requests,
+  increases: [Increase],
+) -> Bool {
+  orders.size == schedule.bookings.size and every at, order in orders {
+    is_but_for_loaves(order, schedule.bookings[at].order)
+      and order.loaves
+        == schedule.bookings[at].order.loaves
+          - asked_of(at, requests.cuts)
+          + asked_of(at, requests.increases)
+          - shortfall(order.id, increases)
+  }
+}
+
+proof fn orders_as_promised(
+  recipes: Recipes,
+  plan: Plan,
+  changes: Changes,
+  schedule: Schedule,
+  requests: Requests,
+  increases: [Increase],
+  orders: [Order],
+) {
+  require schedule.is_of(recipes, plan), requests.is_of(schedule, changes)
+  require match_orders(orders, schedule, requests, increases)
+  claim every at, order in orders {
+    order.loaves == changes.total_for(plan.orders[at]) - shortfall(order.id, increases)
+  }
+
+  prove every at, order in plan.orders {
+    asked_of(at, requests.increases) - asked_of(at, requests.cuts)
+      == changes.total_for(order) - order.loaves
+  } by {
+    asked_each_time(at, requests.cuts, order.loaves - changes.total_for(order))
+    asked_each_time(at, requests.increases, changes.total_for(order) - order.loaves)
+  }
+}
+
+proof fn asked_each_time(booking: Int, requests: [Request], loaves: Int) {
+  require every each in requests {
+    if each.booking == booking { each.loaves == loaves }
+  }
+
+  claim asked_of(booking, requests) == loaves * requests.count(each => each.booking == booking)
+}
