@@ -6,7 +6,7 @@ import ./accounts { Account, Cancellation, Redirection, Tally }
 import ./changes { Request, Requests }
 import ./plans { Schedule }
 import ./problems
-import ./recipes { Recipes }
+import ./recipes { Recipes, have_own_names }
 import ./releases { Release }
 import ./rush { Need, Rush }
 import ./units { Loaves }
@@ -66,6 +66,10 @@ pub fn revise(doughs: [Dough], plan: Plan, changes: Changes) -> Revision {
     }
   }
 
+  claim if succeeds and Recipes.new(doughs) returns recipes {
+    rushes_are_billed(result.rushes, result.increases, recipes, plan)
+  }
+
   claim if succeeds { orders_are_revised(result, plan, changes) }
   claim if succeeds and Recipes.new(doughs) returns recipes { result.plan.is_met(recipes) }
 
@@ -99,6 +103,7 @@ pub fn revise(doughs: [Dough], plan: Plan, changes: Changes) -> Revision {
   proof cuts_as_promised(recipes, plan, changes, schedule, requests, cancellations)
   proof accounts_as_promised(recipes, plan, changes, schedule, requests, released, cancellations)
   proof orders_as_promised(recipes, plan, changes, schedule, requests, increases, revised.orders)
+  proof rushes_as_promised(recipes, plan, schedule, increases, rushed, rushes)
   proof increases_as_promised(recipes, plan, changes, schedule, requests, increases)
   prove every each in increases { each.redirected == redirected_to(each.order, cancellations) } by {
     redirected_by_cuts(each.order, released, cancellations)
@@ -209,9 +214,27 @@ fn rushed_by_dough(
   requests: Requests,
   increases: [Increase],
 ) -> List<Rushed> {
+  proved require match_increases(increases, recipes, schedule, requests)
+  proved require every booking in schedule.bookings {
+    recipes.products.get(booking.product)?.name() == booking.order.product
+  }
+
+  claim are_groups_of(result, increases, recipes, schedule.bookings.map(booking => booking.order))
+
+  spec orders = schedule.bookings.map(booking => booking.order)
   var groups = List.filled_by(recipes.doughs.size, dough => Rushed { dough, increases: [] })
   for position, increase in increases {
+    invariant groups.size == recipes.doughs.size
+    invariant every at, group in groups {
+      group.dough == at
+        and group.increases == rushed_from(at, increases[..position], recipes, orders)
+    }
+
     product = schedule.bookings[requests.increases[position].booking].product
+    prove every at in 0..groups.size {
+      is_of_dough(increase.order, at, recipes, orders) == (recipes.products[product].dough == at)
+    }
+
     if increase.rushed > 0 {
       groups[recipes.products[product].dough].increases.push(increase)
     }
@@ -221,16 +244,30 @@ fn rushed_by_dough(
 }
 
 fn Rushed.price(self, recipes: Recipes) -> Rush {
+  claim if succeeds {
+    recipes.doughs.get(@dough) is some(of) and is_bill_for(result, of, @increases)
+  }
+
   var by_customer = Map<Text, Loaves>()
-  for increase in @increases {
+  for done, increase in @increases {
+    invariant every customer: Text {
+      (by_customer.get(customer) else 0) == rushed_for(customer, @increases[..done])
+    }
+
     by_customer.get_or_insert(increase.customer, 0) += increase.rushed
   }
 
+  needs = by_customer.map((customer, loaves) => Need { customer, loaves })
+  prove every customer: Text { needs.count(need => need.customer == customer) <= 1 }
+  prove every customer: Text {
+    needs.sum(need => if need.customer == customer { need.loaves } else { 0 })
+      == (by_customer.get(customer) else 0)
+  } by {
+    sum_of_one_key(by_customer.entry_list(), customer)
+  }
+
   dough = recipes.doughs[@dough]
-  Rush.new(dough.first_stage.name, dough.rush, by_customer.map((customer, loaves) => Need {
-    customer,
-    loaves,
-  }))
+  Rush.new(dough.first_stage.name, dough.rush, needs)
 }
 
 fn revised_orders(schedule: Schedule, requests: Requests, increases: [Increase]) -> List<Order> {

@@ -123,3 +123,54 @@ spec fn is_but_for_loaves(order: Order, other: Order) -> Bool {
 spec fn shortfall(order: Str, increases: [Increase]) -> Int {
   increases.sum(each => if each.order == order { each.short } else { 0 })
 }
+
+// Each dough that needs rushing has one rush, and no other has any. The claims on Rush say how its
+// fees are then split.
+spec fn rushes_are_billed(
+  rushes: [Rush],
+  increases: [Increase],
+  recipes: Recipes,
+  plan: Plan,
+) -> Bool {
+  (every at, dough in recipes.doughs {
+    rushes.count(rush => rush.dough == dough.first_stage.name)
+      == (if rushed_from(at, increases, recipes, plan.orders).is_empty() { 0 } else { 1 })
+  })
+    and every rush in rushes {
+      any at, dough in recipes.doughs {
+        is_bill_for(rush, dough, rushed_from(at, increases, recipes, plan.orders))
+      }
+    }
+}
+
+// The rush is on its own dough's terms, and each customer is charged once, for their own loaves.
+spec fn is_bill_for(rush: Rush, dough: Dough, increases: [Increase]) -> Bool {
+  rush.dough == dough.first_stage.name and rush.terms == dough.rush and every customer: Text {
+    rush.charges.count(each => each.customer == customer) <= 1
+      and rush.charges.sum(each => if each.customer == customer { each.loaves } else { 0 })
+        == rushed_for(customer, increases)
+  }
+}
+
+spec fn rushed_for(customer: Str, increases: [Increase]) -> Int {
+  increases.sum(each => if each.customer == customer { each.rushed } else { 0 })
+}
+
+// `dough` is a position in the list of doughs.
+spec fn rushed_from(
+  dough: Int,
+  increases: [Increase],
+  recipes: Recipes,
+  orders: [Order],
+) -> [Increase] {
+  increases.filter(each => each.rushed > 0 and is_of_dough(each.order, dough, recipes, orders))
+}
+
+spec fn is_of_dough(id: Str, dough: Int, recipes: Recipes, orders: [Order]) -> Bool {
+  orders.any(
+    order => order.id == id
+      and recipes.products.any(
+        product => product.name() == order.product and product.dough == dough
+      )
+  )
+}

@@ -118,6 +118,12 @@ pub spec fn Stage.leads_to(self, product: Str) -> Bool {
   }
 }
 
+pub spec fn have_own_names(doughs: [Dough]) -> Bool {
+  every i in 0..doughs.size {
+    every j in 0..i { doughs[i].first_stage.name != doughs[j].first_stage.name }
+  }
+}
+
 // A bakery's checked recipes.
 pub type Recipes {
   pub readonly doughs: List<Dough>,
@@ -131,7 +137,7 @@ pub type Recipes {
   claim every at, product in @products { @by_name.get(product.name()) == at }
 
 pub fn Recipes.new(doughs: [Dough]) -> Recipes {
-  claim if succeeds { result.doughs == doughs }
+  claim if succeeds { result.doughs == doughs and have_own_names(doughs) }
 
   // No product of the tree is left out.
   claim if succeeds {
@@ -144,6 +150,9 @@ pub fn Recipes.new(doughs: [Dough]) -> Recipes {
 
   var recipes = Recipes { doughs: copy doughs }, names = Set<Text>()
   for position, dough in doughs {
+    invariant have_own_names(doughs[..position])
+    invariant every each in doughs[..position] { names.has(each.first_stage.name) }
+
     name = dough.first_stage.name
     if names.has(name) { fail Problem.repeated_dough(name) }
     names.add(name)

@@ -31,6 +31,7 @@ pub Rush is Json
 // make a customer who fills a batch exactly pay for most of the next one too.
 pub fn Rush.new(dough: Str, terms: RushTerms, needs: [Need]) -> Rush {
   require not needs.is_empty()
+  claim if succeeds { result.dough == dough and result.terms == terms }
   claim if succeeds {
     result.charges.size == needs.size and every i in 0..needs.size {
       result.charges[i].customer == needs[i].customer

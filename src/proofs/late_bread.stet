@@ -207,3 +207,52 @@ proof fn asked_each_time(booking: Int, requests: [Request], loaves: Int) {
 
   claim asked_of(booking, requests) == loaves * requests.count(each => each.booking == booking)
 }
+
+spec fn are_groups_of(
+  groups: [Rushed],
+  increases: [Increase],
+  recipes: Recipes,
+  orders: [Order],
+) -> Bool {
+  (every group in groups {
+    group.increases == rushed_from(group.dough, increases, recipes, orders)
+  })
+    and every at in 0..recipes.doughs.size {
+      groups.count(group => group.dough == at)
+        == (if rushed_from(at, increases, recipes, orders).is_empty() { 0 } else { 1 })
+    }
+}
+
+proof fn rushes_as_promised(
+  recipes: Recipes,
+  plan: Plan,
+  schedule: Schedule,
+  increases: [Increase],
+  groups: [Rushed],
+  rushes: [Rush],
+) {
+  require schedule.is_of(recipes, plan), have_own_names(recipes.doughs)
+  require are_groups_of(groups, increases, recipes, schedule.bookings.map(booking => booking.order))
+  require rushes.size == groups.size
+  require every at, group in groups {
+    recipes.doughs.get(group.dough) is some(dough)
+      and is_bill_for(rushes[at], dough, group.increases)
+  }
+
+  claim rushes_are_billed(rushes, increases, recipes, plan)
+
+  prove schedule.bookings.map(booking => booking.order) == plan.orders
+  prove every at, dough in recipes.doughs {
+    rushes.count(rush => rush.dough == dough.first_stage.name)
+      == groups.count(group => group.dough == at)
+  }
+}
+
+proof fn sum_of_one_key(entries: [MapEntry<Text, Loaves>], key: Str) {
+  require every i in 0..entries.size {
+    every j in 0..i { entries[i].key != entries[j].key }
+  }
+
+  claim entries.sum(each => if each.key == key { each.value } else { 0 })
+    == (entries.first_where(each => each.key == key)?.value else 0)
+}
