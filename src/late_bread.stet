@@ -70,6 +70,10 @@ pub fn revise(doughs: [Dough], plan: Plan, changes: Changes) -> Revision {
     rushes_are_billed(result.rushes, result.increases, recipes, plan)
   }
 
+  claim if succeeds and Recipes.new(doughs) returns recipes {
+    nothing_wanted_is_wasted(result.cancellations, result.increases, recipes, plan)
+  }
+
   claim if succeeds { orders_are_revised(result, plan, changes) }
   claim if succeeds and Recipes.new(doughs) returns recipes { result.plan.is_met(recipes) }
 
@@ -79,6 +83,10 @@ pub fn revise(doughs: [Dough], plan: Plan, changes: Changes) -> Revision {
   released = releases.release(recipes, plan, schedule, requests)
   cancellations = price_cuts(schedule, requests, released)
   increases = fill_increases(recipes, schedule, requests, released)
+  if wastes_wanted_dough(recipes, schedule, requests, released, increases) {
+    panic("no dough is thrown away while an increase could use it")
+  }
+
   rushed = rushed_by_dough(recipes, schedule, requests, increases)
   rushes = rushed.map(group => group.price(recipes))
 
@@ -104,6 +112,7 @@ pub fn revise(doughs: [Dough], plan: Plan, changes: Changes) -> Revision {
   proof accounts_as_promised(recipes, plan, changes, schedule, requests, released, cancellations)
   proof orders_as_promised(recipes, plan, changes, schedule, requests, increases, revised.orders)
   proof rushes_as_promised(recipes, plan, schedule, increases, rushed, rushes)
+  proof waste_as_promised(recipes, plan, schedule, requests, released, cancellations, increases)
   proof increases_as_promised(recipes, plan, changes, schedule, requests, increases)
   prove every each in increases { each.redirected == redirected_to(each.order, cancellations) } by {
     redirected_by_cuts(each.order, released, cancellations)
@@ -203,6 +212,48 @@ fn fill_increases(
       short: if can_rush { 0 } else { rest },
     }
   })
+}
+
+// Checks the pairing, which isn't proved.
+fn wastes_wanted_dough(
+  recipes: Recipes,
+  schedule: Schedule,
+  requests: Requests,
+  released: [Release],
+  increases: [Increase],
+) -> Bool {
+  proved require match_increases(increases, recipes, schedule, requests)
+  claim result or match_waste(recipes, schedule, requests, released, increases)
+
+  // For each product, the earliest start of a batch with wasted dough that could have become it.
+  var earliest = Map<Text, Moment>()
+  for done, release in released {
+    invariant every each in released[..done] {
+      each.account.loaves.wasted == 0
+        or are_noted(earliest, each.account.can_become, each.lot.start)
+    }
+
+    if release.account.loaves.wasted == 0 { continue }
+    for at, product in release.account.can_become {
+      invariant every each in released[..done] {
+        each.account.loaves.wasted == 0
+          or are_noted(earliest, each.account.can_become, each.lot.start)
+      }
+
+      invariant are_noted(earliest, release.account.can_become[..at], release.lot.start)
+
+      edit start = earliest.get_or_insert(product, release.lot.start)
+      start = min(start, release.lot.start)
+    }
+  }
+
+  for position, increase in increases {
+    booking = schedule.bookings[requests.increases[position].booking]
+    start = earliest.get(booking.order.product) else continue
+    if increase.redirected < increase.extra and booking.can_start_at(recipes, start) { return true }
+  }
+
+  false
 }
 
 // The increases that need rushing, for each dough that has any, in the order of the recipes.

@@ -108,6 +108,29 @@ test "later changes are priced against the revised plan" {
   expect third.plan.batches.map(each => each.id) == ["W1", "R1", "W2", "rush-1", "rush-2"]
 }
 
+// What the check makes of a pairing that overlooks Bo's increase, when Ann cuts all of her order.
+fn is_caught(at: Int, product: Str, due: Int) -> Bool {
+  plan = Plan {
+    orders: [order("ann", "thin", 10), order("bo", product, 0, due)],
+    batches: [batch("B1", 20, [("ann", 5)]), batch("B2", 0, [("ann", 5)])],
+  }
+
+  recipes = Recipes.new(sample_doughs())
+  schedule = Schedule.new(recipes, plan)
+  requests = Requests.new(schedule, changes(at, [("ann", 0), ("bo", 1)]))
+  released = releases.release(recipes, plan, schedule, Requests { ..requests, increases: [] })
+  increases = fill_increases(recipes, schedule, requests, released)
+  wastes_wanted_dough(recipes, schedule, requests, released, increases)
+}
+
+test is_caught {
+  100, "thick", 999   => true
+  100, "thick", 170   => true
+  100, "thick", 169   => false
+  100, "bloomer", 999 => false
+  -1, "thick", 999    => false
+}
+
 test "the most extreme numbers are priced or refused, and never overflow" {
   most = Int.max_value()
   shaped = [stage("a", each(0, most), 0), stage("b", 0, each(0, 900_000_000_000_000))]

@@ -11,6 +11,12 @@ pub spec fn Plan.total_loaves(self) -> Int {
   @batches.sum(batch => batch.lines.sum(line => line.loaves))
 }
 
+pub spec fn have_own_ids(batches: [Batch]) -> Bool {
+  every i in 0..batches.size {
+    every j in 0..i { batches[i].id != batches[j].id }
+  }
+}
+
 // The loaves that all of the batches make for one order.
 pub spec fn Plan.loaves_for(self, order: Str) -> Int {
   @batches.sum(batch => batch.loaves_for(order))
@@ -94,7 +100,7 @@ pub fn Booking.can_start_at(self, recipes: Recipes, start: Moment) -> Bool {
 pub fn Schedule.new(recipes: Recipes, plan: Plan) -> Schedule {
   claim if succeeds { result.total_loaves == plan.total_loaves() }
   claim if succeeds { result.is_of(recipes, plan) }
-  claim if succeeds { plan.is_met(recipes) }
+  claim if succeeds { plan.is_met(recipes) and have_own_ids(plan.batches) }
 
   var bookings = List<Booking>(), by_id = Map<Text, Size>()
   for done, order in plan.orders {
@@ -114,6 +120,8 @@ pub fn Schedule.new(recipes: Recipes, plan: Plan) -> Schedule {
 
   var batch_ids = Set<Text>(), total_loaves: Loaves = 0
   for position, batch in plan.batches {
+    invariant have_own_ids(plan.batches[..position])
+    invariant every each in plan.batches[..position] { batch_ids.has(each.id) }
     invariant bookings.size == plan.orders.size
     invariant every at, booking in bookings { booking.is_of(plan.orders[at], recipes, plan) }
     invariant total_loaves == bookings.sum(booking => booking.lots.sum(lot => lot.loaves))

@@ -174,3 +174,29 @@ spec fn is_of_dough(id: Str, dough: Int, recipes: Recipes, orders: [Order]) -> B
       )
   )
 }
+
+// No dough is thrown away while an increase that could have used it is rushed or left short.
+spec fn nothing_wanted_is_wasted(
+  cancellations: [Cancellation],
+  increases: [Increase],
+  recipes: Recipes,
+  plan: Plan,
+) -> Bool {
+  every cut in cancellations {
+    every account in cut.accounts {
+      every each in increases {
+        if account.loaves.wasted > 0 and each.rushed + each.short > 0 {
+          not suits(account, each.order, recipes, plan)
+        }
+      }
+    }
+  }
+}
+
+spec fn suits(account: Account, id: Str, recipes: Recipes, plan: Plan) -> Bool {
+  any order in plan.orders {
+    order.id == id and account.can_become.has(order.product) and any batch in plan.batches {
+      batch.id == account.batch and order.is_ready_from(batch.start, recipes)
+    }
+  }
+}

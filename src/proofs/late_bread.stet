@@ -256,3 +256,60 @@ proof fn sum_of_one_key(entries: [MapEntry<Text, Loaves>], key: Str) {
   claim entries.sum(each => if each.key == key { each.value } else { 0 })
     == (entries.first_where(each => each.key == key)?.value else 0)
 }
+
+spec fn are_noted(earliest: Map<Text, Moment>, products: [Text], start: Moment) -> Bool {
+  every product in products { earliest.get(product) is some(noted) and noted <= start }
+}
+
+// Whether no wasted lot suits an increase that's still wanting.
+spec fn match_waste(
+  recipes: Recipes,
+  schedule: Schedule,
+  requests: Requests,
+  released: [Release],
+  increases: [Increase],
+) -> Bool {
+  every release in released {
+    every at, each in increases {
+      if release.account.loaves.wasted > 0
+          and each.redirected < each.extra
+          and requests.increases.get(at) is some(request)
+          and schedule.bookings.get(request.booking) is some(booking)
+          and booking.product < recipes.products.size
+          and release.account.can_become.has(booking.order.product) {
+        not booking.can_start_at(recipes, release.lot.start)
+      }
+    }
+  }
+}
+
+proof fn waste_as_promised(
+  recipes: Recipes,
+  plan: Plan,
+  schedule: Schedule,
+  requests: Requests,
+  released: [Release],
+  cancellations: [Cancellation],
+  increases: [Increase],
+) {
+  require schedule.is_of(recipes, plan), plans.have_own_ids(plan.batches)
+  require releases.are_of(released, recipes, plan, schedule, requests)
+  require every at, cut in cancellations { cut.accounts == accounts_of(released, at) }
+  require match_increases(increases, recipes, schedule, requests)
+  require match_waste(recipes, schedule, requests, released, increases)
+  claim nothing_wanted_is_wasted(cancellations, increases, recipes, plan)
+
+  prove every release in released {
+    every batch in plan.batches {
+      if batch.id == release.account.batch { batch.start == release.lot.start }
+    }
+  }
+
+  prove every release in released {
+    every each in increases {
+      if release.account.loaves.wasted > 0 and each.rushed + each.short > 0 {
+        not suits(release.account, each.order, recipes, plan)
+      }
+    }
+  }
+}
