@@ -275,17 +275,12 @@ fn rushed_by_dough(
   spec orders = schedule.bookings.map(booking => booking.order)
   var groups = List.filled_by(recipes.doughs.size, dough => Rushed { dough, increases: [] })
   for position, increase in increases {
-    invariant groups.size == recipes.doughs.size
     invariant every at, group in groups {
       group.dough == at
         and group.increases == rushed_from(at, increases[..position], recipes, orders)
     }
 
     product = schedule.bookings[requests.increases[position].booking].product
-    prove every at in 0..groups.size {
-      is_of_dough(increase.order, at, recipes, orders) == (recipes.products[product].dough == at)
-    }
-
     if increase.rushed > 0 {
       groups[recipes.products[product].dough].increases.push(increase)
     }
@@ -331,7 +326,6 @@ fn revised_orders(schedule: Schedule, requests: Requests, increases: [Increase])
 
   var orders = schedule.bookings.map(booking => booking.order)
   for done, cut in requests.cuts {
-    invariant orders.size == schedule.bookings.size
     invariant every at, order in orders {
       is_but_for_loaves(order, schedule.bookings[at].order)
         and order.loaves == schedule.bookings[at].order.loaves - asked_of(at, requests.cuts[..done])
@@ -341,7 +335,6 @@ fn revised_orders(schedule: Schedule, requests: Requests, increases: [Increase])
   }
 
   for position, request in requests.increases {
-    invariant orders.size == schedule.bookings.size and position <= increases.size
     invariant every at, order in orders {
       is_but_for_loaves(order, schedule.bookings[at].order)
         and order.loaves

@@ -101,8 +101,6 @@ pub fn release(
     invariant are_of(releases, recipes, plan, schedule, requests)
 
     for taker in shares.keys().sorted() {
-      invariant are_of(releases, recipes, plan, schedule, requests)
-
       edit account = releases[offer].account
       if increases.get(taker) is some(increase) {
         // allow(slow-guard): it reads one short list of products, and holds the pairing to the rule.
@@ -128,10 +126,6 @@ fn open_accounts(
   for cut, request in requests.cuts {
     invariant every each in releases {
       each.cut < cut and each.is_of(recipes, plan, schedule, requests)
-    }
-
-    invariant every at in 0..cut {
-      schedule.bookings.get(requests.cuts[at].booking)?.order.loaves == planned_for(releases, at)
     }
 
     booking = schedule.bookings[request.booking]

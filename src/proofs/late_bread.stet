@@ -135,10 +135,6 @@ proof fn increases_as_promised(
     increases.count(each => each.order == order.id)
       == requests.increases.count(each => each.booking == at)
   }
-
-  prove every booking in schedule.bookings {
-    booking.can_start_at(recipes, changes.at) == booking.order.is_ready_from(changes.at, recipes)
-  }
 }
 
 // Grouping the accounts by their cuts loses none of their redirections.

@@ -15,17 +15,9 @@ pub proof fn choices_are_below(
     and stage.leads_to(to.name())
 
   dough = recipes.doughs[from.dough]
-  paths_have_paths(dough, from.route, at + 1)
   stages_begin_in_order(dough, from.route)
   same_branches_same_stage(dough, from.route[..at + 1], to.route[..at + 1])
   route_stays_below(dough, to.route, at + 1)
-}
-
-proof fn paths_have_paths(dough: Dough, steps: [Step], size: Int) {
-  require dough.has_path(steps), 0 <= size <= steps.size
-  claim dough.has_path(steps[..size])
-
-  if size < steps.size { paths_have_paths(dough, steps[..steps.size - 1], size) }
 }
 
 proof fn stages_begin_in_order(dough: Dough, steps: [Step]) {
