@@ -47,19 +47,18 @@ pub Increase is Json
 
 // Fails with a Problem if the input contradicts itself.
 pub fn revise(doughs: [Dough], plan: Plan, changes: Changes) -> Revision {
-  // The tally counts every loaf of every batch.
+  // The tally counts every loaf of every batch, under its real fate. See promises.stet for the
+  // terms in these claims.
   claim if succeeds { result.loaves.planned == plan.total_loaves() }
   claim if succeeds { tally_is_true(result, plan, changes) }
+
+  // A cut is priced by what its own dough has been through.
   claim if succeeds { cuts_are_billed(result.cancellations, plan, changes) }
   claim if succeeds and Recipes.new(doughs) returns recipes {
     every cut in result.cancellations { accounts_are_true(cut, recipes, plan, changes) }
   }
 
-  claim if succeeds and Recipes.new(doughs) returns recipes {
-    increases_are_answered(result.increases, recipes, plan, changes)
-  }
-
-  // What a cut is let off for is just what the increases get.
+  // An increase gets just the loaves that cuts are let off for, and pays only for its own rush.
   claim if succeeds {
     every each in result.increases {
       each.redirected == redirected_to(each.order, result.cancellations)
@@ -67,13 +66,16 @@ pub fn revise(doughs: [Dough], plan: Plan, changes: Changes) -> Revision {
   }
 
   claim if succeeds and Recipes.new(doughs) returns recipes {
-    rushes_are_billed(result.rushes, result.increases, recipes, plan)
+    increases_are_answered(result.increases, recipes, plan, changes)
+      and rushes_are_billed(result.rushes, result.increases, recipes, plan)
   }
 
+  // Nobody goes without while dough that suits them is thrown away.
   claim if succeeds and Recipes.new(doughs) returns recipes {
     nothing_wanted_is_wasted(result.cancellations, result.increases, recipes, plan)
   }
 
+  // Everyone gets what they last asked for, on time, or is told how many they're short.
   claim if succeeds { orders_are_revised(result, plan, changes) }
   claim if succeeds and Recipes.new(doughs) returns recipes { result.plan.is_met(recipes) }
 
