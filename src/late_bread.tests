@@ -108,6 +108,16 @@ test "later changes are priced against the revised plan" {
   expect third.plan.batches.map(each => each.id) == ["W1", "R1", "W2", "rush-1", "rush-2"]
 }
 
+test "a rush batch gets the first id that's free" {
+  plan = Plan {
+    orders: [order("ann", "thin", 3), order("bo", "rye loaf", 0)],
+    batches: ["rush-2", "rush-1", "rush-4"].map(id => batch(id, each(0, 10, 20), [("ann", 1)])),
+  }
+
+  expect revised(plan, 10, [("bo", 1), ("ann", 4)]).plan.batches[3..]
+    == [batch("rush-3", 10, [("ann", 1)]), batch("rush-5", 10, [("bo", 1)])]
+}
+
 // What the check makes of a pairing that overlooks Bo's increase, when Ann cuts all of her order.
 fn is_caught(at: Int, product: Str, due: Int) -> Bool {
   plan = Plan {

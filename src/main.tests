@@ -35,7 +35,13 @@ test "input that's malformed or contradicts itself exits with 1" with scenarios 
       == refusal(`order "F-101" is for 1500, but its batches make 1400`)
 
     write_file("misspelled", doughs_json.replace(`"next"`, `"nxet"`))
-    expect run_command("misspelled plan changes").exit_code == 1
+    expect run_command("misspelled plan changes") == refusal(
+      `misspelled: "[0].first_stage": line 4: nxet isn't allowed here. Did you mean next?`
+    )
+
+    // Nothing else is wrong with this one.
+    write_file("extra", changes_json.replace(`"at"`, `"by": "Ann", "at"`))
+    expect run_command("doughs plan extra").exit_code == 1
 
     write_file("no_batch", doughs_json.replace("600", "0"))
     expect run_command("no_batch plan changes")
