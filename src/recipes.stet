@@ -33,7 +33,12 @@ pub type Route = List<Step> where it.size > 0
 // `dough` is a position in the list of doughs.
 pub data Product { dough: Size, route: Route }
 
-pub fn Product.name(self) -> Str { @route[@route.size - 1].name }
+pub fn Product.name(self) -> Str {
+  // Other claims find products by this, so it has one of its own.
+  claim @route.last() is some(step) and result == step.name
+
+  @route[@route.size - 1].name
+}
 
 // How long after its batch starts the product is ready.
 pub fn Product.lead_time(self) -> Duration { @route[@route.size - 1].ends }
