@@ -40,26 +40,45 @@ returns a `Revision`, or fails with a `Problem`, and uses no clock or files.
 
 ## How sure it is
 
-**Proved**
-- In every tally, planned = delivered + redirected + wasted + never started, and the overall tally's
-  `planned` is the sum of all the batches.
-- A cancellation charge is the wasted loaves times what was spent on each, rounded down to a cent.
-  With nothing wasted it's 0, and a loaf with no stage is never counted as wasted.
-- Dough is listed as able to become a product only if it's the same dough, and every stage that it
-  has begun is on that product's route.
-- A rush has the fewest batches that hold its loaves, its charges add up to exactly their fees, and
-  no charge is more than its loaves would cost in batches of their own.
+The claims on `revise` say what a caller gets, in the terms of [src/promises.stet](src/promises.stet).
+They cover every revision that's returned. That valid input gets one, and isn't refused or met with
+a panic, is only tested.
 
-**Checked on every call,** which panics if the check fails
+**Proved**
+- *The tree.* Every product is found, with the names, times and costs of the stages on its way.
+  Times stop growing at about 36,000 years.
+- *Stages.* Each account has the last stage that its batch had begun at the time of the changes, and
+  what had been spent by then. It lists exactly the products of that dough whose routes go through
+  every stage that has begun.
+- *Cuts.* Each order that goes down has one cancellation, which accounts for all of its loaves. The
+  charge is the wasted loaves times what was spent on each, rounded down to a cent. So loaves that
+  are redirected are free, and those of a batch that hasn't started are never counted as wasted.
+- *Increases.* Each order that goes up has one increase, for the difference. Its `redirected` is just
+  what the accounts give it, and they give to no other orders. It's short only if a rush would be
+  too late, and rushed only if that would be in time.
+- *Tallies.* In each, planned = delivered + redirected + wasted + never started. In the overall one,
+  `planned` is the sum of all the batches, and the last three are the totals of the accounts.
+- *Orders.* Each ends at its last requested total, less its shortfall, and nothing else in it changes.
+- *Rushes.* Each dough that needs one has one, at its own fee and batch size, with the fewest batches
+  that hold its loaves. A customer is charged once in it, for their own loaves, and no more than
+  batches of their own would cost. The charges add up to exactly the fees.
+
+**Checked on every call,** which panics if the check fails. The proofs stop at the pairing, which
+decides who gets which loaves, and at the building of the revised batches. It's proved that no
+revision is returned without these checks holding.
+- A cut releases exactly the loaves that were cut. So the overall `delivered` is what the orders had
+  and still want.
 - Dough is redirected only to a product on its list, and no batch gives away more than it has.
+- No dough is thrown away while an increase that it suits is rushed or left short.
 - The revised batches make exactly the revised orders, in time.
 
 **Only tested,** mostly against a model that tries every fate for every loaf of small random plans
-- Reading the routes, stage times and costs from the tree, and finding the stage that dough is at.
-- Each order ends at its last requested total, less any shortfall, and other orders are left alone.
 - No other pairing leaves fewer loaves short, redirects more or wastes less money, and other
   customers never raise the charge for a cut.
-- Adding up each customer's rushed loaves, the tie-breaks, and the command.
+- Who is served first, which loaves are cancelled in a tie, and the order of the results.
+- The revised batches hold what the accounts say, never grow, and keep their starts.
+- Each customer's exact share of a rush fee, and who pays the odd cents.
+- Which input is refused and with what words, the ids of rush batches, the report and the command.
 
 20,000 changes over 10 doughs take about a second. The time grows with the square of the changes to
 one dough: 5,000 take half a second, and 50,000 take a minute.
