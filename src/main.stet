@@ -5,7 +5,7 @@ import cli
 import io
 import json { Json }
 import system
-import ./late_bread { Changes, Dough, Plan }
+import late_bread { Changes, Dough, Plan }
 import ./report
 
 // Prices late changes to bread orders.

@@ -1,7 +1,6 @@
 // A revision as tables for a person to read.
 import unicode { Align }
-import ./accounts { Tally }
-import ./late_bread { Revision }
+import late_bread { Revision, Tally }
 
 pub fn report(revision: Revision) -> Text {
   sections = [

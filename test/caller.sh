@@ -8,7 +8,7 @@ trap 'rm -rf "$work"' EXIT
 stet new "$work/caller" tool empty
 cd "$work/caller"
 stet add "$library" bakery/late_bread
-sed 's|^import [./a-z]*late_bread|import bakery/late_bread|' "$library/examples/demo.stet" > src/main.stet
+sed 's|^import late_bread|import bakery/late_bread|' "$library/examples/demo.stet" > src/main.stet
 stet run > printed
 diff - printed <<END
 Freshway pays 14.00 for 40 wasted loaves
