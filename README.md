@@ -6,7 +6,7 @@ returns the cancellation charges, the rush charges and the revised orders and ba
 
 ## The command
 
-    stet build -o tmp/late-bread
+    stet build src/late-bread/main.stet -o tmp/late-bread
     tmp/late-bread examples/doughs.json examples/plan.json examples/changes.json
 
 That prints [examples/report.txt](examples/report.txt). Add `--print json` for all of it as JSON, or
@@ -21,9 +21,11 @@ with 1 if the input is wrong, 2 for a bad option or an unreadable file, and 3 if
 
 ## The library
 
-Import [src/late_bread.stet](src/late_bread.stet), and call `revise(doughs, plan, changes)`. It
-returns a `Revision`, or fails with a `Problem`, and uses no clock or files.
-[examples/demo.stet](examples/demo.stet) is a whole program that calls it.
+In your own project, run `stet add DIR bakery/late_bread`, where DIR is this folder. Then
+`import bakery/late_bread`, and call `late_bread.revise(doughs, plan, changes)`. It returns a
+`Revision`, or fails with a `Problem`, and uses no clock or files.
+[late_bread.stet](late_bread.stet) lists the types, and [examples/demo.stet](examples/demo.stet) is
+a whole program that calls it.
 
 ## How it prices
 

@@ -1,6 +1,6 @@
 // Calls the library: one shop cuts its order while the dough is in tins, and another wants more.
-import time
 import late_bread { Batch, Change, Changes, Dough, Line, Order, Plan, RushTerms, Stage }
+import time
 
 fn main() {
   thin = Stage { name: "thin sliced", minutes: 15, cost_per_loaf: 0.06 }

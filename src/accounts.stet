@@ -18,9 +18,11 @@ pub type Tally {
 
 pub Tally is Json
 
-pub fn Tally.all_delivered(loaves: Loaves) -> Tally { Tally { planned: loaves, delivered: loaves } }
+internal fn Tally.all_delivered(loaves: Loaves) -> Tally {
+  Tally { planned: loaves, delivered: loaves }
+}
 
-pub fn Tally.plus(self, other: Tally) -> Tally {
+internal fn Tally.plus(self, other: Tally) -> Tally {
   Tally {
     planned: @planned + other.planned,
     delivered: @delivered + other.delivered,
@@ -51,7 +53,12 @@ pub Account is Json
 
 // Whether this has the stage, the cost and all the choices of dough for `product`, `elapsed` after
 // its batch starts.
-pub spec fn Account.is_at(self, product: Product, elapsed: Duration, products: [Product]) -> Bool {
+internal spec fn Account.is_at(
+  self,
+  product: Product,
+  elapsed: Duration,
+  products: [Product],
+) -> Bool {
   @stage == product.stage_after(elapsed)?.name
     and @spent_per_loaf == (product.stage_after(elapsed)?.cost_so_far else 0)
     and @can_become == products
@@ -61,7 +68,7 @@ pub spec fn Account.is_at(self, product: Product, elapsed: Duration, products: [
 
 // The account of `loaves` of `product`, `elapsed` after their batch starts, before any are
 // released.
-pub fn Account.new(
+internal fn Account.new(
   batch: Str,
   loaves: Loaves,
   product: Product,
@@ -86,7 +93,7 @@ pub fn Account.new(
 }
 
 // Releases loaves to another order.
-pub fn Account.redirect(edit self, to: Order, loaves: Loaves) {
+internal fn Account.redirect(edit self, to: Order, loaves: Loaves) {
   require loaves <= @loaves.delivered, @can_become.has(to.product)
   claim @loaves.planned == old @loaves.planned
   claim @loaves.redirected == old @loaves.redirected + loaves and @waste() == (old self).waste()
@@ -101,7 +108,7 @@ pub fn Account.redirect(edit self, to: Order, loaves: Loaves) {
 }
 
 // Releases loaves that nobody takes.
-pub fn Account.cancel(edit self, loaves: Loaves) {
+internal fn Account.cancel(edit self, loaves: Loaves) {
   require loaves <= @loaves.delivered
   claim @loaves.planned == old @loaves.planned
   claim @loaves.delivered == old @loaves.delivered - loaves
@@ -138,7 +145,7 @@ pub type Cancellation {
 
 pub Cancellation is Json
 
-pub fn Cancellation.new(order: Order, take accounts: List<Account>) -> Cancellation {
+internal fn Cancellation.new(order: Order, take accounts: List<Account>) -> Cancellation {
   claim if succeeds { result.accounts == old accounts }
   claim if succeeds {
     result.order == order.id and result.customer == order.customer

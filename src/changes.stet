@@ -9,7 +9,7 @@ pub data Changes { at: Moment, orders: List<Change> }
 pub Changes is Json
 
 // The total that was last asked for.
-pub spec fn Changes.total_for(self, order: Order) -> Int {
+internal spec fn Changes.total_for(self, order: Order) -> Int {
   @orders.last_where(change => change.order == order.id)?.loaves else order.loaves
 }
 

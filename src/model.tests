@@ -3,9 +3,9 @@
 import random
 import ./accounts { Tally }
 import ./changes { Change, Changes }
-import ./late_bread { Revision }
 import ./plans { Batch, Line, Order, Plan }
 import ./recipes { Dough, RushTerms, Stage }
+import ./revisions { Revision, revise }
 import ./samples { minute }
 import ./units { Amount, ExactAmount }
 
@@ -453,7 +453,7 @@ fn expect_rushes_billed(night: Night, revision: Revision) {
 test "a revision is fair, and as good as the best that the model can find" (seed: u64) {
   for variation in 0..10 {
     night = random_night(seed *% 10 +% u64(variation))
-    revision = late_bread.revise(night.doughs, night.plan, night.changes)
+    revision = revise(night.doughs, night.plan, night.changes)
     expect_the_best_pairing(night, revision)
     expect_fair_cancellations(night, revision)
     expect_every_order_met(night, revision)
@@ -465,7 +465,7 @@ test "a revision is fair, and as good as the best that the model can find" (seed
 test "the random nights often reach each fate" {
   revisions = List.filled_by(200, seed => {
     night = random_night(u64(seed))
-    late_bread.revise(night.doughs, night.plan, night.changes)
+    revise(night.doughs, night.plan, night.changes)
   })
 
   expect revisions.count(each => each.loaves.redirected > 0) >= 40

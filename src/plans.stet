@@ -7,7 +7,7 @@ import ./units { Loaves }
 pub data Plan { orders: List<Order>, batches: List<Batch> }
 pub Plan is Json
 
-pub spec fn Plan.total_loaves(self) -> Int {
+internal spec fn Plan.total_loaves(self) -> Int {
   @batches.sum(batch => batch.lines.sum(line => line.loaves))
 }
 
@@ -18,7 +18,7 @@ pub spec fn have_own_ids(batches: [Batch]) -> Bool {
 }
 
 // The loaves that all of the batches make for one order.
-pub spec fn Plan.loaves_for(self, order: Str) -> Int {
+internal spec fn Plan.loaves_for(self, order: Str) -> Int {
   @batches.sum(batch => batch.loaves_for(order))
 }
 
@@ -27,7 +27,7 @@ spec fn Batch.loaves_for(self, order: Str) -> Int {
 }
 
 // Whether the batches make exactly what was ordered, in time.
-pub spec fn Plan.is_met(self, recipes: Recipes) -> Bool {
+internal spec fn Plan.is_met(self, recipes: Recipes) -> Bool {
   (every order in @orders { @loaves_for(order.id) == order.loaves }) and every batch in @batches {
     every line in batch.lines { @is_in_time(line, batch.start, recipes) }
   }
@@ -43,7 +43,7 @@ spec fn Plan.is_in_time(self, line: Line, start: Moment, recipes: Recipes) -> Bo
 pub data Order { id: Text, customer: Text, product: Text, loaves: Loaves, due: Moment }
 
 // Whether a batch that starts at this time has been through every stage when the order is due.
-pub spec fn Order.is_ready_from(self, start: Moment, recipes: Recipes) -> Bool {
+internal spec fn Order.is_ready_from(self, start: Moment, recipes: Recipes) -> Bool {
   any product in recipes.products {
     product.name() == @product and start + product.route[product.route.size - 1].ends <= @due
   }

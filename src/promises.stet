@@ -1,6 +1,6 @@
 // The words that the claims on `revise` use. They speak of what a caller gives and gets, and never
 // of the positions that the library works with.
-part of late_bread
+part of revisions
 
 // Each order is delivered the loaves that it had and still wants. The other fates are those of the
 // cancellations.

@@ -87,7 +87,7 @@ pub proof fn choices_only_narrow(from: Product, to: Product, now: Duration, late
 
 // The stage of the tree that these steps lead to, if they're a path through it from its first
 // stage.
-pub spec fn Dough.stage_at(self, steps: [Step]) -> Stage? {
+internal spec fn Dough.stage_at(self, steps: [Step]) -> Stage? {
   last = try steps.last()
   if steps.size == 1 {
     return if last.branch == 0 { @first_stage } else { none }
@@ -97,7 +97,7 @@ pub spec fn Dough.stage_at(self, steps: [Step]) -> Stage? {
 }
 
 // Whether these steps are a path through the tree, with its names, times and costs.
-pub spec fn Dough.has_path(self, steps: [Step]) -> Bool {
+internal spec fn Dough.has_path(self, steps: [Step]) -> Bool {
   step = steps.last() else return true
   before = steps[..steps.size - 1]
   @has_path(before)
@@ -110,12 +110,12 @@ pub spec fn Dough.has_path(self, steps: [Step]) -> Bool {
 }
 
 // Whether the route goes all the way through the tree, to a product.
-pub spec fn Dough.has_route(self, route: [Step]) -> Bool {
+internal spec fn Dough.has_route(self, route: [Step]) -> Bool {
   @has_path(route) and @stage_at(route) is some(stage) and stage.next.is_empty()
 }
 
 // Whether there's a product with this name at or below this stage.
-pub spec fn Stage.leads_to(self, product: Str) -> Bool {
+internal spec fn Stage.leads_to(self, product: Str) -> Bool {
   if @next.is_empty() {
     @name == product
   } else {

@@ -29,7 +29,7 @@ pub Rush is Json
 
 // The fees are split by the batches that each customer would need alone. A split by loaves would
 // make a customer who fills a batch exactly pay for most of the next one too.
-pub fn Rush.new(dough: Str, terms: RushTerms, needs: [Need]) -> Rush {
+internal fn Rush.new(dough: Str, terms: RushTerms, needs: [Need]) -> Rush {
   require not needs.is_empty()
   claim if succeeds { result.dough == dough and result.terms == terms }
   claim if succeeds {

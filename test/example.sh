@@ -1,8 +1,11 @@
 #!/bin/sh
 # Runs the built program, $PROGRAM, on the example in README.md.
 set -eu
-examples=$(dirname "$0")/../examples
+examples=$(cd "$(dirname "$0")/../examples" && pwd)
 set -- "$examples/doughs.json" "$examples/plan.json" "$examples/changes.json"
+work=$(mktemp -d)
+trap 'rm -rf "$work"' EXIT
+cd "$work"
 
 "$PROGRAM" "$@" > report
 diff "$examples/report.txt" report

@@ -5,6 +5,7 @@ import math
 import os
 import random
 import subprocess
+import tempfile
 from collections import Counter
 from datetime import datetime, timedelta, timezone
 
@@ -56,11 +57,12 @@ inputs = {
     "changes.json": {"at": minute(NOW),
                      "orders": [{"order": order, "loaves": n} for order, n in wanted.items()]},
 }
-for name, contents in inputs.items():
-    with open(name, "w") as file:
-        json.dump(contents, file)
-
-revision = json.loads(subprocess.check_output([os.environ["PROGRAM"], *inputs, "--print", "json"]))
+with tempfile.TemporaryDirectory() as work:
+    for name, contents in inputs.items():
+        with open(os.path.join(work, name), "w") as file:
+            json.dump(contents, file)
+    command = [os.environ["PROGRAM"], *inputs, "--print", "json"]
+    revision = json.loads(subprocess.check_output(command, cwd=work))
 
 tally = revision["loaves"]
 fates = [tally[fate] for fate in ("delivered", "redirected", "wasted", "never_started")]

@@ -1,10 +1,10 @@
 // These tests run the real main on a simulated machine, with the files in examples/.
 import server/scenarios { CommandResult, run_command, write_file }
 
-const doughs_json: Str = embed "../examples/doughs.json"
-const plan_json: Str = embed "../examples/plan.json"
-const changes_json: Str = embed "../examples/changes.json"
-const expected_report: Str = embed "../examples/report.txt"
+const doughs_json: Str = embed "../../examples/doughs.json"
+const plan_json: Str = embed "../../examples/plan.json"
+const changes_json: Str = embed "../../examples/changes.json"
+const expected_report: Str = embed "../../examples/report.txt"
 
 fn with_examples(scene: fn()) {
   files = [("doughs", doughs_json), ("plan", plan_json), ("changes", changes_json)]

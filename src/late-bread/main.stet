@@ -4,8 +4,8 @@
 import cli
 import io
 import json { Json }
-import system
 import late_bread { Changes, Dough, Plan }
+import system
 import ./report
 
 // Prices late changes to bread orders.

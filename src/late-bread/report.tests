@@ -1,5 +1,5 @@
-import ./plans { Plan }
-import ./samples { batch, changes, order, sample_doughs }
+import late_bread { Plan }
+import ../samples { batch, changes, order, sample_doughs }
 
 // No two columns of a table are alike here, so a number in the wrong one shows.
 test "every table, with a loaf of every fate" {

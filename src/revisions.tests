@@ -1,3 +1,4 @@
+import ./recipes { RushTerms }
 import ./samples { batch, changes, order, sample_doughs, stage }
 
 fn night() -> Plan {

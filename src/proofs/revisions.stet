@@ -1,5 +1,5 @@
 // From what's known of the schedule's positions to what a caller is promised.
-part of late_bread
+part of revisions
 
 // Whether the cancellations are those of the cuts, in the same order.
 spec fn match_cuts(cancellations: [Cancellation], schedule: Schedule, requests: Requests) -> Bool {

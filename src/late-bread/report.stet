@@ -1,6 +1,6 @@
 // A revision as tables for a person to read.
-import unicode { Align }
 import late_bread { Revision, Tally }
+import unicode { Align }
 
 pub fn report(revision: Revision) -> Text {
   sections = [

@@ -1,27 +1,14 @@
-// Prices last-minute changes to wholesale bread orders. `revise` is the library's one call.
-part promises, proofs/late_bread
+// Revises a plan: what each cut and increase comes to, and the orders and batches that result.
+part promises, proofs/revisions
 
 import json { Json }
 import ./accounts { Account, Cancellation, Redirection, Tally }
-import ./changes { Request, Requests }
-import ./plans { Schedule }
-import ./problems
-import ./recipes { Recipes, have_own_names }
+import ./changes { Changes, Request, Requests }
+import ./plans { Batch, Line, Order, Plan, Schedule }
+import ./recipes { Dough, Recipes, have_own_names }
 import ./releases { Release }
 import ./rush { Need, Rush }
 import ./units { Loaves }
-
-// A caller needs only this module to build the input and catch a refusal.
-pub type Dough = recipes.Dough
-pub type Stage = recipes.Stage
-pub type RushTerms = recipes.RushTerms
-pub type Plan = plans.Plan
-pub type Order = plans.Order
-pub type Batch = plans.Batch
-pub type Line = plans.Line
-pub type Changes = changes.Changes
-pub type Change = changes.Change
-pub type Problem = problems.Problem
 
 // How the `extra` loaves that an order asked for are found.
 pub type Increase {
