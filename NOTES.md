@@ -5,7 +5,9 @@ SPEC.md is a short brief. These are the guesses that the owner is most likely to
 
 - **May a customer reuse their own dough?** The brief speaks of "other customers' increases". Here a
   customer who cuts one order and raises another can take their own dough too, since they would
-  otherwise pay to bin it and pay again to rush more.
+  otherwise pay to bin it and pay again to rush more. But they have no first call on it: if someone
+  else cut earlier, or cut dearer dough, that fills their increase, and they pay for their own waste.
+  Matching each customer with themselves first would stop that, but could waste more in all.
 - **Can a planned batch grow?** Here it can't. An increase gets loaves that a cut released, or goes
   into a rush batch.
 - **Is there always room for a rush batch?** The brief gives no mixer or oven capacity, so here a

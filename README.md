@@ -75,8 +75,8 @@ revision is returned without these checks holding.
 - The revised batches make exactly the revised orders, in time.
 
 **Only tested,** mostly against a model that tries every fate for every loaf of small random plans
-- No other pairing leaves fewer loaves short, redirects more or wastes less money, and other
-  customers never raise the charge for a cut.
+- No other pairing leaves fewer loaves short, redirects more or wastes less money. A cut never
+  costs more than it would if nobody took any of its loaves.
 - Who is served first, which loaves are cancelled in a tie, and the order of the results.
 - The revised batches hold what the accounts say, never grow, and keep their starts.
 - Each customer's exact share of a rush fee, and who pays the odd cents.

@@ -311,7 +311,7 @@ fn expect_fair_cancellations(night: Night, revision: Revision) {
       }
     }
 
-    // Other customers can only lower the bill for a cut.
+    // A cut never costs more than it would if nobody took any of its loaves.
     costs =
       night.loaves_of_cut_orders().filter(loaf => loaf.order == order).map(loaf => loaf.loss.spent)
     expect waste <= costs.sorted()[..-night.difference(order)].sum()

@@ -96,6 +96,19 @@ test "a customer can take their own dough" {
   expect revision.cancellations[0].charge == 0 and revision.rushes.is_empty()
 }
 
+test "a customer has no first call on their own increase, so another's cut can raise their charge" {
+  plan = Plan {
+    orders: [order("ann/1", "thin", 10), order("ann/2", "thin", 0), order("bo", "thin", 10)],
+    batches: [batch("B1", 0, [("ann/1", 10), ("bo", 10)])],
+  }
+
+  alone = revised(plan, 200, [("ann/1", 0), ("ann/2", 10)])
+  expect alone.cancellations.map(cut => "{cut.customer} {cut.charge}") == ["ann 0.00"]
+
+  after_bo = revised(plan, 200, [("bo", 0), ("ann/1", 0), ("ann/2", 10)])
+  expect after_bo.cancellations.map(cut => "{cut.customer} {cut.charge}") == ["bo 0.00", "ann 5.00"]
+}
+
 test "later changes are priced against the revised plan" {
   first = revised(night(), 100, [("ann", 120), ("bo", 80), ("ed", 5)])
   expect first.plan.batches.map(each => each.id) == ["W1", "R1", "W2"]
