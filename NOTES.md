@@ -14,6 +14,14 @@ SPEC.md is a short brief. These are the guesses that the owner is most likely to
   rush batch can always start at once.
 - **Does bread go stale?** The brief gives no shelf life, so released loaves may go to any order in
   the plan that they're ready in time for. A plan should cover one delivery day.
+- **Can released loaves replace ones that an unchanged order hasn't started?** The brief pairs cuts
+  with increases, so here they can't. Bagged loaves may be binned, and charged for, while the same
+  product is mixed for someone else.
+- **Should a later set of changes make up for an earlier one?** Here each is final. Loaves that were
+  wasted a minute ago can't fill an increase, a rush fee stands if the increase is withdrawn, and
+  spare room in an earlier rush batch isn't used.
+- **Should changes be refused if they're dated before the last ones?** A plan doesn't record when it
+  was revised, so here `at` is trusted. If it's too early, baked loaves count as never started.
 
 ## Rules that must always hold
 1. Dough is redirected only to a product that it can still become at its current stage.

@@ -70,7 +70,7 @@ decides who gets which loaves, and at the building of the revised batches. It's 
 revision is returned without these checks holding.
 - A cut releases exactly the loaves that were cut. So the overall `delivered` is what the orders had
   and still want.
-- Dough is redirected only to a product on its list, and no batch gives away more than it has.
+- Dough is redirected only to a product on its list, and no account gives away more than it has.
 - No dough is thrown away while an increase that it suits is rushed or left short.
 - The revised batches make exactly the revised orders, in time.
 
@@ -78,9 +78,11 @@ revision is returned without these checks holding.
 - No other pairing leaves fewer loaves short, redirects more or wastes less money. A cut never
   costs more than it would if nobody took any of its loaves.
 - Who is served first, which loaves are cancelled in a tie, and the order of the results.
+- A cut has just one account for each line of its order, so no batch is counted in place of another.
 - The revised batches hold what the accounts say, never grow, and keep their starts.
 - Each customer's exact share of a rush fee, and who pays the odd cents.
 - Which input is refused and with what words, the ids of rush batches, the report and the command.
 
 20,000 changes over 10 doughs take about a second. The time grows with the square of the changes to
-one dough: 5,000 take half a second, and 50,000 take a minute.
+one dough: 5,000 take half a second, and 50,000 take one or two minutes. That's with two batches to
+an order. With ten, 5,000 take about four seconds.
