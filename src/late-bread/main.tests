@@ -78,3 +78,35 @@ test "the same changes aren't charged again against the revised plan" with scena
     expect not run_command("doughs revised changes").stdout.contains("charge")
   })
 }
+
+// Ann's and Bo's loaves are mixed at 01:00, and bagged from 05:05.
+const morning_json = """
+  \{
+    "orders": [
+      \{ "id": "A1", "customer": "Ann", "product": "white medium", "loaves": 100, "due": "NOON" },
+      \{ "id": "A2", "customer": "Ann", "product": "white medium", "loaves": 0, "due": "NOON" },
+      \{ "id": "B1", "customer": "Bo", "product": "white medium", "loaves": 100, "due": "NOON" },
+      \{ "id": "C1", "customer": "Cy", "product": "bloomer", "loaves": 0, "due": "NOON" }
+    ],
+    "batches": [
+      \{ "id": "W1", "start": "2027-01-07T01:00:00Z", "lines": [\{ "order": "B1", "loaves": 100 }] },
+      \{ "id": "W2", "start": "2027-01-07T01:00:00Z", "lines": [\{ "order": "A1", "loaves": 100 }] }
+    ]
+  }
+  """
+
+const white_to_bloomers = `{ "order": "A1", "loaves": 0 }, { "order": "C1", "loaves": 100 }`
+
+// Runs the command on a plan, with changes at this time of 2027-01-07.
+fn change(plan: Str, time: Str, totals: Str, print: Str = "plan") -> CommandResult {
+  write_file("current", plan.replace("NOON", "2027-01-07T12:00:00Z"))
+  write_file("asked", "\{ \"at\": \"2027-01-07T{time}\", \"orders\": [{totals}] }")
+  run_command("doughs current asked --print {print}")
+}
+
+test "changes that are dated before the plan's last revision are refused" with scenarios {
+  with_examples(() => {
+    revised = change(morning_json, "06:00:00Z", `{ "order": "B1", "loaves": 50 }`).stdout
+    expect change(revised, each("01:30:00Z", "05:59:59Z"), white_to_bloomers).exit_code == 1
+  })
+}
