@@ -110,6 +110,14 @@ pub fn revise(doughs: [Dough], plan: Plan, changes: Changes) -> Revision {
   Revision { cancellations, increases, rushes, loaves, plan: revised }
 }
 
+// Bread never turns back into dough: a revised plan takes no changes from before its last ones.
+pub proof fn time_never_runs_backwards(doughs: [Dough], plan: Plan, first: Changes, next: Changes) {
+  claim if revise(doughs, plan, first) returns revision
+      and revise(doughs, revision.plan, next) returns _ {
+    first.at <= next.at
+  }
+}
+
 fn price_cuts(schedule: Schedule, requests: Requests, released: [Release]) -> List<Cancellation> {
   proved require every at, cut in requests.cuts {
     schedule.bookings.get(cut.booking)?.order.loaves == releases.planned_for(released, at)
