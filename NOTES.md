@@ -20,8 +20,6 @@ SPEC.md is a short brief. These are the guesses that the owner is most likely to
 - **Should a later set of changes make up for an earlier one?** Here each is final. Loaves that were
   wasted a minute ago can't fill an increase, a rush fee stands if the increase is withdrawn, and
   spare room in an earlier rush batch isn't used.
-- **Should changes be refused if they're dated before the last ones?** A plan doesn't record when it
-  was revised, so here `at` is trusted. If it's too early, baked loaves count as never started.
 
 ## Rules that must always hold
 1. Dough is redirected only to a product that it can still become at its current stage.
@@ -33,6 +31,7 @@ SPEC.md is a short brief. These are the guesses that the owner is most likely to
 5. No dough is thrown away while an increase that could have used it is rushed or left short.
 6. Rush charges add up to the fees of the extra batches, and sharing a batch never costs me more
    than rushing alone.
+7. A plan's time never runs backwards from one set of changes to the next.
 
 ## Other rules
 - When released loaves are scarce, increases that are too late to rush get them first, and then the

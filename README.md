@@ -16,8 +16,12 @@ with 1 if the input is wrong, 2 for a bad option or an unreadable file, and 3 if
 | File | What's in it |
 |-|-|
 | [doughs](examples/doughs.json) | For each dough, a tree of stages with their minutes and cost per loaf, and the size and fee of a rush batch. A stage with no `next` is a product. |
-| [plan](examples/plan.json) | The orders, each with the time it's due, and the batches, each with its start and the loaves that it makes for each order. For a customer's new order, list it with 0 loaves. |
+| [plan](examples/plan.json) | The orders, each with the time it's due, and the batches, each with its start and the loaves that it makes for each order. For a customer's new order, list it with 0 loaves. A revised plan also has `revised_at`. |
 | [changes](examples/changes.json) | The time `at` which they take effect, and each order's new total, in order of arrival. |
+
+A revised plan's `revised_at` is the `at` of its changes, even if they changed nothing. Changes dated
+before it are refused as a whole, and the same moment is accepted. A plan without it takes any `at`,
+so the first `at` is taken on trust.
 
 ## The library
 
@@ -64,6 +68,8 @@ a panic, is only tested.
 - *Rushes.* Each dough that needs one has one, at its own fee and batch size, with the fewest batches
   that hold its loaves. A customer is charged once in it, for their own loaves, and no more than
   batches of their own would cost. The charges add up to exactly the fees.
+- *Time.* A revised plan has the time of its changes. Changes from before their plan's time are
+  never accepted, so it never runs backwards.
 
 **Checked on every call,** which panics if the check fails. The proofs stop at the pairing, which
 decides who gets which loaves, and at the building of the revised batches. It's proved that no

@@ -4,7 +4,8 @@ import ./problems { Problem }
 import ./recipes { Recipes }
 import ./units { Loaves }
 
-pub data Plan { orders: List<Order>, batches: List<Batch> }
+// `revised_at` is the time of the last changes, if there have been any.
+pub data Plan { orders: List<Order>, batches: List<Batch>, revised_at: Moment? = none }
 pub Plan is Json
 
 internal spec fn Plan.total_loaves(self) -> Int {

@@ -11,6 +11,7 @@ pub type Problem =
   | planned_late(batch: Text, order: Text)
   | not_as_ordered(order: Text, ordered: Int, planned: Int)
   | past_due(order: Text)
+  | backdated(at: Moment, revised_at: Moment)
   | too_many_loaves
   | too_much_money
 
@@ -29,6 +30,8 @@ pub Problem is Shown {
       :not_as_ordered(order, ordered, planned) =>
         "order \"{order}\" is for {ordered}, but its batches make {planned}"
       :past_due(order) => "order \"{order}\" was due before the changes, so it can't be changed"
+      :backdated(at, revised_at) =>
+        "the changes are dated {at}, before the plan was revised at {revised_at}"
       :too_many_loaves => "the numbers of loaves are too large to add up"
       :too_much_money => "the amounts of money are too large to add up"
     }

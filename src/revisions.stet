@@ -5,6 +5,7 @@ import json { Json }
 import ./accounts { Account, Cancellation, Redirection, Tally }
 import ./changes { Changes, Request, Requests }
 import ./plans { Batch, Line, Order, Plan, Schedule }
+import ./problems { Problem }
 import ./recipes { Dough, Recipes, have_own_names }
 import ./releases { Release }
 import ./rush { Need, Rush }
@@ -66,6 +67,14 @@ pub fn revise(doughs: [Dough], plan: Plan, changes: Changes) -> Revision {
   claim if succeeds { orders_are_revised(result, plan, changes) }
   claim if succeeds and Recipes.new(doughs) returns recipes { result.plan.is_met(recipes) }
 
+  // The plan keeps the time of its last changes, and refuses any from before it.
+  claim if succeeds { result.plan.revised_at == changes.at }
+  claim if succeeds and plan.revised_at is some(last) { last <= changes.at }
+
+  if plan.revised_at is some(last) and changes.at < last {
+    fail Problem.backdated(changes.at, last)
+  }
+
   recipes = Recipes.new(doughs)
   schedule = Schedule.new(recipes, plan)
   requests = Requests.new(schedule, changes)
@@ -83,6 +92,7 @@ pub fn revise(doughs: [Dough], plan: Plan, changes: Changes) -> Revision {
   revised = Plan {
     orders: revised_orders(schedule, requests, increases),
     batches: revised_batches(plan, released) + rush_batches(plan, changes.at, rushed),
+    revised_at: changes.at,
   }
 
   // The orders were revised from what was asked, and the batches from what the dough does. If they

@@ -1,5 +1,5 @@
 import ./recipes { RushTerms }
-import ./samples { batch, changes, order, sample_doughs, stage }
+import ./samples { batch, changes, minute, order, sample_doughs, stage }
 
 fn night() -> Plan {
   Plan {
@@ -29,7 +29,7 @@ test "with no changes, everything is delivered" {
     increases: [],
     rushes: [],
     loaves: Tally.all_delivered(370),
-    plan: night(),
+    plan: Plan { ..night(), revised_at: minute(100) },
   }
 }
 
@@ -87,7 +87,7 @@ test "an increase that's too late to rush is short, and costs nothing" {
   revision = revised(night(), 51, [("di", 25)])
   expect revision.increases
     == [Increase { order: "di", customer: "di", extra: 5, redirected: 0, rushed: 0, short: 5 }]
-  expect revision.rushes.is_empty() and revision.plan == night()
+  expect revision.rushes.is_empty() and revision.plan == Plan { ..night(), revised_at: minute(51) }
 }
 
 test "a customer can take their own dough" {
@@ -120,6 +120,15 @@ test "later changes are priced against the revised plan" {
 
   third = revised(second.plan, 160, [("ed", 6)])
   expect third.plan.batches.map(each => each.id) == ["W1", "R1", "W2", "rush-1", "rush-2"]
+}
+
+test "a revised plan takes changes from its own moment on, to the microsecond" {
+  plan = revised(night(), 100, []).plan
+  expect revised(plan, 100, [("bo", 0)]).plan.revised_at == minute(100)
+  expect revise(sample_doughs(), plan, Changes {
+    at: minute(100) - 1us,
+    orders: [],
+  }) fails Problem.backdated(minute(100) - 1us, minute(100))
 }
 
 test "a rush batch gets the first id that's free" {

@@ -104,9 +104,52 @@ fn change(plan: Str, time: Str, totals: Str, print: Str = "plan") -> CommandResu
   run_command("doughs current asked --print {print}")
 }
 
+fn revised_at_six() -> Text {
+  change(morning_json, "06:00:00Z", `{ "order": "B1", "loaves": 50 }`).stdout
+}
+
+fn backdated(at: Str, revised_at: Str) -> CommandResult {
+  refusal(
+    "the changes are dated 2027-01-07T{at}Z, before the plan was revised at 2027-01-07T{revised_at}Z"
+  )
+}
+
+test "a revised plan ends with the time of its changes" with scenarios {
+  with_examples(() => {
+    expect revised_at_six().ends_with("  \"revised_at\": \"2027-01-07T06:00:00.000Z\"\n}\n")
+
+    printed = change(morning_json, "06:00:00Z", `{ "order": "B1", "loaves": 50 }`, "json").stdout
+    expect json.parse(printed).at("cancellations").item(0).at("charge").json() == "20.77"
+  })
+}
+
 test "changes that are dated before the plan's last revision are refused" with scenarios {
   with_examples(() => {
-    revised = change(morning_json, "06:00:00Z", `{ "order": "B1", "loaves": 50 }`).stdout
-    expect change(revised, each("01:30:00Z", "05:59:59Z"), white_to_bloomers).exit_code == 1
+    time = each("01:30:00.000", "05:59:59.000")
+    expect change(revised_at_six(), "{time}Z", white_to_bloomers) == backdated(time, "06:00:00.000")
+  })
+}
+
+test "changes at the same moment are accepted, in any time zone" with scenarios {
+  with_examples(() => {
+    printed =
+      json.parse(change(revised_at_six(), "07:00:00+01:00", white_to_bloomers, "json").stdout)
+    cut = printed.at("cancellations").item(0)
+    expect cut.at("loaves").at("wasted").int() == 100 and cut.at("charge").json() == "41.55"
+
+    rush = printed.at("rushes").item(0).at("charges").item(0)
+    expect rush.at("customer").text() == "Cy" and rush.at("charge").json() == "85.00"
+  })
+}
+
+test "an empty set of changes charges nothing, and moves the plan's time on" with scenarios {
+  with_examples(() => {
+    at_six = revised_at_six()
+    expect not change(at_six, "08:00:00Z", "", "report").stdout.contains("charge")
+
+    time = each("08:00:00.000", "07:00:00.000001")
+    later = change(at_six, "{time}Z", "").stdout
+    expect later == at_six.replace("06:00:00.000", time)
+    expect change(later, "07:00:00Z", "") == backdated("07:00:00.000", time)
   })
 }
