@@ -96,17 +96,58 @@ test "a customer can take their own dough" {
   expect revision.cancellations[0].charge == 0 and revision.rushes.is_empty()
 }
 
-test "a customer has no first call on their own increase, so another's cut can raise their charge" {
+const example_doughs: Str = embed "../examples/doughs.json"
+
+fn hour(hours: Int, minutes: Int = 0) -> Int { 60 * hours + minutes }
+
+// What comes of each change, on a morning when Bo's batch starts at 01:00, and Ann's at `start`.
+// Loaves are bagged from 4 hours and 5 minutes after that, and everything is due at noon.
+fn morning(start: Int, at: Int, totals: [(Str, Int)]) -> List<Text> {
   plan = Plan {
-    orders: [order("ann/1", "thin", 10), order("ann/2", "thin", 0), order("bo", "thin", 10)],
-    batches: [batch("B1", 0, [("ann/1", 10), ("bo", 10)])],
+    orders: [
+      order("ann/1", "white medium", 100, hour(12)),
+      order("ann/2", "white medium", 0, hour(12)),
+      order("bo", "white medium", 100, hour(12)),
+      order("cy", "bloomer", 0, hour(12)),
+    ],
+    batches: [batch("W1", hour(1), [("bo", 100)]), batch("W2", start, [("ann/1", 100)])],
   }
 
-  alone = revised(plan, 200, [("ann/1", 0), ("ann/2", 10)])
-  expect alone.cancellations.map(cut => "{cut.customer} {cut.charge}") == ["ann 0.00"]
+  revision = revise(json.decode<List<Dough>>(example_doughs), plan, changes(at, totals))
+  cuts = revision.cancellations.map(cut => {
+    var fates = cut.accounts[0].redirections.map(to => "{to.loaves} to {to.order}")
+    if cut.loaves.wasted > 0 { fates.push("{cut.loaves.wasted} wasted") }
+    if cut.loaves.never_started > 0 { fates.push("{cut.loaves.never_started} unstarted") }
+    "{cut.order}: {fates.join(", ")}, for {cut.charge}"
+  })
 
-  after_bo = revised(plan, 200, [("bo", 0), ("ann/1", 0), ("ann/2", 10)])
-  expect after_bo.cancellations.map(cut => "{cut.customer} {cut.charge}") == ["bo 0.00", "ann 5.00"]
+  shortfalls = revision.increases.filter(each => each.short > 0)
+  cuts + rush_bills(revision) + shortfalls.map(each => "{each.order}: {each.short} short")
+}
+
+test "moving loaves between my orders is free, though someone else cut the same bread first" {
+  expect morning(hour(1), hour(6), [("bo", 0), ("ann/1", 0), ("ann/2", 100)])
+    == ["bo: 100 wasted, for 41.55", "ann/1: 100 to ann/2, for 0.00"]
+  expect morning(hour(1), hour(6), [("bo", 0), ("ann/1", 0), ("ann/2", 150)])
+    == ["bo: 50 to ann/2, 50 wasted, for 20.77", "ann/1: 100 to ann/2, for 0.00"]
+}
+
+test "moving loaves between my orders is free, though dearer ones are then binned" {
+  expect morning(hour(5, 30), hour(6), [("bo", 0), ("ann/1", 0), ("ann/2", 100)])
+    == ["bo: 100 wasted, for 41.55", "ann/1: 100 to ann/2, for 0.00"]
+}
+
+test "my increase gets someone else's loaves if mine are taken too, or never started" {
+  expect morning(hour(5, 30), hour(6), [("bo", 0), ("ann/1", 0), ("ann/2", 100), ("cy", 100)])
+    == ["bo: 100 to ann/2, for 0.00", "ann/1: 100 to cy, for 0.00"]
+  expect morning(hour(7), hour(6), [("bo", 0), ("ann/1", 0), ("ann/2", 100)])
+    == ["bo: 100 to ann/2, for 0.00", "ann/1: 100 unstarted, for 0.00"]
+}
+
+test "I keep the loaves that I move, though someone else asked for more first" {
+  totals = [("bo", 200), ("ann/1", 0), ("ann/2", 100)]
+  expect morning(hour(1), hour(6), totals) == ["ann/1: 100 to ann/2, for 0.00", "1 white: bo 85.00"]
+  expect morning(hour(1), hour(9), totals) == ["ann/1: 100 to ann/2, for 0.00", "bo: 100 short"]
 }
 
 test "later changes are priced against the revised plan" {
