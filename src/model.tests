@@ -29,7 +29,7 @@ fn random_stage(edit rng: random.Rng, name: Str, depth: Int) -> Stage {
   }
 }
 
-fn random_night(seed: u64) -> Night {
+fn random_night(seed: u64, order_count: Int = 6) -> Night {
   var rng = random.new(seed)
   var doughs = List<Dough>()
   var orders = List<Order>()
@@ -39,7 +39,7 @@ fn random_night(seed: u64) -> Night {
     doughs.push(Dough { first_stage: random_stage(edit rng, name, 3), rush })
   }
 
-  for number in 0..6 {
+  for number in 0..order_count {
     var stage = copy doughs[rng.below(5) / 4].first_stage
     while rng.choice(stage.next) is some(next) { stage = next }
     due = minute(50 + 10 * rng.below(6))
@@ -168,6 +168,39 @@ fn Night.start_of(self, id: Str) -> Moment {
   @plan.batches.first_where(batch => batch.id == id)?.start else panic("no batch {id}")
 }
 
+fn Night.customers(self) -> List<Text> { Set.of(@plan.orders.map(order => order.customer)).keys() }
+
+// The same night, if this customer's changes were the only ones.
+fn Night.alone(self, customer: Str) -> Night {
+  own = @changes.orders.filter(change => @plan.orders[@position(change.order)].customer == customer)
+  Night { ..self, changes: Changes { at: @changes.at, orders: own } }
+}
+
+fn Night.revised(self) -> Revision { revise(@doughs, @plan, @changes) }
+
+// The most loaves that a cut may waste, by order and batch, and the fewest redirected loaves that
+// an increase may get, by order. What isn't listed has no limit.
+data Limits { wasted: Map<(Text, Text), Int> = Map(), redirected: Map<Text, Int> = Map() }
+
+// The limits that are set by doing no worse than in these revisions.
+fn limits_of(revisions: [Revision]) -> Limits {
+  var limits = Limits {}
+  for revision in revisions {
+    for each in revision.increases { limits.redirected[each.order] = each.redirected }
+    for cut in revision.cancellations {
+      for account in cut.accounts {
+        limits.wasted.get_or_insert((cut.order, account.batch), 0) += account.loaves.wasted
+      }
+    }
+  }
+
+  limits
+}
+
+fn Night.limits(self) -> Limits {
+  limits_of(@customers().map(customer => @alone(customer).revised()))
+}
+
 // How bad it is to cancel some loaves. Each field only settles a tie in the ones above it.
 data Loss {
   spent: Int = 0,
@@ -201,7 +234,7 @@ fn Night.loss(self, order: Size, start: Moment) -> Loss {
 }
 
 // A loaf of an order that has been cut, and the increases that it would suit.
-data Loaf { order: Size, loss: Loss, suits: List<Size> }
+data Loaf { order: Size, batch: Text, loss: Loss, suits: List<Size> }
 
 fn Night.loaves_of_cut_orders(self) -> List<Loaf> {
   var loaves = List<Loaf>()
@@ -215,25 +248,33 @@ fn Night.loaves_of_cut_orders(self) -> List<Loaf> {
           and is_in_time(@doughs, batch.start, taker)
       })
 
-      loaves.grow_by(line.loaves, Loaf { order, loss: @loss(order, batch.start), suits })
+      loss = @loss(order, batch.start)
+      loaves.grow_by(line.loaves, Loaf { order, batch: batch.id, loss, suits })
     }
   }
 
   loaves
 }
 
-// The least loss for each way that the loaves can leave the orders' differences. Each loaf is
-// kept, cancelled, or given to an increase that it suits.
-fn Night.all_endings(self) -> Map<List<Int>, Loss> {
+// The least loss for each way that the loaves can leave the orders' differences, within the limits.
+// Each loaf is kept, cancelled, or given to an increase that it suits.
+fn Night.all_endings(self, limits: Limits) -> Map<List<Int>, Loss> {
   var endings =
     Map.of_pairs([(List.filled_by(@plan.orders.size, order => @difference(order)), Loss {})])
+  var counted = Map<(Text, Text), Int>()
   for loaf in @loaves_of_cut_orders() {
+    // An order's loaves in one batch are all alike, so it's the first few that may be wasted.
+    lot = (@plan.orders[loaf.order].id, loaf.batch)
+    counted.increment(lot)
+    is_spared =
+      loaf.loss.started > 0 and limits.wasted.get(lot) is some(most) and counted[lot] > most
+
     var next = copy endings
     for left, loss in endings {
       if left[loaf.order] == 0 { continue }
       var released = copy left
       released[loaf.order] += 1
-      keep_least(edit next, released, loss.plus(loaf.loss))
+      if not is_spared { keep_least(edit next, released, loss.plus(loaf.loss)) }
       for taker in loaf.suits {
         var taken = copy released
         taken[taker] -= 1
@@ -245,6 +286,11 @@ fn Night.all_endings(self) -> Map<List<Int>, Loss> {
   }
 
   endings.retain((left, _) => left.all(difference => difference >= 0))
+  for id, least in limits.redirected {
+    order = @position(id)
+    endings.retain((left, _) => @difference(order) - left[order] >= least)
+  }
+
   endings
 }
 
@@ -253,7 +299,7 @@ fn keep_least(edit endings: Map<List<Int>, Loss>, left: List<Int>, loss: Loss) {
   endings[left] = loss
 }
 
-fn expect_the_best_pairing(night: Night, revision: Revision) {
+fn expect_the_best_pairing(night: Night, revision: Revision, limits: Limits) {
   short = revision.increases.sum(each => each.short)
   var unfilled = List.filled(night.plan.orders.size, 0)
   for each in revision.increases {
@@ -271,7 +317,7 @@ fn expect_the_best_pairing(night: Night, revision: Revision) {
 
   urgent = night.changed(1).filter(order => not night.can_rush(order))
   line = urgent + night.changed(1).filter(order => night.can_rush(order))
-  endings = night.all_endings()
+  endings = night.all_endings(limits)
   expect endings.get(unfilled) == loss and short == urgent.sum(order => unfilled[order])
   for left, other_loss in endings {
     expect short <= urgent.sum(order => left[order])
@@ -281,6 +327,15 @@ fn expect_the_best_pairing(night: Night, revision: Revision) {
     expect line.map(order => unfilled[order]) <= line.map(order => left[order])
   }
 }
+
+fn expect_within(limits: Limits, revision: Revision) {
+  reached = limits_of([revision])
+  for lot, most in limits.wasted { expect reached.wasted[lot] <= most }
+  for order, least in limits.redirected { expect reached.redirected[order] >= least }
+}
+
+// The fewest loaves that any pairing at all leaves to be rushed or short.
+fn Night.least_unfilled(self) -> Int? { @all_endings(Limits {}).map((left, _) => left.sum()).min() }
 
 fn expect_fair_cancellations(night: Night, revision: Revision) {
   for cut in revision.cancellations {
@@ -453,8 +508,16 @@ fn expect_rushes_billed(night: Night, revision: Revision) {
 test "a revision is fair, and as good as the best that the model can find" (seed: u64) {
   for variation in 0..10 {
     night = random_night(seed *% 10 +% u64(variation))
-    revision = revise(night.doughs, night.plan, night.changes)
-    expect_the_best_pairing(night, revision)
+    for customer in night.customers() {
+      alone = night.alone(customer)
+      expect_the_best_pairing(alone, alone.revised(), Limits {})
+    }
+
+    revision = night.revised()
+    limits = night.limits()
+    expect_within(limits, revision)
+    expect_the_best_pairing(night, revision, limits)
+    expect night.least_unfilled() == revision.increases.sum(each => each.rushed + each.short)
     expect_fair_cancellations(night, revision)
     expect_every_order_met(night, revision)
     expect_the_books_agree(night, revision)
@@ -462,12 +525,48 @@ test "a revision is fair, and as good as the best that the model can find" (seed
   }
 }
 
-test "the random nights often reach each fate" {
-  revisions = List.filled_by(200, seed => {
-    night = random_night(u64(seed))
-    revise(night.doughs, night.plan, night.changes)
-  })
+// In cents.
+fn rush_charge(revision: Revision, dough: Str, customer: Str) -> Int {
+  charges = revision.rushes.filter(rush => rush.dough == dough).flat_map(rush => rush.charges)
+  charges.filter(each => each.customer == customer).sum(each => each.charge.units)
+}
 
+test "nobody pays more or goes shorter than if their changes were the only ones" (seed: u64) {
+  for order_count in [6, 12, 24, 48] {
+    night = random_night(seed, order_count)
+    together = night.revised()
+    for customer in night.customers() {
+      alone = night.alone(customer).revised()
+      for cut in alone.cancellations {
+        expect together.cancellations.any(
+          each => each.order == cut.order and each.charge <= cut.charge
+        )
+      }
+
+      for increase in alone.increases {
+        expect together.increases.any(
+          each => each.order == increase.order and each.short <= increase.short
+        )
+      }
+
+      for dough in night.doughs {
+        name = dough.first_stage.name
+        expect rush_charge(together, name, customer) <= rush_charge(alone, name, customer)
+      }
+    }
+
+    expect_within(night.limits(), together)
+  }
+}
+
+test "the limits often rule out pairings of the random nights" {
+  nights = List.filled_by(200, seed => random_night(u64(seed)))
+  expect nights.count(night => night.all_endings(night.limits()) != night.all_endings(Limits {}))
+    >= 40
+}
+
+test "the random nights often reach each fate" {
+  revisions = List.filled_by(200, seed => random_night(u64(seed)).revised())
   expect revisions.count(each => each.loaves.redirected > 0) >= 40
   expect revisions.count(each => each.loaves.wasted > 0) >= 40
   expect revisions.count(each => each.loaves.never_started > 0) >= 20
