@@ -3,17 +3,6 @@
 ## Open questions
 SPEC.md is a short brief. These are the guesses that the owner is most likely to want changed.
 
-- **May a customer reuse their own dough?** The brief speaks of "other customers' increases". Here a
-  customer who cuts one order and raises another can take their own dough too, since they would
-  otherwise pay to bin it and pay again to rush more. But they have no first call on it: if someone
-  else cut earlier, or cut dearer dough, that fills their increase, and they pay for their own waste.
-  Matching each customer with themselves first would stop that, but could waste more in all.
-- **Can a planned batch grow?** Here it can't. An increase gets loaves that a cut released, or goes
-  into a rush batch.
-- **Is there always room for a rush batch?** The brief gives no mixer or oven capacity, so here a
-  rush batch can always start at once.
-- **Does bread go stale?** The brief gives no shelf life, so released loaves may go to any order in
-  the plan that they're ready in time for. A plan should cover one delivery day.
 - **Can released loaves replace ones that an unchanged order hasn't started?** The brief pairs cuts
   with increases, so here they can't. Bagged loaves may be binned, and charged for, while the same
   product is mixed for someone else.
@@ -32,8 +21,18 @@ SPEC.md is a short brief. These are the guesses that the owner is most likely to
 6. Rush charges add up to the fees of the extra batches, and sharing a batch never costs me more
    than rushing alone.
 7. A plan's time never runs backwards from one set of changes to the next.
+8. I never pay more for a cut or a rush, or go shorter, than if my changes were the only ones in the
+   set.
 
 ## Other rules
+- A customer may reuse their own dough: what one of their orders releases can go to another.
+- A planned batch never grows. An increase gets loaves that a cut released, or goes into a rush batch.
+- A rush batch can always start at once. Mixers and ovens have no limit.
+- There's no shelf life, since a plan covers one delivery day. Released loaves may go to any order
+  that they're ready in time for.
+- The next three rules apply within the two limits that README.md gives under "Other customers". So
+  dearer dough may be binned, and an increase that's too late to rush may go short, while a customer
+  keeps their own loaves.
 - When released loaves are scarce, increases that are too late to rush get them first, and then the
   others in order of arrival. The pairing doesn't try to save a rush batch by favoring anyone.
 - When takers are scarce, the dough that has cost most is saved first. Among equals, the earlier cut

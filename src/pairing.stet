@@ -2,7 +2,8 @@
 //
 // A cut releases a number of loaves from its lots, and it's open which lots they come from. Takers
 // are served in order. Each gets as many as it can without an earlier one getting fewer, though the
-// earlier one may be moved to other lots to make room.
+// earlier one may be moved to other lots to make room. A taker may also be promised some loaves,
+// which the earlier ones then have to leave possible.
 import ./units { Loaves }
 
 // A lot. `cut` is a position in the market's cuts.
@@ -10,7 +11,7 @@ pub data Offer { cut: Size, loaves: Loaves }
 
 // A taker can use the first `reach` offers on its shelf. Takers that want the same thing by
 // different times share a shelf, so the market needn't list every possible pair.
-pub data Taker { loaves: Loaves, shelf: Size, reach: Size }
+pub data Taker { loaves: Loaves, shelf: Size, reach: Size, promised: Loaves = 0 }
 
 // `cuts` says how many loaves each cut releases. A shelf lists positions in `offers`.
 pub data Market {
@@ -23,7 +24,51 @@ pub data Market {
 // For each offer, how many of its loaves go to each taker. No number in it is 0.
 pub type Shares = List<Map<Size, Loaves>>
 
+// It has to be possible to keep all of the promises at once.
+//
+// The promises only settle how many loaves each taker gets. Which ones it gets is then left to the
+// takers' order, so promises that would have been kept anyway change nothing.
 pub fn pair(market: Market) -> Shares {
+  claim keeps_promises(market, result)
+
+  var settled = copy market
+  for at, loaves in allowances(market) { settled.takers[at].loaves = loaves }
+  shares = serve_in_order(settled)
+  if not keeps_promises(market, shares) { panic("each taker gets what it was promised") }
+  shares
+}
+
+// How many loaves each taker gets.
+pub fn served(market: Market, shares: Shares) -> List<Loaves> {
+  var totals = List.filled(market.takers.size, Loaves(0))
+  for share in shares {
+    for taker, loaves in share { totals[taker] += loaves }
+  }
+
+  totals
+}
+
+fn keeps_promises(market: Market, shares: Shares) -> Bool {
+  for at, loaves in served(market, shares) {
+    if not (market.takers[at].promised <= loaves <= market.takers[at].loaves) { return false }
+  }
+
+  true
+}
+
+// How many loaves each taker gets if all the promises are served first. The list stops at the last
+// taker with a promise, since those after it can't break one.
+fn allowances(market: Market) -> List<Loaves> {
+  last = market.takers.find_last_where(taker => taker.promised > 0) else return []
+  takers = market.takers[..last + 1]
+  promises = takers.map(taker => Taker { ..taker, loaves: taker.promised })
+  rests = takers.map(taker => Taker { ..taker, loaves: taker.loaves - taker.promised })
+  split = Market { ..market, takers: promises + rests }
+  totals = served(split, serve_in_order(split))
+  List.filled_by(takers.size, at => Loaves(totals[at] + totals[takers.size + at]))
+}
+
+fn serve_in_order(market: Market) -> Shares {
   var flow = Flow.new(market), search = Search.new(market)
   for position, taker in market.takers {
     var wanted = taker.loaves

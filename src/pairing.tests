@@ -1,10 +1,6 @@
 import graph
 import random
 
-fn served(market: Market, shares: Shares) -> List<Int> {
-  List.filled_by(market.takers.size, taker => shares.sum(share => Int(share.get(taker) else 0)))
-}
-
 test "an earlier taker moves to another offer to make room" {
   market = Market {
     cuts: [5, 5],
@@ -92,5 +88,39 @@ test "each taker gets the most that the earlier ones leave possible" (seed: u64)
     }
 
     for at, loaves in market.cuts { expect released[at] <= loaves }
+  }
+}
+
+test "a promise is kept at the expense of the last earlier taker that can spare the loaves" {
+  taker = Taker { loaves: 4, shelf: 0, reach: 1 }
+  market = Market {
+    cuts: [10],
+    offers: [Offer { cut: 0, loaves: 10 }],
+    shelves: [[0]],
+    takers: [taker, taker, Taker { ..taker, promised: 1 }, Taker { ..taker, promised: 3 }],
+  }
+
+  expect served(market, pair(market)) == [4, 2, 1, 3]
+}
+
+test "the check rejects a taker that gets less than its promise, or more than it wants" {
+  market = Market {
+    cuts: [9],
+    offers: [Offer { cut: 0, loaves: 9 }],
+    shelves: [[0]],
+    takers: [Taker { loaves: 3, shelf: 0, reach: 1, promised: 2 }],
+  }
+
+  loaves = each(1, 2, 3, 4)
+  expect keeps_promises(market, [Map.of_pairs([(0, loaves)])]) == (loaves is 2 | 3)
+}
+
+test "promises that would have been kept anyway change nobody's share" (seed: u64) {
+  var rng = random.new(seed)
+  for variation in 0..20 {
+    var market = random_market(seed *% 20 +% u64(variation))
+    shares = pair(market)
+    for at, loaves in served(market, shares) { market.takers[at].promised = rng.below(loaves + 1) }
+    expect pair(market) == shares
   }
 }

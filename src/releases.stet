@@ -1,8 +1,8 @@
 // Decides which loaves each cut releases, and which increases take them.
 import ./accounts { Account, Redirection }
-import ./changes { Requests }
+import ./changes { Request, Requests }
 import ./pairing { Market, Offer, Taker }
-import ./plans { Lot, Plan, Schedule }
+import ./plans { Lot, Order, Plan, Schedule }
 import ./recipes { Recipes }
 
 // A lot of an order that has been cut. `cut` is a position in the requests' cuts.
@@ -67,36 +67,13 @@ pub fn release(
   claim are_of(result, recipes, plan, schedule, requests)
 
   var releases = open_accounts(recipes, plan, schedule, requests)
-  var market = Market {
-    cuts: requests.cuts.map(cut => cut.loaves),
-    offers: releases.map(each => Offer { cut: each.cut, loaves: each.lot.loaves }),
-    shelves: shelves_by_product(recipes, releases),
-  }
 
   // An increase that a rush batch would be too late for has no other hope, so it goes first.
   increases = requests.increases.sorted_by(increase => {
     schedule.bookings[increase.booking].can_start_at(recipes, requests.at)
   })
 
-  for increase in increases {
-    booking = schedule.bookings[increase.booking]
-    reach = market.shelves[booking.product].partition_point(offer => {
-      booking.can_start_at(recipes, releases[offer].lot.start)
-    })
-
-    market.takers.push(Taker { loaves: increase.loaves, shelf: booking.product, reach })
-  }
-
-  for offer in cancelling_order(releases) {
-    market.takers.push(Taker {
-      loaves: releases[offer].lot.loaves,
-      shelf: market.shelves.size,
-      reach: 1,
-    })
-
-    market.shelves.push([offer])
-  }
-
+  market = fair_market(recipes, schedule, requests, releases, increases)
   for offer, shares in pairing.pair(market) {
     invariant are_of(releases, recipes, plan, schedule, requests)
 
@@ -150,16 +127,96 @@ fn open_accounts(
   releases
 }
 
-// For each product, the positions of the lots that can still become it, the earliest batch first.
-fn shelves_by_product(recipes: Recipes, releases: [Release]) -> List<List<Size>> {
-  var shelves = List.filled(recipes.products.size, List<Size>())
+// The market in which nobody can do worse than if their changes were the only ones: no increase
+// gets fewer loaves, and no lot has more wasted. What customers get alone has no loaf in common, so
+// it can all be had at once, and holding to it never means that fewer loaves are redirected.
+fn fair_market(
+  recipes: Recipes,
+  schedule: Schedule,
+  requests: Requests,
+  releases: [Release],
+  increases: [Request],
+) -> Market {
+  cancelling = cancelling_order(releases)
+  apart = market_for(recipes, schedule, requests, releases, increases, cancelling, :own_loaves)
+  alone = pairing.served(apart, pairing.pair(apart))
+
+  var market = market_for(recipes, schedule, requests, releases, increases, cancelling, :anyones)
+  for taker in 0..increases.size { market.takers[taker].promised = alone[taker] }
+  for place, offer in cancelling {
+    // Loaves that haven't started aren't wasted, so any number of them may be cancelled.
+    if releases[offer].account.stage is none { continue }
+    taker = increases.size + place
+    market.takers[taker].loaves = alone[taker]
+  }
+
+  market
+}
+
+// Whose released loaves an increase may take.
+type Sharing = own_loaves | anyones
+
+// The label of the shelf on which this order offers a product, or looks for it.
+fn Sharing.label(self, order: Order, product: Str) -> (Text, Text) {
+  match self {
+    :own_loaves => (order.customer, product)
+    :anyones => ("", product)
+  }
+}
+
+// The takers are `increases`, and then one that cancels each of the lots in `cancelling`.
+fn market_for(
+  recipes: Recipes,
+  schedule: Schedule,
+  requests: Requests,
+  releases: [Release],
+  increases: [Request],
+  cancelling: [Size],
+  sharing: Sharing,
+) -> Market {
+  var market = Market {
+    cuts: requests.cuts.map(cut => cut.loaves),
+    offers: releases.map(each => Offer { cut: each.cut, loaves: each.lot.loaves }),
+  }
+
+  var shelf_by_label = Map<(Text, Text), Size>()
+  for increase in increases {
+    order = schedule.bookings[increase.booking].order
+    _ = shelf_by_label.get_or_insert(sharing.label(order, order.product), shelf_by_label.size)
+  }
+
+  // A shelf has the lots that can still become its product, the earliest batch first.
+  market.shelves = List.filled(shelf_by_label.size, List<Size>())
   for offer in positions(releases).sorted_by(at => releases[at].lot.start) {
-    for name in releases[offer].account.can_become {
-      shelves[recipes.find(name) else panic("an account lists products")].push(offer)
+    order = schedule.bookings[requests.cuts[releases[offer].cut].booking].order
+    for product in releases[offer].account.can_become {
+      if shelf_by_label.get(sharing.label(order, product)) is some(shelf) {
+        market.shelves[shelf].push(offer)
+      }
     }
   }
 
-  shelves
+  for increase in increases {
+    booking = schedule.bookings[increase.booking]
+    shelf = shelf_by_label[sharing.label(booking.order, booking.order.product)]
+    reach = market.shelves[shelf].partition_point(offer => {
+      booking.can_start_at(recipes, releases[offer].lot.start)
+    })
+
+    market.takers.push(Taker { loaves: increase.loaves, shelf, reach })
+  }
+
+  for offer in cancelling {
+    market.takers.push(Taker {
+      loaves: releases[offer].lot.loaves,
+      shelf: market.shelves.size,
+      reach: 1,
+    })
+
+    market.shelves.push([offer])
+  }
+
+  market
 }
 
 // The positions of the lots, those that are best left untaken first: the cheapest, and among equals
