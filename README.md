@@ -95,6 +95,6 @@ revision is returned without these checks holding.
 - Each customer's exact share of a rush fee, and who pays the odd cents.
 - Which input is refused and with what words, the ids of rush batches, the report and the command.
 
-20,000 changes over 10 doughs take about a second. The time grows with the square of the changes to
-one dough: 5,000 take half a second, and 50,000 take one or two minutes. That's with two batches to
-an order. With ten, 5,000 take about four seconds.
+20,000 changes over 10 doughs take under a second. With two batches to an order, 5,000 changes to
+one dough take about 0.1 seconds, and 50,000 about three. With ten, 5,000 take half a second, or
+three if the dough has hundreds of products.

@@ -102,6 +102,13 @@ fn Flow.new(market: Market) -> Flow {
   }
 }
 
+// Whether the offer's cut can release more of it, without releasing less of another. Once that's
+// false it stays so, since a path only passes through cuts that have nothing left.
+fn Flow.is_open(self, market: Market, offer: Size) -> Bool {
+  Offer { cut, loaves } = market.offers[offer]
+  @left[cut] > 0 and @released[offer] < loaves
+}
+
 // The most loaves that can be shifted along the path.
 fn Flow.capacity(self, market: Market, path: Path) -> Loaves {
   :cut(last) = path[path.size - 1] else panic("a path ends at a cut")
@@ -146,7 +153,8 @@ type Search {
   seen_takers: List<Bool>,
   seen_offers: List<Bool>,
   seen_cuts: List<Bool>,
-  seen_on_shelf: List<Size>,  // This many offers at the front of each shelf have been seen.
+  seen_on_shelf: List<Size>,    // This many offers at the front of each shelf have been seen.
+  closed_on_shelf: List<Size>,  // And this many are known not to be open.
   trail: List<Visit> = [],
 }
 
@@ -159,6 +167,7 @@ fn Search.new(market: Market) -> Search {
     seen_offers: List.filled(market.offers.size, false),
     seen_cuts: List.filled(market.cuts.size, false),
     seen_on_shelf: List.filled(market.shelves.size, Size(0)),
+    closed_on_shelf: List.filled(market.shelves.size, Size(0)),
   }
 }
 
@@ -166,20 +175,36 @@ fn Search.find_path(edit self, market: Market, flow: Flow, taker: Size) -> Path?
   @trail.clear()
   @visit(:taker(taker), none)
 
-  var at: Size = 0
+  var at: Size = 0, checked: Size = 0
   while at < @trail.size {
-    node = @trail[at].node
-    if node is :cut(cut) and flow.left[cut] > 0 {
+    // Every path ends with a taker and an open offer. Looking for one as soon as a taker is on the
+    // trail saves visiting the neighbors of all that's ahead of it.
+    for last in checked..@trail.size {
+      :taker(other) = @trail[last].node else continue
+      offer = @first_open_offer(market, flow, other) else continue
       @forget_trail(market)
-      return @path_to(at)
+      return @path_to(last) + [:offer(offer), :cut(market.offers[offer].cut)]
     }
 
+    checked = @trail.size
     @visit_neighbors(market, flow, at)
     at += 1
   }
 
   // Nothing on this trail leads to a loaf, so no later path can pass through it and change that.
   // It stays seen, which saves every later search from trying it again.
+  none
+}
+
+fn Search.first_open_offer(edit self, market: Market, flow: Flow, taker: Size) -> Size? {
+  Taker { shelf, reach, .. } = market.takers[taker]
+  edit closed = @closed_on_shelf[shelf]
+  while closed < reach {
+    offer = market.shelves[shelf][closed]
+    if flow.is_open(market, offer) { return offer }
+    closed += 1
+  }
+
   none
 }
 
