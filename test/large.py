@@ -1,15 +1,21 @@
 #!/usr/bin/env python3
-"""Runs the built program on a large night, in which every order changes, and audits its answer."""
+"""Runs the built program on a large night, in which every order changes, and audits its answer.
+
+Its arguments, if any, are the numbers of orders, of doughs and of batches to an order.
+"""
 import json
 import math
 import os
 import random
+import resource
 import subprocess
+import sys
 import tempfile
 from collections import Counter
 from datetime import datetime, timedelta, timezone
 
-ORDERS, DOUGHS, BATCHES_PER_DOUGH = 20_000, 10, 50
+ORDERS, DOUGHS, BATCHES_PER_ORDER = map(int, sys.argv[1:] or (20_000, 10, 2))
+BATCHES_PER_DOUGH = 50
 NOW, STAGE_MINUTES, BRANCHINGS = 400, 60, 3
 rng = random.Random(1)
 
@@ -36,7 +42,8 @@ lines = {batch: [] for batch in starts}
 orders, wanted = {}, {}
 for order in map(str, range(ORDERS)):
     dough = rng.randrange(DOUGHS)
-    lots = {f"{dough}/{n}": rng.randrange(1, 200) for n in rng.sample(range(BATCHES_PER_DOUGH), 2)}
+    lots = {f"{dough}/{n}": rng.randrange(1, 200)
+            for n in rng.sample(range(BATCHES_PER_DOUGH), BATCHES_PER_ORDER)}
     for batch, loaves in lots.items():
         lines[batch].append({"order": order, "loaves": loaves})
     ready = max(starts[batch] for batch in lots) + STAGE_MINUTES * (BRANCHINGS + 1)
@@ -51,22 +58,32 @@ for order in map(str, range(ORDERS)):
     wanted[order] = rng.randrange(int((2, 1.3, 3)[dough % 3] * sum(lots.values())))
 
 batches = [{"id": batch, "start": minute(starts[batch]), "lines": lines[batch]} for batch in starts]
-inputs = {
-    "doughs.json": doughs,
-    "plan.json": {"orders": list(orders.values()), "batches": batches},
-    "changes.json": {"at": minute(NOW),
-                     "orders": [{"order": order, "loaves": n} for order, n in wanted.items()]},
-}
-with tempfile.TemporaryDirectory() as work:
-    for name, contents in inputs.items():
-        with open(os.path.join(work, name), "w") as file:
-            json.dump(contents, file)
-    command = [os.environ["PROGRAM"], *inputs, "--print", "json"]
-    revision = json.loads(subprocess.check_output(command, cwd=work))
+
+
+def revise(totals):
+    inputs = {
+        "doughs.json": doughs,
+        "plan.json": {"orders": list(orders.values()), "batches": batches},
+        "changes.json": {"at": minute(NOW),
+                         "orders": [{"order": order, "loaves": n} for order, n in totals.items()]},
+    }
+    with tempfile.TemporaryDirectory() as work:
+        for name, contents in inputs.items():
+            with open(os.path.join(work, name), "w") as file:
+                json.dump(contents, file)
+        command = [os.environ["PROGRAM"], *inputs, "--print", "json"]
+        return json.loads(subprocess.check_output(command, cwd=work))
+
+
+revision = revise(wanted)
+
+# It has to take no more than a few seconds. This is processor time, so a busy machine adds little.
+seconds = resource.getrusage(resource.RUSAGE_CHILDREN).ru_utime
+assert seconds < 8, seconds
 
 tally = revision["loaves"]
 fates = [tally[fate] for fate in ("delivered", "redirected", "wasted", "never_started")]
-assert all(fates) and sum(fates) == sum(order["loaves"] for order in orders.values()), tally
+assert sum(fates) == sum(order["loaves"] for order in orders.values()), tally
 
 wasted = set()  # What the wasted dough could have become, as a prefix, and when it would be ready.
 for cut in revision["cancellations"]:
@@ -98,10 +115,23 @@ for increase in revision["increases"]:
 
 # Rush charges add up to their own dough's fees, and nobody pays more than they would alone.
 assert [rush["dough"] for rush in revision["rushes"]] == [name for name in rushed if +rushed[name]]
-assert wasted and len(revision["rushes"]) > 1
 for rush in revision["rushes"]:
     terms, needs = doughs[int(rush["dough"])]["rush"], +rushed[rush["dough"]]
     cents = {each["customer"]: round(each["charge"] * 100) for each in rush["charges"]}
     assert len(rush["charges"]) == len(needs) and cents.keys() == needs.keys(), rush
     assert sum(cents.values()) == rush_cents(terms, sum(needs.values())), rush
     assert all(cents[customer] <= rush_cents(terms, needs[customer]) for customer in needs), rush
+
+# No cut wastes more of a batch, and no increase gets less, than if its customer had been alone.
+accounts = {cut["order"]: cut["accounts"] for cut in revision["cancellations"]}
+redirected = {increase["order"]: increase["redirected"] for increase in revision["increases"]}
+for customer in (f"shop {number}" for number in range(5)):
+    alone = revise({order: n for order, n in wanted.items() if orders[order]["customer"] == customer})
+    assert all(redirected[each["order"]] >= each["redirected"] for each in alone["increases"]), customer
+    for cut in alone["cancellations"]:
+        for shared, own in zip(accounts[cut["order"]], cut["accounts"], strict=True):
+            assert shared["loaves"]["wasted"] <= own["loaves"]["wasted"], cut
+
+# Doughs with different demand leave none of those audits with nothing to look at.
+if DOUGHS > 1:
+    assert all(fates) and wasted and len(revision["rushes"]) > 1, tally
