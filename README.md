@@ -39,9 +39,9 @@ a whole program that calls it.
   batch started now would be in time, and is otherwise reported as short.
 - **A cut** is charged what was spent on the loaves that are wasted. Loaves that are redirected or
   never started are free.
-- **Other customers** never leave you worse off than if your changes were the only ones in the set.
-  None of your cuts wastes more loaves from any batch than it would then, and none of your increases
-  gets fewer redirected loaves, though they needn't be your own.
+- **Other customers** never make you pay more, or go shorter, than if your changes were the only
+  ones in the set. None of your cuts wastes more loaves from any batch than it would then, and none
+  of your increases gets fewer redirected loaves, though they needn't be your own.
 - **Rush batches** of one dough are shared. Their fees are split in proportion to the batches that
   each customer would have needed alone.
 
@@ -82,11 +82,12 @@ revision is returned without these checks holding.
 - Dough is redirected only to a product on its list, and no account gives away more than it has.
 - No dough is thrown away while an increase that it suits is rushed or left short.
 - The revised batches make exactly the revised orders, in time.
-- The pairing keeps to the limits that it's given, on each increase and on the waste of each lot.
+
+The pairing also checks, on every call, that it has kept to the limits that it was given.
 
 **Only tested,** mostly against a model that tries every fate for every loaf of small random plans
-- Those limits are what each customer would get alone, so nobody pays more for a cut or a rush, or
-  goes shorter, than they would then.
+- The pairing's limits are what each customer would get alone, and nobody pays more for a cut or a
+  rush, or goes shorter, than they would then.
 - No other pairing redirects more, and none within the limits leaves fewer loaves short or wastes
   less money. A cut never costs more than it would if nobody took any of its loaves.
 - Who is served first, which loaves are cancelled in a tie, and the order of the results.

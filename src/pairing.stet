@@ -24,7 +24,7 @@ pub data Market {
 // For each offer, how many of its loaves go to each taker. No number in it is 0.
 pub type Shares = List<Map<Size, Loaves>>
 
-// It has to be possible to keep all of the promises at once.
+// Shares the loaves out. It has to be possible to keep all of the promises at once.
 //
 // The promises only settle how many loaves each taker gets. Which ones it gets is then left to the
 // takers' order, so promises that would have been kept anyway change nothing.
