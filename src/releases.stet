@@ -2,8 +2,9 @@
 import ./accounts { Account, Redirection }
 import ./changes { Request, Requests }
 import ./pairing { Market, Offer, Taker }
-import ./plans { Lot, Order, Plan, Schedule }
+import ./plans { Lot, Plan, Schedule }
 import ./recipes { Recipes }
+import ./units { Cost, Loaves }
 
 // A lot of an order that has been cut. `cut` is a position in the requests' cuts.
 pub data Release { cut: Size, lot: Lot, account: Account }
@@ -73,7 +74,7 @@ pub fn release(
     schedule.bookings[increase.booking].can_start_at(recipes, requests.at)
   })
 
-  market = fair_market(recipes, schedule, requests, releases, increases)
+  market = fair_market(recipes, schedule, Supply.new(schedule, requests, releases), increases)
   for offer, shares in pairing.pair(market) {
     invariant are_of(releases, recipes, plan, schedule, requests)
 
@@ -127,25 +128,56 @@ fn open_accounts(
   releases
 }
 
+// All that's on offer. `cuts` says how many loaves each cut releases, in order of arrival.
+data Supply { cuts: List<Loaves>, lots: List<Source> }
+
+// What the pairing needs to know of a lot. `cut` is a position in the supply's cuts.
+data Source {
+  cut: Size,
+  customer: Str,
+  start: Moment,
+  is_started: Bool,
+  spent_per_loaf: Cost,
+  can_become: [Text],
+  loaves: Loaves,
+}
+
+fn Supply.new(schedule: Schedule, requests: Requests, releases: [Release]) -> Supply {
+  var supply = Supply { cuts: [], lots: [] }
+  for release in releases {
+    supply.lots.push(Source {
+      cut: release.cut,
+      customer: schedule.bookings[requests.cuts[release.cut].booking].order.customer,
+      start: release.lot.start,
+      is_started: release.account.stage is not none,
+      spent_per_loaf: release.account.spent_per_loaf,
+      can_become: release.account.can_become,
+      loaves: release.lot.loaves,
+    })
+  }
+
+  for cut in requests.cuts { supply.cuts.push(cut.loaves) }
+  supply
+}
+
 // The market in which nobody can do worse than if their changes were the only ones: no increase
 // gets fewer loaves, and no lot has more wasted. What customers get alone has no loaf in common, so
 // it can all be had at once, and holding to it never means that fewer loaves are redirected.
 fn fair_market(
   recipes: Recipes,
   schedule: Schedule,
-  requests: Requests,
-  releases: [Release],
+  supply: Supply,
   increases: [Request],
 ) -> Market {
-  cancelling = cancelling_order(releases)
-  apart = market_for(recipes, schedule, requests, releases, increases, cancelling, :own_loaves)
+  cancelling = cancelling_order(supply.lots)
+  apart = market_for(recipes, schedule, supply, increases, cancelling, :own_loaves)
   alone = pairing.served(apart, pairing.pair(apart))
 
-  var market = market_for(recipes, schedule, requests, releases, increases, cancelling, :anyones)
+  var market = market_for(recipes, schedule, supply, increases, cancelling, :anyones)
   for taker in 0..increases.size { market.takers[taker].promised = alone[taker] }
   for place, offer in cancelling {
     // Loaves that haven't started aren't wasted, so any number of them may be cancelled.
-    if releases[offer].account.stage is none { continue }
+    if not supply.lots[offer].is_started { continue }
     taker = increases.size + place
     market.takers[taker].loaves = alone[taker]
   }
@@ -156,10 +188,10 @@ fn fair_market(
 // Whose released loaves an increase may take.
 type Sharing = own_loaves | anyones
 
-// The label of the shelf on which this order offers a product, or looks for it.
-fn Sharing.label(self, order: Order, product: Str) -> (Text, Text) {
+// The label of the shelf on which this customer offers a product, or looks for it.
+fn Sharing.label(self, customer: Str, product: Str) -> (Text, Text) {
   match self {
-    :own_loaves => (order.customer, product)
+    :own_loaves => (customer, product)
     :anyones => ("", product)
   }
 }
@@ -168,29 +200,31 @@ fn Sharing.label(self, order: Order, product: Str) -> (Text, Text) {
 fn market_for(
   recipes: Recipes,
   schedule: Schedule,
-  requests: Requests,
-  releases: [Release],
+  supply: Supply,
   increases: [Request],
   cancelling: [Size],
   sharing: Sharing,
 ) -> Market {
+  lots = supply.lots
   var market = Market {
-    cuts: requests.cuts.map(cut => cut.loaves),
-    offers: releases.map(each => Offer { cut: each.cut, loaves: each.lot.loaves }),
+    cuts: supply.cuts,
+    offers: lots.map(lot => Offer { cut: lot.cut, loaves: lot.loaves }),
   }
 
   var shelf_by_label = Map<(Text, Text), Size>()
   for increase in increases {
     order = schedule.bookings[increase.booking].order
-    _ = shelf_by_label.get_or_insert(sharing.label(order, order.product), shelf_by_label.size)
+    _ = shelf_by_label.get_or_insert(
+      sharing.label(order.customer, order.product),
+      shelf_by_label.size,
+    )
   }
 
   // A shelf has the lots that can still become its product, the earliest batch first.
   market.shelves = List.filled(shelf_by_label.size, List<Size>())
-  for offer in positions(releases).sorted_by(at => releases[at].lot.start) {
-    order = schedule.bookings[requests.cuts[releases[offer].cut].booking].order
-    for product in releases[offer].account.can_become {
-      if shelf_by_label.get(sharing.label(order, product)) is some(shelf) {
+  for offer in positions(lots).sorted_by(at => lots[at].start) {
+    for product in lots[offer].can_become {
+      if shelf_by_label.get(sharing.label(lots[offer].customer, product)) is some(shelf) {
         market.shelves[shelf].push(offer)
       }
     }
@@ -198,21 +232,16 @@ fn market_for(
 
   for increase in increases {
     booking = schedule.bookings[increase.booking]
-    shelf = shelf_by_label[sharing.label(booking.order, booking.order.product)]
+    shelf = shelf_by_label[sharing.label(booking.order.customer, booking.order.product)]
     reach = market.shelves[shelf].partition_point(offer => {
-      booking.can_start_at(recipes, releases[offer].lot.start)
+      booking.can_start_at(recipes, lots[offer].start)
     })
 
     market.takers.push(Taker { loaves: increase.loaves, shelf, reach })
   }
 
   for offer in cancelling {
-    market.takers.push(Taker {
-      loaves: releases[offer].lot.loaves,
-      shelf: market.shelves.size,
-      reach: 1,
-    })
-
+    market.takers.push(Taker { loaves: lots[offer].loaves, shelf: market.shelves.size, reach: 1 })
     market.shelves.push([offer])
   }
 
@@ -222,11 +251,11 @@ fn market_for(
 // The positions of the lots, those that are best left untaken first: the cheapest, and among equals
 // the unstarted, then the later cut's, so that it pays to give notice early, then the later
 // batch's.
-fn cancelling_order(releases: [Release]) -> List<Size> {
-  positions(releases).sorted_by(at => {
-    Release { cut, lot, account } = releases[at]
-    (account.spent_per_loaf.units, account.stage is not none, -cut, -lot.start.micros())
+fn cancelling_order(lots: [Source]) -> List<Size> {
+  positions(lots).sorted_by(at => {
+    lot = lots[at]
+    (lot.spent_per_loaf.units, lot.is_started, -lot.cut, -lot.start.micros())
   })
 }
 
-fn positions(releases: [Release]) -> List<Size> { List.filled_by(releases.size, at => Size(at)) }
+fn positions(lots: [Source]) -> List<Size> { List.filled_by(lots.size, at => Size(at)) }
