@@ -8,6 +8,7 @@ import ./src/problems
 import ./src/recipes
 import ./src/revisions
 import ./src/rush
+import ./src/spares
 import ./src/units
 
 // Returns the charges for these changes, and the orders and batches that result. The claims on
@@ -24,6 +25,8 @@ pub type Plan = plans.Plan
 pub type Order = plans.Order
 pub type Batch = plans.Batch
 pub type Line = plans.Line
+pub type Spares = spares.Spares
+pub type Spare = spares.Spare
 pub type Changes = changes.Changes
 pub type Change = changes.Change
 

@@ -2,11 +2,17 @@
 import json { Json }
 import ./problems { Problem }
 import ./recipes { Recipes }
+import ./spares { Spares }
 import ./units { Loaves }
 
-// `revised_at` is the time of the last changes, if there have been any.
-pub data Plan { orders: List<Order>, batches: List<Batch>, revised_at: Moment? = none }
-pub Plan is Json
+pub data Plan {
+  orders: List<Order>,
+  batches: List<Batch>,
+  spares: List<Spares> = [],   // There's an entry for each cut with loaves on offer, oldest first.
+  revised_at: Moment? = none,  // This is the time of the last changes, if there have been any.
+}
+
+pub Plan is Json { omits_defaults = true }
 
 internal spec fn Plan.total_loaves(self) -> Int {
   @batches.sum(batch => batch.lines.sum(line => line.loaves))
@@ -68,10 +74,14 @@ pub spec fn Lot.is_in(self, plan: Plan, order: Str) -> Bool {
 // An order and where its loaves come from. `product` is a position in the recipes' products.
 pub data Booking { order: Order, product: Size, lots: List<Lot> = [] }
 
+// A checked batch. `position` is in the plan's batches, and `dough` is none if it has no lines.
+pub data Mix { position: Size, start: Moment, dough: Size? }
+
 // A checked plan: its batches make exactly what was ordered, in time.
 pub type Schedule {
   pub readonly bookings: List<Booking>,
   pub readonly total_loaves: Loaves,
+  pub readonly mixes: Map<Text, Mix>,
   by_id: Map<Text, Size>,
 }
   claim every booking in @bookings { booking.lots.sum(lot => lot.loaves) == booking.order.loaves }
@@ -92,6 +102,10 @@ pub spec fn Schedule.is_of(self, recipes: Recipes, plan: Plan) -> Bool {
     and every at, booking in @bookings { booking.is_of(plan.orders[at], recipes, plan) }
 }
 
+pub spec fn Schedule.has_starts_of(self, plan: Plan) -> Bool {
+  every batch in plan.batches { @mixes.get(batch.id)?.start == batch.start }
+}
+
 // Whether loaves from a batch that starts at this time are ready when the order is due. That goes
 // for redirected dough too, since it has been through the same stages as the order's own would.
 pub fn Booking.can_start_at(self, recipes: Recipes, start: Moment) -> Bool {
@@ -102,6 +116,7 @@ pub fn Schedule.new(recipes: Recipes, plan: Plan) -> Schedule {
   claim if succeeds { result.total_loaves == plan.total_loaves() }
   claim if succeeds { result.is_of(recipes, plan) }
   claim if succeeds { plan.is_met(recipes) and have_own_ids(plan.batches) }
+  claim if succeeds { result.has_starts_of(plan) }
 
   var bookings = List<Booking>(), by_id = Map<Text, Size>()
   for done, order in plan.orders {
@@ -119,10 +134,10 @@ pub fn Schedule.new(recipes: Recipes, plan: Plan) -> Schedule {
     bookings.push(Booking { order, product })
   }
 
-  var batch_ids = Set<Text>(), total_loaves: Loaves = 0
+  var mixes = Map<Text, Mix>(), total_loaves: Loaves = 0
   for position, batch in plan.batches {
     invariant have_own_ids(plan.batches[..position])
-    invariant every each in plan.batches[..position] { batch_ids.has(each.id) }
+    invariant every each in plan.batches[..position] { mixes.get(each.id)?.start == each.start }
     invariant bookings.size == plan.orders.size
     invariant every at, booking in bookings { booking.is_of(plan.orders[at], recipes, plan) }
     invariant total_loaves == bookings.sum(booking => booking.lots.sum(lot => lot.loaves))
@@ -137,8 +152,7 @@ pub fn Schedule.new(recipes: Recipes, plan: Plan) -> Schedule {
       every line in each.lines { plan.is_in_time(line, each.start, recipes) }
     }
 
-    if batch_ids.has(batch.id) { fail Problem.repeated_batch(batch.id) }
-    batch_ids.add(batch.id)
+    if mixes.has(batch.id) { fail Problem.repeated_batch(batch.id) }
 
     var dough: Size? = none
     spec before = bookings
@@ -177,6 +191,8 @@ pub fn Schedule.new(recipes: Recipes, plan: Plan) -> Schedule {
         loaves: line.loaves,
       })
     }
+
+    mixes[batch.id] = Mix { position, start: batch.start, dough }
   }
 
   for booking in bookings {
@@ -186,7 +202,7 @@ pub fn Schedule.new(recipes: Recipes, plan: Plan) -> Schedule {
     }
   }
 
-  Schedule { bookings, total_loaves, by_id }
+  Schedule { bookings, total_loaves, mixes, by_id }
 }
 
 // The position in `bookings` of the order with this id.

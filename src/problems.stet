@@ -7,9 +7,11 @@ pub type Problem =
   | repeated_batch(Text)
   | unknown_product(order: Text, product: Text)
   | unknown_order(Text)
+  | unknown_batch(Text)
   | mixed_doughs(batch: Text)
   | planned_late(batch: Text, order: Text)
   | not_as_ordered(order: Text, ordered: Int, planned: Int)
+  | unfit_spares(order: Text, batch: Text)
   | past_due(order: Text)
   | backdated(at: Moment, revised_at: Moment)
   | too_many_loaves
@@ -25,10 +27,13 @@ pub Problem is Shown {
       :unknown_product(order, product) =>
         "order \"{order}\" is for \"{product}\", which isn't a product"
       :unknown_order(id) => "there's no order \"{id}\""
+      :unknown_batch(id) => "there's no batch \"{id}\""
       :mixed_doughs(batch) => "batch \"{batch}\" has products of more than one dough"
       :planned_late(batch, order) => "batch \"{batch}\" starts too late for order \"{order}\""
       :not_as_ordered(order, ordered, planned) =>
         "order \"{order}\" is for {ordered}, but its batches make {planned}"
+      :unfit_spares(order, batch) =>
+        "the spares of order \"{order}\" don't fit the dough of batch \"{batch}\""
       :past_due(order) => "order \"{order}\" was due before the changes, so it can't be changed"
       :backdated(at, revised_at) =>
         "the changes are dated {at}, before the plan was revised at {revised_at}"

@@ -9,6 +9,7 @@ import ./problems { Problem }
 import ./recipes { Dough, Recipes, have_own_names }
 import ./releases { Release }
 import ./rush { Need, Rush }
+import ./spares { Spares }
 import ./units { Loaves }
 
 // How the `extra` loaves that an order asked for are found.
@@ -77,6 +78,7 @@ pub fn revise(doughs: [Dough], plan: Plan, changes: Changes) -> Revision {
 
   recipes = Recipes.new(doughs)
   schedule = Schedule.new(recipes, plan)
+  earlier = spares.carry(recipes, plan, schedule, changes.at)
   requests = Requests.new(schedule, changes)
   released = releases.release(recipes, plan, schedule, requests)
   cancellations = price_cuts(schedule, requests, released)
@@ -89,9 +91,11 @@ pub fn revise(doughs: [Dough], plan: Plan, changes: Changes) -> Revision {
   rushes = rushed.map(group => group.price(recipes))
 
   loaves = overall_tally(schedule, cancellations)
+  on_offer = earlier.map(cut => cut.rest()).filter(rest => not rest.lots.is_empty())
   revised = Plan {
     orders: revised_orders(schedule, requests, increases),
-    batches: revised_batches(plan, released) + rush_batches(plan, changes.at, rushed),
+    batches: revised_batches(plan, released, on_offer) + rush_batches(plan, changes.at, rushed),
+    spares: on_offer,
     revised_at: changes.at,
   }
 
@@ -357,8 +361,8 @@ fn revised_orders(schedule: Schedule, requests: Requests, increases: [Increase])
   orders
 }
 
-// The planned batches that still have something to make, with one line for each order.
-fn revised_batches(plan: Plan, released: [Release]) -> List<Batch> {
+// The planned batches that still have something to make or to hold, with one line for each order.
+fn revised_batches(plan: Plan, released: [Release], on_offer: [Spares]) -> List<Batch> {
   var batches = copy plan.batches
   for release in released {
     edit lines = batches[release.lot.batch].lines
@@ -369,7 +373,8 @@ fn revised_batches(plan: Plan, released: [Release]) -> List<Batch> {
   }
 
   for edit batch in batches { batch.lines = merged(batch.lines) }
-  batches.retain(batch => not batch.lines.is_empty())
+  holding = Set.of(on_offer.flat_map(cut => cut.lots.map(spare => spare.batch)))
+  batches.retain(batch => not batch.lines.is_empty() or holding.has(batch.id))
   batches
 }
 

@@ -1,5 +1,6 @@
 import ./recipes { RushTerms }
 import ./samples { batch, changes, minute, order, sample_doughs, stage }
+import ./spares { Spare }
 
 fn night() -> Plan {
   Plan {
@@ -170,6 +171,26 @@ test "a revised plan takes changes from its own moment on, to the microsecond" {
     at: minute(100) - 1us,
     orders: [],
   }) fails Problem.backdated(minute(100) - 1us, minute(100))
+}
+
+test "a batch with no lines stays in the plan just while it has spares" {
+  spare = Spare {
+    batch: "W1",
+    spent_per_loaf: 0,
+    can_become: ["thin"],
+    until: minute(50),
+    loaves: 5,
+  }
+
+  plan = Plan {
+    orders: [order("ann", "thin", 0)],
+    batches: [batch("W1", 50, [])],
+    spares: [Spares { order: "ann", lots: [spare] }],
+  }
+
+  expect revised(plan, 49, []).plan == Plan { ..plan, revised_at: minute(49) }
+  expect revised(plan, 50, []).plan
+    == Plan { orders: plan.orders, batches: [], revised_at: minute(50) }
 }
 
 test "a rush batch gets the first id that's free" {

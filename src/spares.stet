@@ -1,0 +1,117 @@
+// Loaves that a cut released and nobody took. They stay in the plan, on offer, until they lapse.
+import ./plans { Order, Plan, Schedule }
+import ./problems { Problem }
+import ./recipes { Product, Recipes }
+import ./units { Amount, Charge, Cost, ExactAmount, Loaves }
+
+// What one cut has on offer. Its loaves that have lapsed stay charged, and its charge is only
+// rounded once, so `spent_on_lapsed` is needed to work that out again.
+pub data Spares { order: Text, lots: List<Spare>, spent_on_lapsed: Cost = 0 }
+
+// Loaves of one batch, held at the stage that they had when they were cut.
+pub data Spare {
+  batch: Text,
+  stage: Text? = none,  // This is none if the batch hadn't started.
+  spent_per_loaf: Cost,
+  can_become: List<Text>,
+  until: Moment? = none,  // They lapse at this moment, or never if they're at their last stage.
+  loaves: Loaves,
+}
+
+// What was spent on the cut's loaves that nobody has taken, in hundredths of a cent.
+pub spec fn Spares.spent(self) -> Int {
+  @spent_on_lapsed.units + @lots.sum(lot => lot.loaves * lot.spent_per_loaf.units)
+}
+
+// What the cut costs its customer, after any credits so far.
+fn Spares.charge(self) -> Charge {
+  claim if succeeds { result.units == @spent() / 100 }
+
+  var total = @spent_on_lapsed.units
+  for lot in @lots {
+    spent = lot.spent_per_loaf.units.checked_mul(lot.loaves) else fail Problem.too_much_money
+    total = total.checked_add(spent) else fail Problem.too_much_money
+  }
+
+  Amount.units(total / 100)
+}
+
+// When dough for this product would move on from the stage that it's at.
+fn lapse_time(product: Product, start: Moment, at: Moment) -> Moment? {
+  start + (try product.route.first_where(step => step.begins > at - start)).begins
+}
+
+// Whether the tree of this dough has such a stage, with these choices, that lasts until then. The
+// cost isn't compared, since it's the one that the cut was charged at.
+fn Spare.fits(self, recipes: Recipes, dough: Size, start: Moment) -> Bool {
+  choices = @can_become.filter_map(name => recipes.find(name))
+  if choices.is_empty() or choices.size < @can_become.size { return false }
+
+  product = recipes.products[choices[0]]
+  last_moment = if @until is some(until) { until - 1us } else { start + product.lead_time() }
+  product.dough == dough
+    and product.stage_after(last_moment - start)?.name == @stage
+    and lapse_time(product, start, last_moment) == @until
+    and choices.all(other => product.can_become(recipes.products[other], last_moment - start))
+    and (@stage is not none or @spent_per_loaf == 0)
+}
+
+// What becomes of one lot of the plan's spares.
+pub type Holding {
+  pub readonly spare: Spare,
+  pub readonly has_lapsed: Bool,
+  pub readonly untaken: Loaves,
+}
+
+fn Holding.new(spare: Spare, at: Moment) -> Holding {
+  Holding { spare, has_lapsed: spare.until is some(until) and until <= at, untaken: spare.loaves }
+}
+
+pub fn Holding.on_offer(self) -> Loaves {
+  if @has_lapsed { 0 } else { @untaken }
+}
+
+// A cut from an earlier set of changes. `charge` is what it stood at before this set.
+pub data EarlierCut { order: Order, charge: Charge, spent_on_lapsed: Cost, holdings: List<Holding> }
+
+// Checks the plan's spares, and finds which have lapsed by the time of the changes.
+pub fn carry(recipes: Recipes, plan: Plan, schedule: Schedule, at: Moment) -> List<EarlierCut> {
+  var cuts = List<EarlierCut>(), doughs = Map<Text, Size>()
+  for spares in plan.spares {
+    position = schedule.find(spares.order) else fail Problem.unknown_order(spares.order)
+    booking = schedule.bookings[position]
+    dough = recipes.products[booking.product].dough
+    for spare in spares.lots {
+      mix = schedule.mixes.get(spare.batch) else fail Problem.unknown_batch(spare.batch)
+
+      // A batch with no lines is of the same dough as its first spares.
+      if doughs.get_or_insert(spare.batch, mix.dough else dough) != dough
+          or not spare.fits(recipes, dough, mix.start) {
+        fail Problem.unfit_spares(spares.order, spare.batch)
+      }
+    }
+
+    cuts.push(EarlierCut {
+      order: booking.order,
+      charge: spares.charge(),
+      spent_on_lapsed: spares.spent_on_lapsed,
+      holdings: spares.lots.map(spare => Holding.new(spare, at)),
+    })
+  }
+
+  cuts
+}
+
+// What the cut still has on offer.
+pub fn EarlierCut.rest(self) -> Spares {
+  var lots = List<Spare>(), spent_on_lapsed = @spent_on_lapsed.units
+  for holding in @holdings {
+    if holding.has_lapsed {
+      spent_on_lapsed += holding.untaken * holding.spare.spent_per_loaf.units
+    } else if holding.untaken > 0 {
+      lots.push(Spare { ..holding.spare, loaves: holding.untaken })
+    }
+  }
+
+  Spares { order: @order.id, lots, spent_on_lapsed: ExactAmount.units(spent_on_lapsed) }
+}

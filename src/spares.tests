@@ -1,0 +1,88 @@
+import ./plans { Batch }
+import ./samples { batch, minute, order, sample_recipes }
+
+// Ten of Ann's loaves, in a batch that starts at minute 0.
+fn tins() -> Spare {
+  Spare {
+    batch: "B1",
+    stage: "tin",
+    spent_per_loaf: 0.25,
+    can_become: ["thin", "thick"],
+    until: minute(120),
+    loaves: 10,
+  }
+}
+
+fn bagged() -> Spare {
+  Spare { ..tins(), stage: "thin", can_become: ["thin"], until: none }
+}
+
+fn unstarted(product: Str) -> Spare {
+  Spare { batch: "B1", spent_per_loaf: 0, can_become: [product], until: minute(0), loaves: 10 }
+}
+
+fn of(order: Str, lots: [Spare]) -> Spares { Spares { order, lots } }
+
+// Di's order is for rye, and is made by these lines of the batch.
+fn carried(spares: [Spares], at: Moment = minute(100), rye: Int = 0) -> List<Spares> {
+  plan = Plan {
+    orders: [order("ann", "thin", 0), order("di", "rye loaf", rye)],
+    batches: [batch("B1", 0, if rye > 0 { [("di", rye)] } else { [] })],
+    spares,
+  }
+
+  recipes = sample_recipes()
+  carry(recipes, plan, Schedule.new(recipes, plan), at).map(cut => cut.rest())
+}
+
+test "spares lapse at the moment that their next stage would begin, and stay charged" {
+  spares = [Spares { order: "ann", lots: [tins(), bagged()], spent_on_lapsed: 0.0001 }]
+  expect carried(spares, minute(120) - 1us) == spares
+  expect carried(spares, minute(each(120, 999_999)))
+    == [Spares { order: "ann", lots: [bagged()], spent_on_lapsed: 2.5001 }]
+}
+
+test "spares that haven't started lapse when their batch does" {
+  spares = [of("ann", [unstarted("bloomer")])]
+  expect carried(spares, minute(0) - 1us) == spares
+  expect carried(spares, minute(0)) == [of("ann", [])]
+}
+
+test "spares name an order and a batch of the plan" {
+  expect carried([of("bo", [tins()])]) fails Problem.unknown_order("bo")
+  expect carried([of("ann", [Spare { ..tins(), batch: "B2" }])]) fails Problem.unknown_batch("B2")
+}
+
+test "spares are of the same dough as their order, their batch and its other spares" {
+  expect carried([of("di", [tins()])]) fails Problem.unfit_spares("di", "B1")
+  expect carried([of("ann", [tins()])], rye: 1) fails Problem.unfit_spares("ann", "B1")
+
+  rye = of("di", [unstarted("rye loaf")])
+  expect carried([rye], minute(-1), rye: each(0, 1)) == [rye]
+  expect carried([of("ann", [tins()]), rye]) fails Problem.unfit_spares("di", "B1")
+}
+
+test "spares that disagree with the tree are refused, even if they've lapsed" {
+  spare = each(
+    Spare { ..tins(), can_become: [] },
+    Spare { ..tins(), can_become: ["thin", "bloomer"] },
+    Spare { ..tins(), can_become: ["thin", "rye loaf"] },
+    Spare { ..tins(), can_become: ["thin", "tin"] },
+    Spare { ..tins(), stage: "baked" },
+    Spare { ..tins(), stage: none },
+    Spare { ..tins(), until: minute(119) },
+    Spare { ..tins(), until: minute(150) },
+    Spare { ..tins(), until: none },
+    Spare { ..bagged(), can_become: ["thin", "thick"] },
+    Spare { ..bagged(), until: minute(160) },
+    Spare { ..unstarted("thin"), spent_per_loaf: 0.20 },
+  )
+  at = minute(each(100, 999))
+  expect carried([of("ann", [spare])], at) fails Problem.unfit_spares("ann", "B1")
+}
+
+test "spares whose cost can't be added up are refused" {
+  many = Spare { ..tins(), loaves: Int.max_value() / 2500 }
+  lots = [many, each(tins(), Spare { ..many, spent_per_loaf: 1 })]
+  expect carried([of("ann", lots)]) fails Problem.too_much_money
+}
