@@ -36,6 +36,7 @@ pub type Cancellation = accounts.Cancellation
 pub type Account = accounts.Account
 pub type Redirection = accounts.Redirection
 pub type Tally = accounts.Tally
+pub type SpareTally = spares.SpareTally
 pub type Increase = revisions.Increase
 pub type Rush = rush.Rush
 pub type RushCharge = rush.RushCharge

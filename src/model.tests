@@ -445,6 +445,7 @@ fn expect_the_books_agree(night: Night, revision: Revision) {
   made.retain((_, loaves) => loaves > 0)
   for batch in revision.plan.batches {
     expect not batch.lines.is_empty()
+      or revision.plan.spares.any(cut => cut.lots.any(spare => spare.batch == batch.id))
     is_rush = batch.id.starts_with("rush-")
     expect batch.start == if is_rush { night.changes.at } else { night.start_of(batch.id) }
     for line in batch.lines {

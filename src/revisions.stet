@@ -9,7 +9,7 @@ import ./problems { Problem }
 import ./recipes { Dough, Recipes, have_own_names }
 import ./releases { Release }
 import ./rush { Need, Rush }
-import ./spares { Spares }
+import ./spares { EarlierCut, SpareTally, Spares }
 import ./units { Loaves }
 
 // How the `extra` loaves that an order asked for are found.
@@ -27,8 +27,9 @@ pub data Revision {
   cancellations: List<Cancellation>,  // These and the increases are in order of arrival.
   increases: List<Increase>,
   rushes: List<Rush>,  // There's one for each dough that needs extra batches.
-  loaves: Tally,       // This covers the whole of the old plan. Rushed loaves weren't in it.
-  plan: Plan,          // The revised orders and batches. Price any later changes against this.
+  loaves: Tally,  // This covers the lines of the old plan, so not its spares, or rushed loaves.
+  spare_loaves: SpareTally,
+  plan: Plan,  // The revised orders and batches. Price any later changes against this.
 }
 
 pub Revision is Json
@@ -91,7 +92,8 @@ pub fn revise(doughs: [Dough], plan: Plan, changes: Changes) -> Revision {
   rushes = rushed.map(group => group.price(recipes))
 
   loaves = overall_tally(schedule, cancellations)
-  on_offer = earlier.map(cut => cut.rest()).filter(rest => not rest.lots.is_empty())
+  spare_loaves = spares.tally(earlier, loaves)
+  on_offer = revised_spares(recipes, schedule, requests, earlier, cancellations)
   revised = Plan {
     orders: revised_orders(schedule, requests, increases),
     batches: revised_batches(plan, released, on_offer) + rush_batches(plan, changes.at, rushed),
@@ -121,7 +123,7 @@ pub fn revise(doughs: [Dough], plan: Plan, changes: Changes) -> Revision {
     redirected_by_cuts(each.order, released, cancellations)
   }
 
-  Revision { cancellations, increases, rushes, loaves, plan: revised }
+  Revision { cancellations, increases, rushes, loaves, spare_loaves, plan: revised }
 }
 
 // Bread never turns back into dough: a revised plan takes no changes from before its last ones.
@@ -359,6 +361,24 @@ fn revised_orders(schedule: Schedule, requests: Requests, increases: [Increase])
   }
 
   orders
+}
+
+// The cuts that have loaves on offer, oldest first.
+fn revised_spares(
+  recipes: Recipes,
+  schedule: Schedule,
+  requests: Requests,
+  earlier: [EarlierCut],
+  cancellations: [Cancellation],
+) -> List<Spares> {
+  var cuts = earlier.map(cut => cut.rest())
+  for position, cancellation in cancellations {
+    product = recipes.products[schedule.bookings[requests.cuts[position].booking].product]
+    cuts.push(spares.left_by(cancellation, product, schedule, requests.at))
+  }
+
+  cuts.retain(cut => not cut.lots.is_empty())
+  cuts
 }
 
 // The planned batches that still have something to make or to hold, with one line for each order.

@@ -30,6 +30,7 @@ test "with no changes, everything is delivered" {
     increases: [],
     rushes: [],
     loaves: Tally.all_delivered(370),
+    spare_loaves: spares.tally([], Tally.all_delivered(0)),
     plan: Plan { ..night(), revised_at: minute(100) },
   }
 }
@@ -42,8 +43,54 @@ test "a cut is partly redirected, partly never started and partly wasted" {
   expect revision.cancellations.map(each => each.charge) == [12.50]
   expect revision.rushes.is_empty()
   expect revision.plan.orders.map(each => each.loaves) == [120, 80, 0, 0, 20, 0]
-  expect revision.plan.batches
-    == [batch("W1", 0, [("ann", 120), ("bo", 80)]), batch("R1", 0, [("di", 20)])]
+  expect revision.plan.batches == [
+    batch("W1", 0, [("ann", 120), ("bo", 80)]),
+    batch("R1", 0, [("di", 20)]),
+    batch("W2", 400, []),
+  ]
+}
+
+fn counts(tally: SpareTally) -> (Int, Int, Int, Int, Int) {
+  (tally.carried, tally.new, tally.taken, tally.lapsed, tally.on_offer)
+}
+
+test "a cut's wasted and never started loaves stay on offer, each until its next stage" {
+  first = revised(night(), 100, [("ann", 120), ("bo", 80)])
+  tins = Spare {
+    batch: "W1",
+    stage: "tin",
+    spent_per_loaf: 0.25,
+    can_become: ["thin", "thick"],
+    until: minute(120),
+    loaves: 50,
+  }
+
+  unstarted = Spare {
+    batch: "W2",
+    spent_per_loaf: 0,
+    can_become: ["thin", "thick", "bloomer"],
+    until: minute(400),
+    loaves: 100,
+  }
+
+  expect first.plan.spares == [Spares { order: "ann", lots: [tins, unstarted] }]
+  expect counts(first.spare_loaves) == (0, 150, 0, 0, 150)
+
+  second = revised(first.plan, 150, [("ann", 113)])
+  bagged = Spare {
+    batch: "W1",
+    stage: "thin",
+    spent_per_loaf: 0.50,
+    can_become: ["thin"],
+    loaves: 7,
+  }
+
+  expect second.plan.spares == [
+    Spares { order: "ann", lots: [unstarted], spent_on_lapsed: 12.50 },
+    Spares { order: "ann", lots: [bagged] },
+  ]
+  expect counts(second.spare_loaves) == (150, 7, 0, 50, 107)
+  expect second.loaves.planned == 220
 }
 
 test "customers share a rush batch, and each pays once for all of their orders" {

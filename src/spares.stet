@@ -1,4 +1,6 @@
 // Loaves that a cut released and nobody took. They stay in the plan, on offer, until they lapse.
+import json { Json }
+import ./accounts { Cancellation, Tally }
 import ./plans { Order, Plan, Schedule }
 import ./problems { Problem }
 import ./recipes { Product, Recipes }
@@ -19,7 +21,7 @@ pub data Spare {
 }
 
 // What was spent on the cut's loaves that nobody has taken, in hundredths of a cent.
-pub spec fn Spares.spent(self) -> Int {
+internal spec fn Spares.spent(self) -> Int {
   @spent_on_lapsed.units + @lots.sum(lot => lot.loaves * lot.spent_per_loaf.units)
 }
 
@@ -39,6 +41,25 @@ fn Spares.charge(self) -> Charge {
 // When dough for this product would move on from the stage that it's at.
 fn lapse_time(product: Product, start: Moment, at: Moment) -> Moment? {
   start + (try product.route.first_where(step => step.begins > at - start)).begins
+}
+
+// Puts a cut's wasted and never started loaves on offer. `product` is that of its order.
+pub fn left_by(cut: Cancellation, product: Product, schedule: Schedule, at: Moment) -> Spares {
+  var lots = List<Spare>()
+  for account in cut.accounts {
+    loaves = account.loaves.wasted + account.loaves.never_started
+    if loaves == 0 { continue }
+    lots.push(Spare {
+      batch: account.batch,
+      stage: account.stage,
+      spent_per_loaf: account.spent_per_loaf,
+      can_become: account.can_become,
+      until: lapse_time(product, schedule.mixes[account.batch].start, at),
+      loaves,
+    })
+  }
+
+  Spares { order: cut.order, lots }
 }
 
 // Whether the tree of this dough has such a stage, with these choices, that lasts until then. The
@@ -76,7 +97,7 @@ pub data EarlierCut { order: Order, charge: Charge, spent_on_lapsed: Cost, holdi
 
 // Checks the plan's spares, and finds which have lapsed by the time of the changes.
 pub fn carry(recipes: Recipes, plan: Plan, schedule: Schedule, at: Moment) -> List<EarlierCut> {
-  var cuts = List<EarlierCut>(), doughs = Map<Text, Size>()
+  var cuts = List<EarlierCut>(), doughs = Map<Text, Size>(), total = schedule.total_loaves
   for spares in plan.spares {
     position = schedule.find(spares.order) else fail Problem.unknown_order(spares.order)
     booking = schedule.bookings[position]
@@ -89,6 +110,9 @@ pub fn carry(recipes: Recipes, plan: Plan, schedule: Schedule, at: Moment) -> Li
           or not spare.fits(recipes, dough, mix.start) {
         fail Problem.unfit_spares(spares.order, spare.batch)
       }
+
+      // Once the total is known to fit, so does every count of spares.
+      total = total.checked_add(spare.loaves) else fail Problem.too_many_loaves
     }
 
     cuts.push(EarlierCut {
@@ -114,4 +138,37 @@ pub fn EarlierCut.rest(self) -> Spares {
   }
 
   Spares { order: @order.id, lots, spent_on_lapsed: ExactAmount.units(spent_on_lapsed) }
+}
+
+// `carried` were in the plan that was given, and `new` were left by this set's cuts.
+pub type SpareTally {
+  pub readonly carried: Loaves = 0,
+  pub readonly new: Loaves = 0,
+  pub readonly taken: Loaves = 0,
+  pub readonly lapsed: Loaves = 0,
+  pub readonly on_offer: Loaves = 0,
+}
+  claim @carried + @new == @taken + @lapsed + @on_offer
+
+pub SpareTally is Json
+
+// `planned` is the tally of the plan's other loaves.
+pub fn tally(earlier: [EarlierCut], planned: Tally) -> SpareTally {
+  new = planned.wasted + planned.never_started
+  var counts = SpareTally { new, on_offer: new }
+  for cut in earlier {
+    for holding in cut.holdings { counts = counts.plus(holding) }
+  }
+
+  counts
+}
+
+fn SpareTally.plus(self, holding: Holding) -> SpareTally {
+  SpareTally {
+    carried: @carried + holding.spare.loaves,
+    new: @new,
+    taken: @taken + (holding.spare.loaves - holding.untaken),
+    lapsed: @lapsed + (holding.untaken - holding.on_offer()),
+    on_offer: @on_offer + holding.on_offer(),
+  }
 }

@@ -86,3 +86,8 @@ test "spares whose cost can't be added up are refused" {
   lots = [many, each(tins(), Spare { ..many, spent_per_loaf: 1 })]
   expect carried([of("ann", lots)]) fails Problem.too_much_money
 }
+
+test "more spares than can be counted are refused" {
+  many = Spare { ..unstarted("thin"), loaves: Int.max_value() }
+  expect carried([of("ann", [many]), of("ann", [tins()])]) fails Problem.too_many_loaves
+}
