@@ -35,6 +35,8 @@ pub type Revision = revisions.Revision
 pub type Cancellation = accounts.Cancellation
 pub type Account = accounts.Account
 pub type Redirection = accounts.Redirection
+pub type Credit = spares.Credit
+pub type SpareRedirection = spares.SpareRedirection
 pub type Tally = accounts.Tally
 pub type SpareTally = spares.SpareTally
 pub type Increase = revisions.Increase

@@ -106,6 +106,14 @@ spec fn given_to(order: Str, redirections: [Redirection]) -> Int {
   redirections.sum(to => if to.order == order { to.loaves } else { 0 })
 }
 
+spec fn credited_for(order: Str, credits: [Credit]) -> Int {
+  credits.sum(credit => spares_to(order, credit.redirections))
+}
+
+spec fn spares_to(order: Str, redirections: [SpareRedirection]) -> Int {
+  redirections.sum(to => if to.order == order { to.loaves } else { 0 })
+}
+
 // Each order ends at the total that was last asked for, less what it's told that it's short.
 // Nothing else about it changes, whatever other customers do.
 spec fn orders_are_revised(revision: Revision, plan: Plan, changes: Changes) -> Bool {

@@ -1,9 +1,10 @@
-// Decides which loaves each cut releases, and which increases take them.
+// Decides which loaves each cut releases, and which increases take them and the plan's spares.
 import ./accounts { Account, Redirection }
 import ./changes { Request, Requests }
 import ./pairing { Market, Offer, Taker }
 import ./plans { Lot, Plan, Schedule }
 import ./recipes { Recipes }
+import ./spares { EarlierCut }
 import ./units { Cost, Loaves }
 
 // A lot of an order that has been cut. `cut` is a position in the requests' cuts.
@@ -54,16 +55,19 @@ pub spec fn are_of(
     }
 }
 
-// Returns every lot of every cut order, with what becomes of its loaves.
+// Returns every lot of every cut order, with what becomes of its loaves, and notes in `earlier`
+// which spares are taken.
 //
 // Being cancelled is treated as one more way for a loaf to be taken, which comes after all of the
 // increases, and for the cheapest lots first. So serving the takers in order redirects as many
-// loaves as possible, and leaves the cheapest possible ones to be cancelled.
+// loaves as possible, and leaves the cheapest possible ones to be cancelled. A spare that's
+// "cancelled" just stays on offer.
 pub fn release(
   recipes: Recipes,
   plan: Plan,
   schedule: Schedule,
   requests: Requests,
+  edit earlier: List<EarlierCut>,
 ) -> List<Release> {
   claim are_of(result, recipes, plan, schedule, requests)
 
@@ -74,8 +78,11 @@ pub fn release(
     schedule.bookings[increase.booking].can_start_at(recipes, requests.at)
   })
 
-  market = fair_market(recipes, schedule, Supply.new(schedule, requests, releases), increases)
-  for offer, shares in pairing.pair(market) {
+  supply = Supply.new(schedule, requests, earlier, releases)
+  shared = pairing.pair(fair_market(recipes, schedule, supply, increases))
+  spare_lots = shared.size - releases.size
+  redirect_spares(edit earlier, schedule, increases, shared[..spare_lots])
+  for offer, shares in shared[spare_lots..] {
     invariant are_of(releases, recipes, plan, schedule, requests)
 
     for taker in shares.keys().sorted() {
@@ -90,6 +97,26 @@ pub fn release(
   }
 
   releases
+}
+
+// `shared` has the shares of each lot of spares, in order.
+fn redirect_spares(
+  edit earlier: List<EarlierCut>,
+  schedule: Schedule,
+  increases: [Request],
+  shared: [Map<Size, Loaves>],
+) {
+  var offer = 0
+  for edit cut in earlier {
+    for edit holding in cut.holdings {
+      for taker in shared[offer].keys().sorted() {
+        increase = increases.get(taker) else continue
+        holding.redirect(schedule.bookings[increase.booking].order, shared[offer][taker])
+      }
+
+      offer += 1
+    }
+  }
 }
 
 fn open_accounts(
@@ -142,11 +169,32 @@ data Source {
   loaves: Loaves,
 }
 
-fn Supply.new(schedule: Schedule, requests: Requests, releases: [Release]) -> Supply {
+// The spares come first, as cuts that release all that they still have on offer.
+fn Supply.new(
+  schedule: Schedule,
+  requests: Requests,
+  earlier: [EarlierCut],
+  releases: [Release],
+) -> Supply {
   var supply = Supply { cuts: [], lots: [] }
+  for position, cut in earlier {
+    supply.cuts.push(cut.holdings.sum(holding => holding.on_offer()))
+    for holding in cut.holdings {
+      supply.lots.push(Source {
+        cut: position,
+        customer: cut.order.customer,
+        start: schedule.mixes[holding.spare.batch].start,
+        is_started: holding.spare.stage is not none,
+        spent_per_loaf: holding.spare.spent_per_loaf,
+        can_become: holding.spare.can_become,
+        loaves: holding.on_offer(),
+      })
+    }
+  }
+
   for release in releases {
     supply.lots.push(Source {
-      cut: release.cut,
+      cut: earlier.size + release.cut,
       customer: schedule.bookings[requests.cuts[release.cut].booking].order.customer,
       start: release.lot.start,
       is_started: release.account.stage is not none,
@@ -160,9 +208,10 @@ fn Supply.new(schedule: Schedule, requests: Requests, releases: [Release]) -> Su
   supply
 }
 
-// The market in which nobody can do worse than if their changes were the only ones: no increase
-// gets fewer loaves, and no lot has more wasted. What customers get alone has no loaf in common, so
-// it can all be had at once, and holding to it never means that fewer loaves are redirected.
+// The market in which nobody can do worse than if their changes and spares were the only ones: no
+// increase gets fewer loaves, and no started lot has more wasted or left on offer. What customers
+// get alone has no loaf in common, so it can all be had at once, and holding to it never means that
+// fewer loaves are redirected.
 fn fair_market(
   recipes: Recipes,
   schedule: Schedule,

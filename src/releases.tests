@@ -14,8 +14,8 @@ fn released(
   plan = Plan { orders, batches }
   schedule = Schedule.new(recipes, plan)
   requests = Requests.new(schedule, changes(at, totals))
-  var lines = List<Text>()
-  for each in release(recipes, plan, schedule, requests) {
+  var lines = List<Text>(), no_spares = List<EarlierCut>()
+  for each in release(recipes, plan, schedule, requests, edit no_spares) {
     account = each.account
     var parts = account.redirections.map(to => "{to.loaves} to {to.order}")
     if account.loaves.wasted > 0 { parts.push("{account.loaves.wasted} wasted") }

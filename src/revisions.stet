@@ -9,7 +9,7 @@ import ./problems { Problem }
 import ./recipes { Dough, Recipes, have_own_names }
 import ./releases { Release }
 import ./rush { Need, Rush }
-import ./spares { EarlierCut, SpareTally, Spares }
+import ./spares { Credit, EarlierCut, SpareRedirection, SpareTally, Spares }
 import ./units { Loaves }
 
 // How the `extra` loaves that an order asked for are found.
@@ -25,6 +25,7 @@ pub type Increase {
 
 pub data Revision {
   cancellations: List<Cancellation>,  // These and the increases are in order of arrival.
+  credits: List<Credit>,              // These are for cuts from earlier sets, oldest first.
   increases: List<Increase>,
   rushes: List<Rush>,  // There's one for each dough that needs extra batches.
   loaves: Tally,  // This covers the lines of the old plan, so not its spares, or rushed loaves.
@@ -48,10 +49,13 @@ pub fn revise(doughs: [Dough], plan: Plan, changes: Changes) -> Revision {
     every cut in result.cancellations { accounts_are_true(cut, recipes, plan, changes) }
   }
 
-  // An increase gets just the loaves that cuts are let off for, and pays only for its own rush.
+  // An increase gets just the loaves that cuts are let off or credited for, and pays only for its
+  // own rush.
   claim if succeeds {
     every each in result.increases {
-      each.redirected == redirected_to(each.order, result.cancellations)
+      each.redirected
+        == redirected_to(each.order, result.cancellations)
+          + credited_for(each.order, result.credits)
     }
   }
 
@@ -79,11 +83,13 @@ pub fn revise(doughs: [Dough], plan: Plan, changes: Changes) -> Revision {
 
   recipes = Recipes.new(doughs)
   schedule = Schedule.new(recipes, plan)
-  earlier = spares.carry(recipes, plan, schedule, changes.at)
+  var earlier = spares.carry(recipes, plan, schedule, changes.at)
   requests = Requests.new(schedule, changes)
-  released = releases.release(recipes, plan, schedule, requests)
+  released = releases.release(recipes, plan, schedule, requests, edit earlier)
   cancellations = price_cuts(schedule, requests, released)
-  increases = fill_increases(recipes, schedule, requests, released)
+  credits = spares.credits(earlier)
+  taken = credits.flat_map(credit => credit.redirections)
+  increases = fill_increases(recipes, schedule, requests, released, taken)
   if wastes_wanted_dough(recipes, schedule, requests, released, increases) {
     panic("no dough is thrown away while an increase could use it")
   }
@@ -96,7 +102,8 @@ pub fn revise(doughs: [Dough], plan: Plan, changes: Changes) -> Revision {
   on_offer = revised_spares(recipes, schedule, requests, earlier, cancellations)
   revised = Plan {
     orders: revised_orders(schedule, requests, increases),
-    batches: revised_batches(plan, released, on_offer) + rush_batches(plan, changes.at, rushed),
+    batches: revised_batches(plan, schedule, released, taken, on_offer)
+      + rush_batches(plan, changes.at, rushed),
     spares: on_offer,
     revised_at: changes.at,
   }
@@ -108,7 +115,10 @@ pub fn revise(doughs: [Dough], plan: Plan, changes: Changes) -> Revision {
   }
 
   if checked.total_loaves
-      != loaves.delivered + loaves.redirected + increases.sum(each => each.rushed) {
+      != loaves.delivered
+        + loaves.redirected
+        + spare_loaves.taken
+        + increases.sum(each => each.rushed) {
     panic("the revised plan makes the loaves that are delivered, redirected or rushed")
   }
 
@@ -119,11 +129,13 @@ pub fn revise(doughs: [Dough], plan: Plan, changes: Changes) -> Revision {
   proof rushes_as_promised(recipes, plan, schedule, increases, rushed, rushes)
   proof waste_as_promised(recipes, plan, schedule, requests, released, cancellations, increases)
   proof increases_as_promised(recipes, plan, changes, schedule, requests, increases)
-  prove every each in increases { each.redirected == redirected_to(each.order, cancellations) } by {
+  prove every each in increases {
+    each.redirected == redirected_to(each.order, cancellations) + credited_for(each.order, credits)
+  } by {
     redirected_by_cuts(each.order, released, cancellations)
   }
 
-  Revision { cancellations, increases, rushes, loaves, spare_loaves, plan: revised }
+  Revision { cancellations, credits, increases, rushes, loaves, spare_loaves, plan: revised }
 }
 
 // Bread never turns back into dough: a revised plan takes no changes from before its last ones.
@@ -187,17 +199,29 @@ fn fill_increases(
   schedule: Schedule,
   requests: Requests,
   released: [Release],
+  taken: [SpareRedirection],
 ) -> List<Increase> {
   claim match_increases(result, recipes, schedule, requests)
   claim every each in result {
-    each.redirected == released.sum(release => given_to(each.order, release.account.redirections))
+    each.redirected
+      == released.sum(release => given_to(each.order, release.account.redirections))
+        + spares_to(each.order, taken)
   }
 
   var received = Map<Text, Loaves>()
+  for done, to in taken {
+    invariant every order: Text {
+      (received.get(order) else 0) == spares_to(order, taken[..done])
+    }
+
+    received.get_or_insert(to.order, 0) += to.loaves
+  }
+
   for done, release in released {
     invariant every order: Text {
       (received.get(order) else 0)
         == released[..done].sum(each => given_to(order, each.account.redirections))
+          + spares_to(order, taken)
     }
 
     spec before = received
@@ -382,8 +406,21 @@ fn revised_spares(
 }
 
 // The planned batches that still have something to make or to hold, with one line for each order.
-fn revised_batches(plan: Plan, released: [Release], on_offer: [Spares]) -> List<Batch> {
+fn revised_batches(
+  plan: Plan,
+  schedule: Schedule,
+  released: [Release],
+  taken: [SpareRedirection],
+  on_offer: [Spares],
+) -> List<Batch> {
   var batches = copy plan.batches
+  for to in taken {
+    batches[schedule.mixes[to.batch].position].lines.push(Line {
+      order: to.order,
+      loaves: to.loaves,
+    })
+  }
+
   for release in released {
     edit lines = batches[release.lot.batch].lines
     lines[release.lot.line].loaves = release.account.loaves.delivered

@@ -27,6 +27,7 @@ fn revised(plan: Plan, at: Int, totals: [(Str, Int)]) -> Revision {
 test "with no changes, everything is delivered" {
   expect revised(night(), 100, []) == Revision {
     cancellations: [],
+    credits: [],
     increases: [],
     rushes: [],
     loaves: Tally.all_delivered(370),
@@ -202,10 +203,11 @@ test "later changes are priced against the revised plan" {
   first = revised(night(), 100, [("ann", 120), ("bo", 80), ("ed", 5)])
   expect first.plan.batches.map(each => each.id) == ["W1", "R1", "W2"]
 
-  // The 30 loaves that were redirected to Bo have since been bagged as thick ones.
-  second = revised(first.plan, 150, [("bo", 50), ("ann", 130)])
+  // The 30 loaves that were redirected to Bo have since been bagged as thick ones. Ann's
+  // 50 spares in tins have lapsed, and the 95 that weren't started are still on offer.
+  second = revised(first.plan, 150, [("bo", 50), ("ann", 225)])
   expect second.cancellations[0].charge == 15.60
-  expect second.increases[0].rushed == 10
+  expect second.increases[0].redirected == 95 and second.increases[0].rushed == 10
 
   third = revised(second.plan, 160, [("ed", 6)])
   expect third.plan.batches.map(each => each.id) == ["W1", "R1", "W2", "rush-1", "rush-2"]
@@ -260,8 +262,10 @@ fn is_caught(at: Int, product: Str, due: Int) -> Bool {
   recipes = Recipes.new(sample_doughs())
   schedule = Schedule.new(recipes, plan)
   requests = Requests.new(schedule, changes(at, [("ann", 0), ("bo", 1)]))
-  released = releases.release(recipes, plan, schedule, Requests { ..requests, increases: [] })
-  increases = fill_increases(recipes, schedule, requests, released)
+  var earlier = List<EarlierCut>()
+  released =
+    releases.release(recipes, plan, schedule, Requests { ..requests, increases: [] }, edit earlier)
+  increases = fill_increases(recipes, schedule, requests, released, [])
   wastes_wanted_dough(recipes, schedule, requests, released, increases)
 }
 

@@ -77,12 +77,22 @@ fn Spare.fits(self, recipes: Recipes, dough: Size, start: Moment) -> Bool {
     and (@stage is not none or @spent_per_loaf == 0)
 }
 
-// What becomes of one lot of the plan's spares.
+// Spares of one batch that go to an order, as that order's product.
+pub data SpareRedirection { batch: Text, order: Text, product: Text, loaves: Loaves }
+
+// What becomes of one lot of the plan's spares. The claims hold whatever the pairing decides.
 pub type Holding {
   pub readonly spare: Spare,
   pub readonly has_lapsed: Bool,
   pub readonly untaken: Loaves,
+  pub readonly redirections: List<SpareRedirection> = [],
 }
+  claim @spare.loaves == @untaken + @redirections.sum(to => to.loaves)
+  claim if @has_lapsed { @redirections.is_empty() }
+  // allow(slow-guard): the inner list is just the products of one dough.
+  claim every to in @redirections {
+    to.batch == @spare.batch and @spare.can_become.has(to.product)
+  }
 
 fn Holding.new(spare: Spare, at: Moment) -> Holding {
   Holding { spare, has_lapsed: spare.until is some(until) and until <= at, untaken: spare.loaves }
@@ -90,6 +100,18 @@ fn Holding.new(spare: Spare, at: Moment) -> Holding {
 
 pub fn Holding.on_offer(self) -> Loaves {
   if @has_lapsed { 0 } else { @untaken }
+}
+
+pub fn Holding.redirect(edit self, to: Order, loaves: Loaves) {
+  require not @has_lapsed, loaves <= @untaken, @spare.can_become.has(to.product)
+
+  @untaken -= loaves
+  @redirections.push(SpareRedirection {
+    batch: @spare.batch,
+    order: to.id,
+    product: to.product,
+    loaves,
+  })
 }
 
 // A cut from an earlier set of changes. `charge` is what it stood at before this set.
@@ -138,6 +160,41 @@ pub fn EarlierCut.rest(self) -> Spares {
   }
 
   Spares { order: @order.id, lots, spent_on_lapsed: ExactAmount.units(spent_on_lapsed) }
+}
+
+// What's given back for the `loaves` of an earlier cut that this set of changes takes.
+pub data Credit {
+  order: Text,
+  customer: Text,
+  loaves: Loaves,
+  credit: Charge,
+  redirections: List<SpareRedirection>,
+}
+
+pub Credit is Json
+
+// There's one for each cut that has had spares taken.
+pub fn credits(earlier: [EarlierCut]) -> List<Credit> {
+  var credits = List<Credit>()
+  for cut in earlier {
+    if cut.holdings.any(holding => not holding.redirections.is_empty()) {
+      credits.push(cut.credit())
+    }
+  }
+
+  credits
+}
+
+// The whole charge is worked out again, so that no cent is lost by rounding each credit.
+fn EarlierCut.credit(self) -> Credit {
+  redirections = @holdings.flat_map(holding => holding.redirections)
+  Credit {
+    order: @order.id,
+    customer: @order.customer,
+    loaves: redirections.sum(to => to.loaves),
+    credit: @charge - @rest().charge(),
+    redirections,
+  }
 }
 
 // `carried` were in the plan that was given, and `new` were left by this set's cuts.

@@ -1,0 +1,193 @@
+// Mornings on which customers ring one at a time, each against the revised plan of the call before.
+import json
+import time
+import ./changes { Change, Changes }
+import ./plans { Batch, Line, Order, Plan }
+import ./recipes { Dough }
+import ./revisions { Revision, revise }
+
+const example_doughs: Str = embed "../examples/doughs.json"
+
+// `time` is "05:05" or "05:04:59".
+fn clock(time_of_day: Str) -> Moment {
+  seconds = if time_of_day.size == 5 { ":00" } else { "" }
+  time.parse("2027-01-07T{time_of_day}{seconds}Z") else panic("that's a time")
+}
+
+fn order(id: Str, customer: Str, product: Str, loaves: Int) -> Order {
+  Order { id, customer, product, loaves, due: clock("12:00") }
+}
+
+fn batch(id: Str, start: Str, lines: [(Str, Int)]) -> Batch {
+  Batch { id, start: clock(start), lines: lines.map(((to, loaves)) => Line { order: to, loaves }) }
+}
+
+data Morning { doughs: List<Dough>, plan: Plan }
+
+// White dough is in tins after 45 minutes, baked after 1:45, and at its last stage after 4:05.
+fn morning(w1: Str = "01:00", w2: Str = "01:00") -> Morning {
+  plan = Plan {
+    orders: [
+      order("A1", "Ann", "white medium", 100),
+      order("B1", "Bo", "white medium", 100),
+      order("C1", "Cy", "bloomer", 0),
+      order("D1", "Di", "white medium", 0),
+    ],
+    batches: [batch("W1", w1, [("A1", 100)]), batch("W2", w2, [("B1", 100)])],
+  }
+
+  Morning { doughs: json.decode<List<Dough>>(example_doughs), plan }
+}
+
+// Revises the plan, by way of its JSON, and says who pays, gets what, or goes short.
+fn Morning.call(edit self, at: Str, totals: [(Str, Int)]) -> List<Text> {
+  orders = totals.map(((id, loaves)) => Change { order: id, loaves })
+  revision = revise(@doughs, @plan, Changes { at: clock(at), orders })
+  @plan = json.decode_strict<Plan>(json.encode(revision.plan))
+  outcomes(revision)
+}
+
+fn outcomes(revision: Revision) -> List<Text> {
+  var lines = revision.cancellations.map(cut => "{cut.customer} pays {cut.charge}")
+  for each in revision.credits {
+    taken = each.redirections.map(to => "{to.loaves} of {to.batch} to {to.order}")
+    lines.push("{each.customer} gets {each.credit} for {taken.join(", ")}")
+  }
+
+  for rush in revision.rushes {
+    for each in rush.charges {
+      lines.push("{each.customer} rushes {each.loaves} for {each.charge}")
+    }
+  }
+
+  for each in revision.increases {
+    if each.short > 0 { lines.push("{each.customer} is {each.short} short") }
+  }
+
+  lines
+}
+
+fn Morning.on_offer(self) -> List<Text> {
+  @plan.spares.flat_map(cut => cut.lots.map(spare => {
+    until = if spare.until is some(moment) { " until {"{moment}"[11..16]}" } else { "" }
+    "{spare.loaves} of {cut.order} in {spare.batch}{until}"
+  }))
+}
+
+test "spares are taken and credited until the moment that their next stage would begin" {
+  var day = morning()
+  expect day.call("03:00", [("A1", 0)]) == ["Ann pays 35.45"]
+  expect day.plan.batches[0] == batch("W1", "01:00", [])
+  expect day.on_offer() == ["100 of A1 in W1 until 05:05"]
+
+  expect day.call("04:00", [("D1", 60)]) == ["Ann gets 21.27 for 60 of W1 to D1"]
+  expect day.plan.batches[0] == batch("W1", "01:00", [("D1", 60)])
+
+  var sooner = copy day
+  expect sooner.call("05:04:59", [("D1", 100)]) == ["Ann gets 14.18 for 40 of W1 to D1"]
+  expect day.call("05:05", [("D1", 100)]) == ["Di rushes 40 for 85.00"]
+  expect not json.encode(day.plan).contains("spares")
+}
+
+test "spares only become what their stage allows" {
+  var mixed = morning()
+  expect mixed.call("01:10", [("A1", 0)]) == ["Ann pays 18.50"]
+  expect mixed.call("01:30", [("C1", 100)]) == ["Ann gets 18.50 for 100 of W1 to C1"]
+
+  var tinned = morning()
+  expect tinned.call("01:50", [("A1", 0)]) == ["Ann pays 22.70"]
+  expect tinned.call("02:00", [("C1", 100)]) == ["Cy rushes 100 for 85.00"]
+  expect tinned.on_offer() == ["100 of A1 in W1 until 02:45"]
+  expect tinned.call("02:45", []).is_empty()
+  expect tinned.plan.spares.is_empty()
+  expect tinned.plan.batches.map(each => each.id) == ["W2", "rush-1"]
+}
+
+test "credits for one loaf at a time add up to the whole charge" {
+  var day = morning()
+  expect day.call("06:00", [("A1", 97)]) == ["Ann pays 1.24"]
+  expect day.call("09:00", [("D1", 1)]) == ["Ann gets 0.41 for 1 of W1 to D1"]
+  expect day.call("09:01", [("D1", 2)]) == ["Ann gets 0.42 for 1 of W1 to D1"]
+  expect day.call("09:02", [("D1", 3)]) == ["Ann gets 0.41 for 1 of W1 to D1"]
+}
+
+test "a lapsed loaf stays charged, and still counts in the rounding" {
+  var day = morning()
+  day.plan.batches = [
+    batch("W1", "01:00", [("A1", 99)]),
+    batch("W2", "03:00", [("B1", 100), ("A1", 1)]),
+  ]
+  expect day.call("06:00", [("A1", 0)]) == ["Ann pays 41.48"]
+  expect day.on_offer() == ["99 of A1 in W1", "1 of A1 in W2 until 07:05"]
+  expect day.call("08:00", [("D1", 1)]) == ["Ann gets 0.41 for 1 of W1 to D1"]
+  expect day.call("08:01", [("D1", 99)]) == ["Ann gets 40.72 for 98 of W1 to D1"]
+}
+
+test "loaves that were never started are on offer until their batch starts" {
+  var day = morning(w2: "07:00")
+  expect day.call("06:00", [("B1", 0)]) == ["Bo pays 0.00"]
+  expect day.on_offer() == ["100 of B1 in W2 until 07:00"]
+  expect day.call("06:30", [("C1", 60)]) == ["Bo gets 0.00 for 60 of W2 to C1"]
+  expect day.plan.batches[1] == batch("W2", "07:00", [("C1", 60)])
+  expect day.call("07:00", [("C1", 100)]) == ["Cy rushes 40 for 85.00"]
+}
+
+test "spares go before a set's own loaves, unless those have cost more" {
+  totals = [("B1", 0), ("D1", 100)]
+  var equal = morning()
+  expect equal.call("06:00", [("A1", 0)]) == ["Ann pays 41.55"]
+  expect equal.call("07:00", totals) == ["Bo pays 41.55", "Ann gets 41.55 for 100 of W1 to D1"]
+  expect equal.on_offer() == ["100 of B1 in W2"]
+
+  var cheaper = morning(w1: "05:30")
+  expect cheaper.call("06:00", [("A1", 0)]) == ["Ann pays 18.50"]
+  expect cheaper.call("06:10", totals) == ["Bo pays 0.00"]
+  expect cheaper.on_offer() == ["100 of A1 in W1 until 06:15"]
+}
+
+test "spares go to whoever asks first, unless their own customer wants them" {
+  var day = morning()
+  expect day.call("06:00", [("A1", 0)]) == ["Ann pays 41.55"]
+
+  var own = copy day
+  expect day.call("07:00", [("D1", 100), ("B1", 200)])
+    == ["Ann gets 41.55 for 100 of W1 to D1", "Bo rushes 100 for 85.00"]
+  expect own.call("07:00", [("D1", 100), ("A1", 100)])
+    == ["Ann gets 41.55 for 100 of W1 to A1", "Di rushes 100 for 85.00"]
+}
+
+test "my spares are taken when I want more, though someone else's are dearer" {
+  var day = morning(w2: "05:30")
+  expect day.call("05:40", [("A1", 0), ("B1", 0)]) == ["Ann pays 41.55", "Bo pays 18.50"]
+
+  var both = copy day
+  expect day.call("06:00", [("B1", 100)]) == ["Bo gets 18.50 for 100 of W2 to B1"]
+  expect both.call("06:00", [("B1", 100), ("C1", 100)])
+    == ["Ann gets 41.55 for 100 of W1 to B1", "Bo gets 18.50 for 100 of W2 to C1"]
+}
+
+test "two cuts of one order are credited apart, oldest first" {
+  var day = morning()
+  expect day.call("06:00", [("A1", 99)]) == ["Ann pays 0.41"]
+  expect day.call("06:01", [("A1", 97)]) == ["Ann pays 0.83"]
+  expect day.call("06:02", [("D1", 2)])
+    == ["Ann gets 0.41 for 1 of W1 to D1", "Ann gets 0.42 for 1 of W1 to D1"]
+}
+
+test "a credit is at the cut's own costs, though they've since changed" {
+  var day = morning()
+  expect day.call("06:00", [("A1", 0)]) == ["Ann pays 41.55"]
+  day.doughs[0].first_stage.cost_per_loaf = each(0, 5)
+  expect day.call("07:00", [("D1", 60)]) == ["Ann gets 24.93 for 60 of W1 to D1"]
+}
+
+test "spares only go to an order that they'll be ready for" {
+  var day = morning()
+  expect day.call("03:00", [("A1", 0)]) == ["Ann pays 35.45"]
+
+  var in_time = copy day
+  in_time.plan.orders[3].due = clock("05:20")
+  expect in_time.call("04:00", [("D1", 60)]) == ["Ann gets 21.27 for 60 of W1 to D1"]
+  day.plan.orders[3].due = clock("05:19:59")
+  expect day.call("04:00", [("D1", 60)]) == ["Di is 60 short"]
+}
