@@ -194,17 +194,44 @@ spec fn nothing_wanted_is_wasted(
     every account in cut.accounts {
       every each in increases {
         if account.loaves.wasted > 0 and each.rushed + each.short > 0 {
-          not suits(account, each.order, recipes, plan)
+          not suits(account.batch, account.can_become, each.order, recipes, plan)
         }
       }
     }
   }
 }
 
-spec fn suits(account: Account, id: Str, recipes: Recipes, plan: Plan) -> Bool {
+// Nor is a spare left on offer, whether or not it has been started.
+spec fn nothing_wanted_is_spare(
+  on_offer: [Spares],
+  increases: [Increase],
+  recipes: Recipes,
+  plan: Plan,
+) -> Bool {
+  every cut in on_offer {
+    every spare in cut.lots {
+      every each in increases {
+        if each.rushed + each.short > 0 {
+          not suits(spare.batch, spare.can_become, each.order, recipes, plan)
+        }
+      }
+    }
+  }
+}
+
+spec fn suits(batch_id: Str, can_become: [Text], id: Str, recipes: Recipes, plan: Plan) -> Bool {
   any order in plan.orders {
-    order.id == id and account.can_become.has(order.product) and any batch in plan.batches {
-      batch.id == account.batch and order.is_ready_from(batch.start, recipes)
+    order.id == id and can_become.has(order.product) and any batch in plan.batches {
+      batch.id == batch_id and order.is_ready_from(batch.start, recipes)
+    }
+  }
+}
+
+// A cut's wasted and never started loaves go on offer, as they are.
+spec fn stays_on_offer(cut: Cancellation, on_offer: [Spares]) -> Bool {
+  every account in cut.accounts {
+    account.loaves.wasted + account.loaves.never_started == 0 or any entry in on_offer {
+      entry.order == cut.order and any spare in entry.lots { spare.is_rest_of(account) }
     }
   }
 }

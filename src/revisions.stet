@@ -9,7 +9,7 @@ import ./problems { Problem }
 import ./recipes { Dough, Recipes, have_own_names }
 import ./releases { Release }
 import ./rush { Need, Rush }
-import ./spares { Credit, EarlierCut, SpareRedirection, SpareTally, Spares }
+import ./spares { Credit, EarlierCut, Spare, SpareRedirection, SpareTally, Spares }
 import ./units { Loaves }
 
 // How the `extra` loaves that an order asked for are found.
@@ -64,9 +64,10 @@ pub fn revise(doughs: [Dough], plan: Plan, changes: Changes) -> Revision {
       and rushes_are_billed(result.rushes, result.increases, recipes, plan)
   }
 
-  // Nobody goes without while dough that suits them is thrown away.
+  // Nobody goes without while dough that suits them is thrown away, or left on offer.
   claim if succeeds and Recipes.new(doughs) returns recipes {
     nothing_wanted_is_wasted(result.cancellations, result.increases, recipes, plan)
+      and nothing_wanted_is_spare(result.plan.spares, result.increases, recipes, plan)
   }
 
   // Everyone gets what they last asked for, on time, or is told how many they're short.
@@ -90,8 +91,10 @@ pub fn revise(doughs: [Dough], plan: Plan, changes: Changes) -> Revision {
   credits = spares.credits(earlier)
   taken = credits.flat_map(credit => credit.redirections)
   increases = fill_increases(recipes, schedule, requests, released, taken)
-  if wastes_wanted_dough(recipes, schedule, requests, released, increases) {
-    panic("no dough is thrown away while an increase could use it")
+  on_offer = revised_spares(recipes, schedule, requests, earlier, cancellations)
+  untaken = on_offer.flat_map(cut => cut.lots)
+  if wastes_wanted_dough(recipes, schedule, requests, untaken, increases) {
+    panic("no dough is thrown away or left on offer while an increase could use it")
   }
 
   rushed = rushed_by_dough(recipes, schedule, requests, increases)
@@ -99,10 +102,9 @@ pub fn revise(doughs: [Dough], plan: Plan, changes: Changes) -> Revision {
 
   loaves = overall_tally(schedule, cancellations)
   spare_loaves = spares.tally(earlier, loaves)
-  on_offer = revised_spares(recipes, schedule, requests, earlier, cancellations)
   revised = Plan {
     orders: revised_orders(schedule, requests, increases),
-    batches: revised_batches(plan, schedule, released, taken, on_offer)
+    batches: revised_batches(plan, schedule, released, taken, untaken)
       + rush_batches(plan, changes.at, rushed),
     spares: on_offer,
     revised_at: changes.at,
@@ -127,7 +129,9 @@ pub fn revise(doughs: [Dough], plan: Plan, changes: Changes) -> Revision {
   proof accounts_as_promised(recipes, plan, changes, schedule, requests, released, cancellations)
   proof orders_as_promised(recipes, plan, changes, schedule, requests, increases, revised.orders)
   proof rushes_as_promised(recipes, plan, schedule, increases, rushed, rushes)
-  proof waste_as_promised(recipes, plan, schedule, requests, released, cancellations, increases)
+  proof waste_as_promised(
+    recipes, plan, schedule, requests, cancellations, revised.spares, increases,
+  )
   proof increases_as_promised(recipes, plan, changes, schedule, requests, increases)
   prove every each in increases {
     each.redirected == redirected_to(each.order, cancellations) + credited_for(each.order, credits)
@@ -251,36 +255,29 @@ fn fill_increases(
   })
 }
 
-// Checks the pairing, which isn't proved.
+// Checks the pairing, which isn't proved. `untaken` has this set's wasted loaves too.
 fn wastes_wanted_dough(
   recipes: Recipes,
   schedule: Schedule,
   requests: Requests,
-  released: [Release],
+  untaken: [Spare],
   increases: [Increase],
 ) -> Bool {
   proved require match_increases(increases, recipes, schedule, requests)
-  claim result or match_waste(recipes, schedule, requests, released, increases)
+  claim result or match_waste(recipes, schedule, requests, untaken, increases)
 
-  // For each product, the earliest start of a batch with wasted dough that could have become it.
+  // For each product, the earliest start of a batch with untaken dough that could have become it.
   var earliest = Map<Text, Moment>()
-  for done, release in released {
-    invariant every each in released[..done] {
-      each.account.loaves.wasted == 0
-        or are_noted(earliest, each.account.can_become, each.lot.start)
-    }
+  for done, spare in untaken {
+    invariant every each in untaken[..done] { is_noted(earliest, each, schedule) }
 
-    if release.account.loaves.wasted == 0 { continue }
-    for at, product in release.account.can_become {
-      invariant every each in released[..done] {
-        each.account.loaves.wasted == 0
-          or are_noted(earliest, each.account.can_become, each.lot.start)
-      }
+    mix = schedule.mixes[spare.batch]
+    for at, product in spare.can_become {
+      invariant every each in untaken[..done] { is_noted(earliest, each, schedule) }
+      invariant are_noted(earliest, spare.can_become[..at], mix.start)
 
-      invariant are_noted(earliest, release.account.can_become[..at], release.lot.start)
-
-      edit start = earliest.get_or_insert(product, release.lot.start)
-      start = min(start, release.lot.start)
+      edit start = earliest.get_or_insert(product, mix.start)
+      start = min(start, mix.start)
     }
   }
 
@@ -395,6 +392,8 @@ fn revised_spares(
   earlier: [EarlierCut],
   cancellations: [Cancellation],
 ) -> List<Spares> {
+  claim every cut in cancellations { stays_on_offer(cut, result) }
+
   var cuts = earlier.map(cut => cut.rest())
   for position, cancellation in cancellations {
     product = recipes.products[schedule.bookings[requests.cuts[position].booking].product]
@@ -411,7 +410,7 @@ fn revised_batches(
   schedule: Schedule,
   released: [Release],
   taken: [SpareRedirection],
-  on_offer: [Spares],
+  untaken: [Spare],
 ) -> List<Batch> {
   var batches = copy plan.batches
   for to in taken {
@@ -430,7 +429,7 @@ fn revised_batches(
   }
 
   for edit batch in batches { batch.lines = merged(batch.lines) }
-  holding = Set.of(on_offer.flat_map(cut => cut.lots.map(spare => spare.batch)))
+  holding = Set.of(untaken.map(spare => spare.batch))
   batches.retain(batch => not batch.lines.is_empty() or holding.has(batch.id))
   batches
 }

@@ -262,11 +262,9 @@ fn is_caught(at: Int, product: Str, due: Int) -> Bool {
   recipes = Recipes.new(sample_doughs())
   schedule = Schedule.new(recipes, plan)
   requests = Requests.new(schedule, changes(at, [("ann", 0), ("bo", 1)]))
-  var earlier = List<EarlierCut>()
-  released =
-    releases.release(recipes, plan, schedule, Requests { ..requests, increases: [] }, edit earlier)
-  increases = fill_increases(recipes, schedule, requests, released, [])
-  wastes_wanted_dough(recipes, schedule, requests, released, increases)
+  untaken = revised(plan, at, [("ann", 0)]).plan.spares[0].lots
+  increases = fill_increases(recipes, schedule, requests, [], [])
+  wastes_wanted_dough(recipes, schedule, requests, untaken, increases)
 }
 
 test is_caught {
@@ -274,7 +272,8 @@ test is_caught {
   100, "thick", 170   => true
   100, "thick", 169   => false
   100, "bloomer", 999 => false
-  -1, "thick", 999    => false
+  -1, "thick", 999    => true
+  -1, "rye loaf", 999 => false
 }
 
 test "the most extreme numbers are priced or refused, and never overflow" {

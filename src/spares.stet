@@ -1,6 +1,6 @@
 // Loaves that a cut released and nobody took. They stay in the plan, on offer, until they lapse.
 import json { Json }
-import ./accounts { Cancellation, Tally }
+import ./accounts { Account, Cancellation, Tally }
 import ./plans { Order, Plan, Schedule }
 import ./problems { Problem }
 import ./recipes { Product, Recipes }
@@ -41,6 +41,15 @@ fn Spares.charge(self) -> Charge {
 // When dough for this product would move on from the stage that it's at.
 fn lapse_time(product: Product, start: Moment, at: Moment) -> Moment? {
   start + (try product.route.first_where(step => step.begins > at - start)).begins
+}
+
+// Whether these are the account's wasted or never started loaves, with its stage, cost and choices.
+internal spec fn Spare.is_rest_of(self, account: Account) -> Bool {
+  @batch == account.batch
+    and @stage == account.stage
+    and @spent_per_loaf == account.spent_per_loaf
+    and @can_become == account.can_become
+    and @loaves == account.loaves.wasted + account.loaves.never_started
 }
 
 // Puts a cut's wasted and never started loaves on offer. `product` is that of its order.

@@ -257,23 +257,27 @@ spec fn are_noted(earliest: Map<Text, Moment>, products: [Text], start: Moment) 
   every product in products { earliest.get(product) is some(noted) and noted <= start }
 }
 
-// Whether no wasted lot suits an increase that's still wanting.
+spec fn is_noted(earliest: Map<Text, Moment>, spare: Spare, schedule: Schedule) -> Bool {
+  schedule.mixes.get(spare.batch) is some(mix) and are_noted(earliest, spare.can_become, mix.start)
+}
+
+// Whether no untaken lot suits an increase that's still wanting.
 spec fn match_waste(
   recipes: Recipes,
   schedule: Schedule,
   requests: Requests,
-  released: [Release],
+  untaken: [Spare],
   increases: [Increase],
 ) -> Bool {
-  every release in released {
+  every spare in untaken {
     every at, each in increases {
-      if release.account.loaves.wasted > 0
-          and each.redirected < each.extra
+      if each.redirected < each.extra
+          and schedule.mixes.get(spare.batch) is some(mix)
           and requests.increases.get(at) is some(request)
           and schedule.bookings.get(request.booking) is some(booking)
           and booking.product < recipes.products.size
-          and release.account.can_become.has(booking.order.product) {
-        not booking.can_start_at(recipes, release.lot.start)
+          and spare.can_become.has(booking.order.product) {
+        not booking.can_start_at(recipes, mix.start)
       }
     }
   }
@@ -284,28 +288,24 @@ proof fn waste_as_promised(
   plan: Plan,
   schedule: Schedule,
   requests: Requests,
-  released: [Release],
   cancellations: [Cancellation],
+  on_offer: [Spares],
   increases: [Increase],
 ) {
-  require schedule.is_of(recipes, plan), plans.have_own_ids(plan.batches)
-  require releases.are_of(released, recipes, plan, schedule, requests)
-  require every at, cut in cancellations { cut.accounts == accounts_of(released, at) }
+  require schedule.is_of(recipes, plan), schedule.has_starts_of(plan)
+  require every cut in cancellations { stays_on_offer(cut, on_offer) }
   require match_increases(increases, recipes, schedule, requests)
-  require match_waste(recipes, schedule, requests, released, increases)
+  require match_waste(recipes, schedule, requests, on_offer.flat_map(cut => cut.lots), increases)
+  claim nothing_wanted_is_spare(on_offer, increases, recipes, plan)
   claim nothing_wanted_is_wasted(cancellations, increases, recipes, plan)
 
-  prove every release in released {
-    every batch in plan.batches {
-      if batch.id == release.account.batch { batch.start == release.lot.start }
-    }
-  }
-
-  prove every release in released {
+  prove every spare in on_offer.flat_map(cut => cut.lots) {
     every each in increases {
-      if release.account.loaves.wasted > 0 and each.rushed + each.short > 0 {
-        not suits(release.account, each.order, recipes, plan)
+      if each.rushed + each.short > 0 {
+        not suits(spare.batch, spare.can_become, each.order, recipes, plan)
       }
     }
   }
+
+  prove nothing_wanted_is_spare(on_offer, increases, recipes, plan)
 }
