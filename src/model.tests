@@ -1,5 +1,6 @@
 // Compares the library with a slow model on small random bakeries. The model shares no logic with
-// the library: it walks the tree as given, and tries every fate for every loaf.
+// the library: it walks the tree as given, and tries every fate for every loaf. It keeps its own
+// record of earlier cuts, and never goes by the plan's spares.
 import random
 import ./accounts { Tally }
 import ./changes { Change, Changes }
@@ -9,7 +10,13 @@ import ./revisions { Revision, revise }
 import ./samples { minute }
 import ./units { Amount, ExactAmount }
 
-data Night { doughs: List<Dough>, plan: Plan, changes: Changes }
+data Night { doughs: List<Dough>, plan: Plan, changes: Changes, past: List<PastCut> = [] }
+
+// A cut from an earlier set. `owed` is its charge less its credits, in cents.
+data PastCut { order: Size, at: Moment, owed: Int, untaken: List<Untaken> }
+
+// A loaf that was cut, and that nobody has taken. It's kept here even if it has lapsed.
+data Untaken { batch: Text, start: Moment }
 
 // Times are multiples of ten minutes and costs are few, so that ties are common.
 fn random_stage(edit rng: random.Rng, name: Str, depth: Int) -> Stage {
@@ -72,7 +79,16 @@ fn random_night(seed: u64, order_count: Int = 6) -> Night {
 
   rng.shuffle(edit orders)
 
-  // Most orders are changed once, but some aren't changed and some are changed twice.
+  totals = random_totals(edit rng, orders)
+  Night {
+    doughs,
+    plan: Plan { orders, batches },
+    changes: Changes { at: minute(10 * rng.below(6)), orders: totals },
+  }
+}
+
+// Most orders are changed once, but some aren't changed and some are changed twice.
+fn random_totals(edit rng: random.Rng, orders: [Order]) -> List<Change> {
   var totals = List<Change>()
   for order in orders {
     for _ in 0..[0, 1, 1, 1, 1, 1, 2, 2][rng.below(8)] {
@@ -81,11 +97,26 @@ fn random_night(seed: u64, order_count: Int = 6) -> Night {
   }
 
   rng.shuffle(edit totals)
-  Night {
-    doughs,
-    plan: Plan { orders, batches },
-    changes: Changes { at: minute(10 * rng.below(6)), orders: totals },
+  totals
+}
+
+// A night's four sets of changes, each against the revised plan of the one before.
+fn random_calls(seed: u64, order_count: Int = 6) -> List<Night> {
+  var rng = random.new(~seed), night = random_night(seed, order_count), calls = List<Night>()
+  for _ in 0..4 {
+    calls.push(night)
+    revision = night.revised()
+    at = night.changes.at + [0, 0, 5, 10, 10, 20][rng.below(6)] * 1m
+    orders = random_totals(edit rng, revision.plan.orders.filter(order => order.due >= at))
+    night = Night {
+      doughs: night.doughs,
+      plan: revision.plan,
+      changes: Changes { at, orders },
+      past: night.past_after(revision),
+    }
   }
+
+  calls
 }
 
 fn makes(stage: Stage, product: Str) -> Bool {
@@ -117,9 +148,13 @@ fn is_in_time(doughs: [Dough], start: Moment, order: Order) -> Bool {
 
 // What has been done by now to dough for a product, in a batch that starts at `start`.
 fn Night.begun(self, product: Str, start: Moment) -> List<Stage> {
+  @begun_by(@changes.at, product, start)
+}
+
+fn Night.begun_by(self, at: Moment, product: Str, start: Moment) -> List<Stage> {
   var begun = List<Stage>(), clock = start
   for stage in stages_of(@doughs, product) {
-    if clock <= @changes.at { begun.push(stage) }
+    if clock <= at { begun.push(stage) }
     clock += stage.minutes * 1m
   }
 
@@ -170,26 +205,104 @@ fn Night.start_of(self, id: Str) -> Moment {
 
 fn Night.customers(self) -> List<Text> { Set.of(@plan.orders.map(order => order.customer)).keys() }
 
-// The same night, if this customer's changes were the only ones.
+// The same night, if this customer's changes and spares were the only ones.
 fn Night.alone(self, customer: Str) -> Night {
-  own = @changes.orders.filter(change => @plan.orders[@position(change.order)].customer == customer)
-  Night { ..self, changes: Changes { at: @changes.at, orders: own } }
+  var night = copy self
+  night.changes.orders.retain(change => @plan.orders[@position(change.order)].customer == customer)
+  night.plan.spares.retain(cut => @plan.orders[@position(cut.order)].customer == customer)
+  for edit cut in night.past {
+    if @plan.orders[cut.order].customer != customer {
+      cut = PastCut { ..cut, owed: 0, untaken: [] }
+    }
+  }
+
+  night
 }
 
 fn Night.revised(self) -> Revision { revise(@doughs, @plan, @changes) }
 
-// The most loaves that a cut may waste, by order and batch, and the fewest redirected loaves that
-// an increase may get, by order. What isn't listed has no limit.
-data Limits { wasted: Map<(Text, Text), Int> = Map(), redirected: Map<Text, Int> = Map() }
+// A loaf is on offer for as long as no stage would have begun since it was cut.
+fn Night.spares_of(self, cut: PastCut, at: Moment) -> List<Untaken> {
+  product = @plan.orders[cut.order].product
+  cut.untaken.filter(loaf => {
+    @begun_by(at, product, loaf.start).size == @begun_by(cut.at, product, loaf.start).size
+  })
+}
 
-// The limits that are set by doing no worse than in these revisions.
-fn limits_of(revisions: [Revision]) -> Limits {
+// The position in `past` of each credit's cut. If two cuts of an order have spares in one batch,
+// the older one's go first.
+fn Night.credited(self, revision: Revision) -> List<Size> {
+  var cuts = List<Size>(), next: Size = 0
+  for credit in revision.credits {
+    next += @past[next..].find_where(cut => {
+      cut.order == @position(credit.order)
+        and @spares_of(cut, @changes.at).any(loaf => loaf.batch == credit.redirections[0].batch)
+    }) else panic("{credit.order} has no such spares")
+
+    cuts.push(next)
+    next += 1
+  }
+
+  cuts
+}
+
+// The record of cuts once this revision's credits are paid, and its cuts are added.
+fn Night.past_after(self, revision: Revision) -> List<PastCut> {
+  var past = copy @past
+  for at, position in @credited(revision) {
+    edit cut = past[position]
+    cut.owed -= revision.credits[at].credit.units
+    for to in revision.credits[at].redirections {
+      for _ in 0..to.loaves {
+        loaf = cut.untaken.find_where(each => each.batch == to.batch) else panic("it's taken twice")
+        _ = cut.untaken.remove(loaf)
+      }
+    }
+  }
+
+  for cut in revision.cancellations {
+    untaken = cut.accounts.flat_map(account => {
+      loaf = Untaken { batch: account.batch, start: @start_of(account.batch) }
+      List.filled(account.loaves.wasted + account.loaves.never_started, loaf)
+    })
+
+    past.push(PastCut {
+      order: @position(cut.order),
+      at: @changes.at,
+      owed: cut.charge.units,
+      untaken,
+    })
+  }
+
+  past
+}
+
+// The most loaves that a cut may waste, by order and batch, the fewest redirected loaves that an
+// increase may get, by order, and the most started spares that may be left, by position in `past`
+// and batch. What isn't listed has no limit.
+data Limits {
+  wasted: Map<(Text, Text), Int> = Map(),
+  redirected: Map<Text, Int> = Map(),
+  left: Map<(Size, Text), Int> = Map(),
+}
+
+// The limits that are set by doing no worse than on these nights.
+fn limits_of(nights: [Night]) -> Limits {
   var limits = Limits {}
-  for revision in revisions {
+  for night in nights {
+    revision = night.revised()
     for each in revision.increases { limits.redirected[each.order] = each.redirected }
     for cut in revision.cancellations {
       for account in cut.accounts {
         limits.wasted.get_or_insert((cut.order, account.batch), 0) += account.loaves.wasted
+      }
+    }
+
+    after = night.past_after(revision)
+    for at, cut in night.past {
+      for loaf in night.spares_of(cut, night.changes.at) {
+        if loaf.start > cut.at { continue }
+        limits.left[(at, loaf.batch)] = after[at].untaken.count(each => each == loaf)
       }
     }
   }
@@ -197,9 +310,7 @@ fn limits_of(revisions: [Revision]) -> Limits {
   limits
 }
 
-fn Night.limits(self) -> Limits {
-  limits_of(@customers().map(customer => @alone(customer).revised()))
-}
+fn Night.limits(self) -> Limits { limits_of(@customers().map(customer => @alone(customer))) }
 
 // How bad it is to cancel some loaves. Each field only settles a tie in the ones above it.
 data Loss {
@@ -224,13 +335,31 @@ fn Loss.plus(self, other: Loss, times: Int = 1) -> Loss {
 
 // The loss from cancelling one loaf of an order, in a batch that starts at `start`.
 fn Night.loss(self, order: Size, start: Moment) -> Loss {
+  @loss_with_notice(order, start, -(@arrival(order) else panic("it was cut")))
+}
+
+// The loss from leaving one spare of a past cut on offer. Those cuts came before all of the set's.
+fn Night.spare_loss(self, cut: Size, start: Moment) -> Loss {
+  @loss_with_notice(@past[cut].order, start, @past.size - cut)
+}
+
+fn Night.loss_with_notice(self, order: Size, start: Moment, notice: Int) -> Loss {
   Loss {
     spent: @spent(@plan.orders[order].product, start),
     started: if start <= @changes.at { 1 } else { 0 },
     loaves: 1,
-    notice: -(@arrival(order) else panic("it was cut")),
+    notice,
     earliness: (@changes.at - start) / 1m,
   }
+}
+
+// The increases that a loaf of this order would suit.
+fn Night.suited_by(self, order: Size, start: Moment) -> List<Size> {
+  @changed(1).filter(other => {
+    taker = @plan.orders[other]
+    @can_become(@plan.orders[order].product, start, taker.product)
+      and is_in_time(@doughs, start, taker)
+  })
 }
 
 // A loaf of an order that has been cut, and the increases that it would suit.
@@ -242,12 +371,7 @@ fn Night.loaves_of_cut_orders(self) -> List<Loaf> {
     for line in batch.lines {
       order = @position(line.order)
       if @difference(order) >= 0 { continue }
-      suits = @changed(1).filter(other => {
-        taker = @plan.orders[other]
-        @can_become(@plan.orders[order].product, batch.start, taker.product)
-          and is_in_time(@doughs, batch.start, taker)
-      })
-
+      suits = @suited_by(order, batch.start)
       loss = @loss(order, batch.start)
       loaves.grow_by(line.loaves, Loaf { order, batch: batch.id, loss, suits })
     }
@@ -257,7 +381,8 @@ fn Night.loaves_of_cut_orders(self) -> List<Loaf> {
 }
 
 // The least loss for each way that the loaves can leave the orders' differences, within the limits.
-// Each loaf is kept, cancelled, or given to an increase that it suits.
+// Each loaf is kept, cancelled, or given to an increase that it suits. So is each spare, except
+// that keeping it is a loss.
 fn Night.all_endings(self, limits: Limits) -> Map<List<Int>, Loss> {
   var endings =
     Map.of_pairs([(List.filled_by(@plan.orders.size, order => @difference(order)), Loss {})])
@@ -283,6 +408,28 @@ fn Night.all_endings(self, limits: Limits) -> Map<List<Int>, Loss> {
     }
 
     endings = next
+  }
+
+  for at, cut in @past {
+    var seen = Map<Text, Int>()
+    for loaf in @spares_of(cut, @changes.at) {
+      seen.increment(loaf.batch)
+      must_go = limits.left.get((at, loaf.batch)) is some(most) and seen[loaf.batch] > most
+      suits = @suited_by(cut.order, loaf.start)
+      if_left = @spare_loss(at, loaf.start)
+
+      var next = Map<List<Int>, Loss>()
+      for left, loss in endings {
+        if not must_go { keep_least(edit next, left, loss.plus(if_left)) }
+        for taker in suits {
+          var taken = copy left
+          taken[taker] -= 1
+          if taken[taker] >= 0 { keep_least(edit next, taken, loss) }
+        }
+      }
+
+      endings = next
+    }
   }
 
   endings.retain((left, _) => left.all(difference => difference >= 0))
@@ -315,6 +462,12 @@ fn expect_the_best_pairing(night: Night, revision: Revision, limits: Limits) {
     }
   }
 
+  for at, cut in night.past_after(revision)[..night.past.size] {
+    for loaf in night.spares_of(cut, night.changes.at) {
+      loss = loss.plus(night.spare_loss(at, loaf.start))
+    }
+  }
+
   urgent = night.changed(1).filter(order => not night.can_rush(order))
   line = urgent + night.changed(1).filter(order => night.can_rush(order))
   endings = night.all_endings(limits)
@@ -328,8 +481,9 @@ fn expect_the_best_pairing(night: Night, revision: Revision, limits: Limits) {
   }
 }
 
-fn expect_within(limits: Limits, revision: Revision) {
-  reached = limits_of([revision])
+fn expect_within(limits: Limits, night: Night) {
+  reached = limits_of([night])
+  for lot, most in limits.left { expect reached.left[lot] <= most }
   for lot, most in limits.wasted { expect reached.wasted[lot] <= most }
   for order, least in limits.redirected { expect reached.redirected[order] >= least }
 }
@@ -374,6 +528,63 @@ fn expect_fair_cancellations(night: Night, revision: Revision) {
   }
 }
 
+// Spares go only where they suit, and each cut ends up paying for just the loaves that nobody took.
+fn expect_fair_credits(night: Night, revision: Revision) {
+  for at, position in night.credited(revision) {
+    credit = revision.credits[at]
+    cut = night.past[position]
+    expect credit.customer == night.plan.orders[cut.order].customer
+    expect credit.loaves == credit.redirections.sum(to => to.loaves)
+    for to in credit.redirections {
+      taker = night.position(to.order)
+      expect to.loaves > 0 and to.product == night.plan.orders[taker].product
+      expect night.spares_of(cut, night.changes.at).any(loaf => loaf.batch == to.batch)
+      expect night.suited_by(cut.order, night.start_of(to.batch)).has(taker)
+    }
+  }
+
+  for cut in night.past_after(revision) {
+    product = night.plan.orders[cut.order].product
+    begun = cut.untaken.flat_map(loaf => night.begun_by(cut.at, product, loaf.start))
+    expect cut.owed == begun.sum(stage => stage.cost_per_loaf.units) / 100
+  }
+}
+
+// The revised plan offers just the loaves that the model does, and the counts are theirs.
+fn expect_true_spares(night: Night, revision: Revision) {
+  now = night.changes.at
+  offering = night.past_after(revision).filter(cut => not night.spares_of(cut, now).is_empty())
+  expect revision.plan.spares.map(cut => night.position(cut.order))
+    == offering.map(cut => cut.order)
+  for at, cut in offering {
+    lots = revision.plan.spares[at].lots
+    expect lots.flat_map(spare => List.filled(spare.loaves, spare.batch))
+      == night.spares_of(cut, now).map(loaf => loaf.batch)
+
+    product = night.plan.orders[cut.order].product
+    for spare in lots {
+      start = night.start_of(spare.batch)
+      begun = night.begun(product, start)
+      expect spare.loaves > 0 and revision.plan.batches.any(batch => batch.id == spare.batch)
+      expect spare.stage == begun.last()?.name and spare.can_become == night.choices(product, start)
+      expect spare.spent_per_loaf.units == night.spent(product, start)
+      if begun.size == stages_of(night.doughs, product).size {
+        expect spare.until is none
+      } else {
+        expect spare.until == start + begun.sum(stage => stage.minutes) * 1m
+      }
+    }
+  }
+
+  counts = revision.spare_loaves
+  expect counts.carried
+    == night.past.sum(cut => night.spares_of(cut, night.plan.revised_at else now).size)
+  expect counts.lapsed == counts.carried - night.past.sum(cut => night.spares_of(cut, now).size)
+  expect counts.new == revision.loaves.wasted + revision.loaves.never_started
+  expect counts.taken == revision.credits.sum(credit => credit.loaves)
+  expect counts.on_offer == offering.sum(cut => night.spares_of(cut, now).size)
+}
+
 fn loaves_for(order: Str, lines: [Line]) -> Int {
   lines.filter(line => line.order == order).sum(line => line.loaves)
 }
@@ -390,10 +601,13 @@ fn expect_every_order_met(night: Night, revision: Revision) {
     expect loaves_for(order.id, lines) == loaves
   }
 
-  // A planned batch never grows, and keeps all that it makes for an order that wasn't cut.
+  // A planned batch only grows by its spares, and keeps all that it makes for an order that wasn't
+  // cut.
   for batch in night.plan.batches {
     after = revision.plan.batches.filter(each => each.id == batch.id).flat_map(each => each.lines)
-    expect after.sum(line => line.loaves) <= batch.lines.sum(line => line.loaves)
+    spares = night.past.flat_map(cut => night.spares_of(cut, night.changes.at))
+    expect after.sum(line => line.loaves)
+      <= batch.lines.sum(line => line.loaves) + spares.count(loaf => loaf.batch == batch.id)
     for line in batch.lines {
       if night.difference(night.position(line.order)) >= 0 {
         expect loaves_for(line.order, after) >= loaves_for(line.order, batch.lines)
@@ -415,11 +629,14 @@ fn expect_the_books_agree(night: Night, revision: Revision) {
   expect fates(revision.loaves) == totals
 
   redirections = accounts.flat_map(account => account.redirections)
+  taken = revision.credits.flat_map(credit => credit.redirections)
   for each in revision.increases {
     order = night.position(each.order)
     expect each.customer == night.plan.orders[order].customer
     expect each.extra == night.difference(order)
-    expect each.redirected == redirections.filter(to => to.order == each.order).sum(to => to.loaves)
+    expect each.redirected
+      == redirections.filter(to => to.order == each.order).sum(to => to.loaves)
+        + taken.filter(to => to.order == each.order).sum(to => to.loaves)
     expect if night.can_rush(order) { each.short == 0 } else { each.rushed == 0 }
   }
 
@@ -442,11 +659,13 @@ fn expect_the_books_agree(night: Night, revision: Revision) {
     }
   }
 
+  for to in taken { made.get_or_insert((to.batch, to.order), 0) += to.loaves }
   made.retain((_, loaves) => loaves > 0)
   for batch in revision.plan.batches {
     expect not batch.lines.is_empty()
       or revision.plan.spares.any(cut => cut.lots.any(spare => spare.batch == batch.id))
-    is_rush = batch.id.starts_with("rush-")
+    is_rush = not night.plan.batches.any(each => each.id == batch.id)
+    expect not is_rush or batch.id.starts_with("rush-")
     expect batch.start == if is_rush { night.changes.at } else { night.start_of(batch.id) }
     for line in batch.lines {
       expect is_in_time(night.doughs, batch.start, night.plan.orders[night.position(line.order)])
@@ -506,23 +725,34 @@ fn expect_rushes_billed(night: Night, revision: Revision) {
   expect rushes.is_empty()
 }
 
+fn expect_as_modeled(night: Night) {
+  for customer in night.customers() {
+    alone = night.alone(customer)
+    expect_the_best_pairing(alone, alone.revised(), Limits {})
+  }
+
+  revision = night.revised()
+  limits = night.limits()
+  expect_within(limits, night)
+  expect_the_best_pairing(night, revision, limits)
+  expect night.least_unfilled() == revision.increases.sum(each => each.rushed + each.short)
+  expect_fair_cancellations(night, revision)
+  expect_fair_credits(night, revision)
+  expect_true_spares(night, revision)
+  expect_every_order_met(night, revision)
+  expect_the_books_agree(night, revision)
+  expect_rushes_billed(night, revision)
+}
+
 test "a revision is fair, and as good as the best that the model can find" (seed: u64) {
   for variation in 0..10 {
-    night = random_night(seed *% 10 +% u64(variation))
-    for customer in night.customers() {
-      alone = night.alone(customer)
-      expect_the_best_pairing(alone, alone.revised(), Limits {})
-    }
+    expect_as_modeled(random_night(seed *% 10 +% u64(variation)))
+  }
+}
 
-    revision = night.revised()
-    limits = night.limits()
-    expect_within(limits, revision)
-    expect_the_best_pairing(night, revision, limits)
-    expect night.least_unfilled() == revision.increases.sum(each => each.rushed + each.short)
-    expect_fair_cancellations(night, revision)
-    expect_every_order_met(night, revision)
-    expect_the_books_agree(night, revision)
-    expect_rushes_billed(night, revision)
+test "so is each later one, with the spares of those before it" (seed: u64) {
+  for variation in 0..3 {
+    for night in random_calls(seed *% 3 +% u64(variation))[1..] { expect_as_modeled(night) }
   }
 }
 
@@ -532,31 +762,42 @@ fn rush_charge(revision: Revision, dough: Str, customer: Str) -> Int {
   charges.filter(each => each.customer == customer).sum(each => each.charge.units)
 }
 
-test "nobody pays more or goes shorter than if their changes were the only ones" (seed: u64) {
-  for order_count in [6, 12, 24, 48] {
-    night = random_night(seed, order_count)
-    together = night.revised()
-    for customer in night.customers() {
-      alone = night.alone(customer).revised()
-      for cut in alone.cancellations {
-        expect together.cancellations.any(
-          each => each.order == cut.order and each.charge <= cut.charge
-        )
-      }
-
-      for increase in alone.increases {
-        expect together.increases.any(
-          each => each.order == increase.order and each.short <= increase.short
-        )
-      }
-
-      for dough in night.doughs {
-        name = dough.first_stage.name
-        expect rush_charge(together, name, customer) <= rush_charge(alone, name, customer)
-      }
+fn expect_no_worse_than_alone(night: Night) {
+  together = night.revised()
+  past = night.past_after(together)
+  for customer in night.customers() {
+    own_night = night.alone(customer)
+    alone = own_night.revised()
+    for cut in alone.cancellations {
+      expect together.cancellations.any(
+        each => each.order == cut.order and each.charge <= cut.charge
+      )
     }
 
-    expect_within(night.limits(), together)
+    for at, cut in own_night.past_after(alone)[..night.past.size] {
+      if night.plan.orders[cut.order].customer == customer { expect past[at].owed <= cut.owed }
+    }
+
+    for increase in alone.increases {
+      expect together.increases.any(
+        each => each.order == increase.order and each.short <= increase.short
+      )
+    }
+
+    for dough in night.doughs {
+      name = dough.first_stage.name
+      expect rush_charge(together, name, customer) <= rush_charge(alone, name, customer)
+    }
+  }
+
+  expect_within(night.limits(), night)
+}
+
+test "nobody pays more or goes shorter than if their changes and spares were the only ones" (
+  seed: u64,
+) {
+  for order_count in [6, 12, 24, 48] {
+    for night in random_calls(seed, order_count) { expect_no_worse_than_alone(night) }
   }
 }
 
@@ -573,4 +814,16 @@ test "the random nights often reach each fate" {
   expect revisions.count(each => each.loaves.never_started > 0) >= 20
   expect revisions.count(each => not each.rushes.is_empty()) >= 40
   expect revisions.count(each => each.increases.any(increase => increase.short > 0)) >= 10
+}
+
+test "later calls often take spares, let them lapse, and meet the limit on them" {
+  nights = List.filled_by(100, seed => random_calls(u64(seed))).flat_map(calls => calls[1..])
+  revisions = nights.map(night => night.revised())
+  expect revisions.count(each => each.credits.any(credit => credit.credit > 0)) >= 40
+  expect revisions.count(each => each.credits.size > 1) >= 20
+  expect revisions.count(each => each.spare_loaves.lapsed > 0) >= 20
+  expect nights.count(night => {
+    limits = night.limits()
+    night.all_endings(limits) != night.all_endings(Limits { ..limits, left: Map() })
+  }) >= 20
 }
