@@ -33,4 +33,9 @@ C-201  Cornerstore  white thick      550
 M-301  Market Hall  bloomer          750
 M-302  Market Hall  dark rye         140
 
+Spare loaves
+order  batch  can become                 until                     loaves
+F-101  W1     white medium, white thick  2027-01-08T00:35:00.000Z     150
+
 Planned loaves: 2100 = 1060 delivered + 890 redirected + 150 wasted + 0 never started
+Spare loaves: 0 carried + 150 new = 0 taken + 0 lapsed + 150 on offer

@@ -111,6 +111,8 @@ fn redirect_spares(
     for edit holding in cut.holdings {
       for taker in shared[offer].keys().sorted() {
         increase = increases.get(taker) else continue
+
+        // allow(slow-guard): it reads one short list of products, and holds the pairing to the rule.
         holding.redirect(schedule.bookings[increase.booking].order, shared[offer][taker])
       }
 

@@ -153,3 +153,58 @@ test "an empty set of changes charges nothing, and moves the plan's time on" wit
     expect change(later, "07:00:00Z", "") == backdated("07:00:00.000", time)
   })
 }
+
+// Ann's 100 loaves are baked, and on offer until 05:05.
+fn cut_at_three() -> Text {
+  change(morning_json, "03:00:00Z", `{ "order": "A1", "loaves": 0 }`).stdout
+}
+
+const sixty_more = `{ "order": "B1", "loaves": 160 }`
+
+fn compact(text: Str) -> Text { json.parse(text).root().json() }
+
+test "a plan's spares come just before its time, and only while there are any" with scenarios {
+  with_examples(() => {
+    expect compact(cut_at_three()).ends_with(
+      `"lines":[]}],"spares":[{"order":"A1","lots":[{"batch":"W2","stage":"baked and cooled",`
+        + `"spent_per_loaf":0.3545,"can_become":["white medium","white thick"],`
+        + `"until":"2027-01-07T05:05:00.000Z","loaves":100}],"spent_on_lapsed":0.0000}],`
+        + `"revised_at":"2027-01-07T03:00:00.000Z"}`
+    )
+
+    lapsed = change(cut_at_three(), "05:05:00Z", "").stdout
+    expect lapsed.contains("W1") and not lapsed.contains("W2") and not lapsed.contains("spares")
+  })
+}
+
+test "credits and the counts of spares are printed, in their places" with scenarios {
+  with_examples(() => {
+    printed = compact(change(cut_at_three(), "04:00:00Z", sixty_more, "json").stdout)
+    expect printed.starts_with(
+      `{"cancellations":[],"credits":[{"order":"A1","customer":"Ann","loaves":60,"credit":21.27,`
+        + `"redirections":[{"batch":"W2","order":"B1","product":"white medium","loaves":60}]}],`
+        + `"increases":`
+    )
+    expect printed.contains(
+      `"never_started":0},"spare_loaves":{"carried":100,"new":0,"taken":60,"lapsed":0,`
+        + `"on_offer":40},"plan":`
+    )
+
+    expect change(cut_at_three(), "04:00:00Z", sixty_more, "report").stdout.ends_with(
+      "Planned loaves: 100 = 100 delivered + 0 redirected + 0 wasted + 0 never started\n"
+        + "Spare loaves: 100 carried + 0 new = 60 taken + 0 lapsed + 40 on offer\n"
+    )
+  })
+}
+
+test "a plan whose spares don't belong to it exits with 1" with scenarios {
+  with_examples(() => {
+    plan = cut_at_three()
+    expect change(plan.replace(`"id": "A1"`, `"id": "A3"`), "04:00:00Z", "")
+      == refusal(`there's no order "A1"`)
+    expect change(plan.replace(`"id": "W2"`, `"id": "W3"`), "04:00:00Z", "")
+      == refusal(`there's no batch "W2"`)
+    expect change(plan.replace("white thick", "dark rye"), "04:00:00Z", "")
+      == refusal(`the spares of order "A1" don't fit the dough of batch "W2"`)
+  })
+}

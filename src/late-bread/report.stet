@@ -1,16 +1,18 @@
 // A revision as tables for a person to read.
-import late_bread { Revision, Tally }
+import late_bread { Revision, SpareTally, Tally }
 import unicode { Align }
 
 pub fn report(revision: Revision) -> Text {
   sections = [
     cancellations(revision),
+    credits(revision),
     released_dough(revision),
     redirections(revision),
     increases(revision),
     rush_charges(revision),
     orders(revision),
-    "Planned loaves: {balance(revision.loaves)}\n",
+    spare_loaves(revision),
+    "Planned loaves: {balance(revision.loaves)}\n" + spare_balance(revision.spare_loaves),
   ]
   sections.filter(text => not text.is_empty()).join("\n")
 }
@@ -36,6 +38,15 @@ fn cancellations(revision: Revision) -> Text {
     ["cut", "redirected", "never started", "wasted", "charge"],
     rows,
   )
+}
+
+fn credits(revision: Revision) -> Text {
+  var rows = List<List<Text>>()
+  for each in revision.credits {
+    rows.push([each.order, each.customer, "{each.loaves}", "{each.credit}"])
+  }
+
+  section("Credits", ["order", "customer"], ["loaves", "credit"], rows)
 }
 
 fn released_dough(revision: Revision) -> Text {
@@ -66,6 +77,12 @@ fn released_dough(revision: Revision) -> Text {
 
 fn redirections(revision: Revision) -> Text {
   var rows = List<List<Text>>()
+  for credit in revision.credits {
+    for to in credit.redirections {
+      rows.push([credit.order, to.batch, to.order, to.product, "{to.loaves}"])
+    }
+  }
+
   for cut in revision.cancellations {
     for account in cut.accounts {
       for to in account.redirections {
@@ -114,9 +131,28 @@ fn orders(revision: Revision) -> Text {
   section("Revised orders", ["order", "customer", "product"], ["loaves"], rows)
 }
 
+fn spare_loaves(revision: Revision) -> Text {
+  var rows = List<List<Text>>()
+  for cut in revision.plan.spares {
+    for spare in cut.lots {
+      until: Text = if spare.until is some(moment) { "{moment}" } else { "no limit" }
+      rows.push([cut.order, spare.batch, spare.can_become.join(", "), until, "{spare.loaves}"])
+    }
+  }
+
+  section("Spare loaves", ["order", "batch", "can become", "until"], ["loaves"], rows)
+}
+
 fn balance(loaves: Tally) -> Text {
   "{loaves.planned} = {loaves.delivered} delivered + {loaves.redirected} redirected"
     + " + {loaves.wasted} wasted + {loaves.never_started} never started"
+}
+
+// A whole line, or nothing if all of the counts are 0.
+fn spare_balance(spares: SpareTally) -> Text {
+  if spares.carried == 0 and spares.new == 0 { return "" }
+  "Spare loaves: {spares.carried} carried + {spares.new} new"
+    + " = {spares.taken} taken + {spares.lapsed} lapsed + {spares.on_offer} on offer\n"
 }
 
 // A table whose columns of words come before its columns of numbers. It's empty if it has no rows.

@@ -65,7 +65,67 @@ test "every table, with a loaf of every fate" {
     ed/1   ed        rye loaf       9
     flo/1  flo       bloomer       11
 
+    Spare loaves
+    order  batch  can become            until                     loaves
+    ann/1  W1     thin, thick           1970-01-01T02:00:00.000Z      70
+    ann/1  W2     thin, thick, bloomer  1970-01-01T13:20:00.000Z     100
+
     Planned loaves: 400 = 190 delivered + 40 redirected + 70 wasted + 100 never started
+    Spare loaves: 0 carried + 170 new = 0 taken + 0 lapsed + 170 on offer
+
+    """
+}
+
+test "credits and spares, with a spare of every fate" {
+  plan = Plan {
+    orders: [
+      order("ann/1", "thin", 37),
+      order("bo/1", "thick", 9),
+      order("cy/1", "thin", 0),
+      order("di/1", "thick", 0),
+    ],
+    batches: [batch("W0", -100, [("ann/1", 30), ("bo/1", 9)]), batch("W1", 0, [("ann/1", 7)])],
+  }
+
+  first = late_bread.revise(sample_doughs(), plan, changes(100, [("ann/1", 0)]))
+  asked = changes(120, [("bo/1", 4), ("cy/1", 12), ("di/1", 2)])
+  expect report(late_bread.revise(sample_doughs(), first.plan, asked)) == """
+    Cancellation charges
+    order  customer  cut  redirected  never started  wasted  charge
+    bo/1   bo          5           2              0       3    1.56
+
+    Credits
+    order  customer  loaves  credit
+    ann/1  ann           12    6.00
+
+    Released dough
+    order  batch  stage  can become  released  wasted  spent each
+    bo/1   W0     thick  thick              5       3      0.5200
+
+    Redirections
+    from   batch  to    as     loaves
+    ann/1  W0     cy/1  thin       12
+    bo/1   W0     di/1  thick       2
+
+    Increases
+    order  customer  extra  redirected  rushed  short
+    cy/1   cy           12          12       0      0
+    di/1   di            2           2       0      0
+
+    Revised orders
+    order  customer  product  loaves
+    ann/1  ann       thin          0
+    bo/1   bo        thick         4
+    cy/1   cy        thin         12
+    di/1   di        thick         2
+
+    Spare loaves
+    order  batch  can become  until     loaves
+    ann/1  W0     thin        no limit      18
+    bo/1   W0     thick       no limit       3
+
+    Planned loaves: 9 = 4 delivered + 2 redirected + 3 wasted + 0 never started
+    Spare loaves: 37 carried + 3 new = 12 taken + 7 lapsed + 21 on offer
 
     """
 }
