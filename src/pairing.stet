@@ -219,7 +219,11 @@ fn Search.visit_neighbors(edit self, market: Market, flow: Flow, at: Size) {
     :offer(offer) => {
       Offer { cut, loaves } = market.offers[offer]
       if flow.released[offer] < loaves { @visit(:cut(cut), at) }
-      for taker, _ in flow.shares[offer] { @visit(:taker(taker), at) }
+      for taker, _ in flow.shares[offer] {
+        // A taker leads nowhere new if all that it can reach has been seen.
+        Taker { shelf, reach, .. } = market.takers[taker]
+        if reach > @seen_on_shelf[shelf] { @visit(:taker(taker), at) }
+      }
     }
     :cut(cut) => for place in 0..@offers_of_cut[cut].size {
       offer = @offers_of_cut[cut][place]
