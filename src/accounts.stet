@@ -47,7 +47,11 @@ pub type Account {
   claim @loaves.redirected == @redirections.sum(each => each.loaves)
   // allow(slow-guard): the inner list is just the products of one dough.
   claim every each in @redirections { @can_become.has(each.product) }
-  claim if @stage is none { @loaves.wasted == 0 } else { @loaves.never_started == 0 }
+  claim if @stage is none {
+    @loaves.wasted == 0 and @spent_per_loaf == 0
+  } else {
+    @loaves.never_started == 0
+  }
 
 pub Account is Json
 
@@ -123,7 +127,7 @@ internal fn Account.cancel(edit self, loaves: Loaves) {
 }
 
 // What was spent on the wasted loaves, in hundredths of a cent.
-spec fn Account.waste(self) -> Int { @loaves.wasted * @spent_per_loaf.units }
+internal spec fn Account.waste(self) -> Int { @loaves.wasted * @spent_per_loaf.units }
 
 // The bill for an order that has been cut. `loaves` is the total of its accounts.
 pub type Cancellation {

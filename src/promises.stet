@@ -43,7 +43,7 @@ spec fn accounts_are_true(
   every account in cut.accounts {
     (any order in plan.orders {
       order.id == cut.order and is_account_of(account, order, recipes, plan, changes.at)
-    }) and every to in account.redirections { is_wanted(to, plan, changes) }
+    }) and every to in account.redirections { is_wanted(to.order, to.product, plan, changes) }
   }
 }
 
@@ -66,9 +66,9 @@ spec fn is_account_of(
   }
 }
 
-spec fn is_wanted(to: Redirection, plan: Plan, changes: Changes) -> Bool {
+spec fn is_wanted(id: Str, product: Str, plan: Plan, changes: Changes) -> Bool {
   any order in plan.orders {
-    order.id == to.order and order.product == to.product and changes.total_for(order) > order.loaves
+    order.id == id and order.product == product and changes.total_for(order) > order.loaves
   }
 }
 
@@ -227,11 +227,35 @@ spec fn suits(batch_id: Str, can_become: [Text], id: Str, recipes: Recipes, plan
   }
 }
 
-// A cut's wasted and never started loaves go on offer, as they are.
+// A cut's wasted and never started loaves go on offer, as they are, and stand at its charge.
 spec fn stays_on_offer(cut: Cancellation, on_offer: [Spares]) -> Bool {
-  every account in cut.accounts {
-    account.loaves.wasted + account.loaves.never_started == 0 or any entry in on_offer {
-      entry.order == cut.order and any spare in entry.lots { spare.is_rest_of(account) }
-    }
-  }
+  cut.loaves.wasted + cut.loaves.never_started == 0
+    or any entry in on_offer { entry.are_left_by(cut) }
+}
+
+// `earlier` says what becomes of each of the plan's spares, and the claims on Holding say that none
+// is taken twice, once it has lapsed, or as a product that it can't become. Each cut is credited
+// down to what was spent on its untaken loaves, and the revised plan carries that amount on.
+spec fn spares_are_settled(
+  earlier: [EarlierCut],
+  revision: Revision,
+  plan: Plan,
+  at: Moment,
+) -> Bool {
+  spares.are_of(earlier, plan, at)
+    and spares.are_for(revision.credits, earlier)
+    and every cut in earlier { is_carried_on(cut, revision.plan.spares) }
+}
+
+spec fn is_carried_on(cut: EarlierCut, on_offer: [Spares]) -> Bool {
+  cut.on_offer() == 0 or any entry in on_offer { entry.are_rest_of(cut) }
+}
+
+// The claim on SpareTally then leaves just one number for `lapsed`.
+spec fn spares_are_counted(revision: Revision, plan: Plan) -> Bool {
+  counts = revision.spare_loaves
+  counts.carried == plan.spares.sum(entry => entry.loaves())
+    and counts.new == revision.loaves.wasted + revision.loaves.never_started
+    and counts.taken == revision.credits.sum(credit => credit.loaves)
+    and counts.on_offer == revision.plan.spares.sum(entry => entry.loaves())
 }

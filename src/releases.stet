@@ -1,5 +1,5 @@
 // Decides which loaves each cut releases, and which increases take them and the plan's spares.
-import ./accounts { Account, Redirection }
+import ./accounts { Account }
 import ./changes { Request, Requests }
 import ./pairing { Market, Offer, Taker }
 import ./plans { Lot, Plan, Schedule }
@@ -25,14 +25,36 @@ pub spec fn Release.is_of(
     and plan.batches.get(@lot.batch)?.id == @account.batch
     and @account.loaves.planned == @lot.loaves
     and @account.is_at(product, requests.at - @lot.start, recipes.products)
-    and every to in @account.redirections { goes_to_an_increase(to, schedule, requests) }
+    and every to in @account.redirections {
+      goes_to_an_increase(to.order, to.product, schedule, requests.increases)
+    }
 }
 
-spec fn goes_to_an_increase(to: Redirection, schedule: Schedule, requests: Requests) -> Bool {
-  any increase in requests.increases {
+spec fn goes_to_an_increase(
+  id: Str,
+  product: Str,
+  schedule: Schedule,
+  increases: [Request],
+) -> Bool {
+  any increase in increases {
     schedule.bookings.get(increase.booking)?.order is some(order)
-      and order.id == to.order
-      and order.product == to.product
+      and order.id == id
+      and order.product == product
+  }
+}
+
+// Whether spares have been given only to these increases.
+pub spec fn go_to_increases(
+  earlier: [EarlierCut],
+  schedule: Schedule,
+  increases: [Request],
+) -> Bool {
+  every cut in earlier {
+    every holding in cut.holdings {
+      every to in holding.redirections {
+        goes_to_an_increase(to.order, to.product, schedule, increases)
+      }
+    }
   }
 }
 
@@ -70,6 +92,13 @@ pub fn release(
   edit earlier: List<EarlierCut>,
 ) -> List<Release> {
   claim are_of(result, recipes, plan, schedule, requests)
+  claim if go_to_increases(old earlier, schedule, []) {
+    go_to_increases(earlier, schedule, requests.increases)
+  }
+
+  claim if spares.are_of(old earlier, plan, requests.at) {
+    spares.are_of(earlier, plan, requests.at)
+  }
 
   var releases = open_accounts(recipes, plan, schedule, requests)
 
@@ -106,6 +135,13 @@ fn redirect_spares(
   increases: [Request],
   shared: [Map<Size, Loaves>],
 ) {
+  claim if go_to_increases(old earlier, schedule, []) {
+    go_to_increases(earlier, schedule, increases)
+  }
+
+  claim earlier.size == (old earlier).size
+  claim every at, cut in earlier { cut.is_but_for_takers((old earlier)[at]) }
+
   var offer = 0
   for edit cut in earlier {
     for edit holding in cut.holdings {

@@ -49,6 +49,22 @@ pub fn revise(doughs: [Dough], plan: Plan, changes: Changes) -> Revision {
     every cut in result.cancellations { accounts_are_true(cut, recipes, plan, changes) }
   }
 
+  // Its untaken loaves stay on offer, and it's credited for those that a later set takes.
+  claim if succeeds {
+    every cut in result.cancellations { stays_on_offer(cut, result.plan.spares) }
+  }
+
+  claim if succeeds {
+    any cuts: [EarlierCut] { spares_are_settled(cuts, result, plan, changes.at) }
+  }
+
+  claim if succeeds { spares_are_counted(result, plan) }
+  claim if succeeds {
+    every credit in result.credits {
+      every to in credit.redirections { is_wanted(to.order, to.product, plan, changes) }
+    }
+  }
+
   // An increase gets just the loaves that cuts are let off or credited for, and pays only for its
   // own rush.
   claim if succeeds {
@@ -127,6 +143,8 @@ pub fn revise(doughs: [Dough], plan: Plan, changes: Changes) -> Revision {
   proof kept_as_promised(recipes, plan, changes, schedule, requests, cancellations)
   proof cuts_as_promised(recipes, plan, changes, schedule, requests, cancellations)
   proof accounts_as_promised(recipes, plan, changes, schedule, requests, released, cancellations)
+  proof carried_as_promised(earlier, plan, changes.at)
+  proof takers_as_promised(recipes, plan, changes, schedule, requests, earlier, credits)
   proof orders_as_promised(recipes, plan, changes, schedule, requests, increases, revised.orders)
   proof rushes_as_promised(recipes, plan, schedule, increases, rushed, rushes)
   proof waste_as_promised(
@@ -137,6 +155,7 @@ pub fn revise(doughs: [Dough], plan: Plan, changes: Changes) -> Revision {
     each.redirected == redirected_to(each.order, cancellations) + credited_for(each.order, credits)
   } by {
     redirected_by_cuts(each.order, released, cancellations)
+    taken_by_credits(each.order, credits)
   }
 
   Revision { cancellations, credits, increases, rushes, loaves, spare_loaves, plan: revised }
@@ -393,9 +412,22 @@ fn revised_spares(
   cancellations: [Cancellation],
 ) -> List<Spares> {
   claim every cut in cancellations { stays_on_offer(cut, result) }
+  claim every cut in earlier { is_carried_on(cut, result) }
+  claim result.sum(entry => entry.loaves())
+    == earlier.sum(cut => cut.on_offer())
+      + cancellations.sum(cut => cut.loaves.wasted)
+      + cancellations.sum(cut => cut.loaves.never_started)
 
   var cuts = earlier.map(cut => cut.rest())
   for position, cancellation in cancellations {
+    invariant cuts.size == earlier.size + position
+    invariant every at, cut in earlier { cuts[at].are_rest_of(cut) }
+    invariant every at in 0..position { cuts[earlier.size + at].are_left_by(cancellations[at]) }
+    invariant cuts.sum(entry => entry.loaves())
+      == earlier.sum(cut => cut.on_offer())
+        + cancellations[..position].sum(cut => cut.loaves.wasted)
+        + cancellations[..position].sum(cut => cut.loaves.never_started)
+
     product = recipes.products[schedule.bookings[requests.cuts[position].booking].product]
     cuts.push(spares.left_by(cancellation, product, schedule, requests.at))
   }

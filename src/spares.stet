@@ -20,6 +20,12 @@ pub data Spare {
   loaves: Loaves,
 }
 
+internal spec fn Spare.has_lapsed_by(self, at: Moment) -> Bool {
+  @until is some(until) and until <= at
+}
+
+internal spec fn Spares.loaves(self) -> Int { @lots.sum(lot => lot.loaves) }
+
 // What was spent on the cut's loaves that nobody has taken, in hundredths of a cent.
 internal spec fn Spares.spent(self) -> Int {
   @spent_on_lapsed.units + @lots.sum(lot => lot.loaves * lot.spent_per_loaf.units)
@@ -52,10 +58,33 @@ internal spec fn Spare.is_rest_of(self, account: Account) -> Bool {
     and @loaves == account.loaves.wasted + account.loaves.never_started
 }
 
+// Whether these are just the cut's wasted and never started loaves, and stand at its charge.
+internal spec fn Spares.are_left_by(self, cut: Cancellation) -> Bool {
+  @order == cut.order
+    and @loaves() == cut.loaves.wasted + cut.loaves.never_started
+    and @spent() / 100 == cut.charge.units
+    and every account in cut.accounts {
+      account.loaves.wasted + account.loaves.never_started == 0
+        or any spare in @lots { spare.is_rest_of(account) }
+    }
+}
+
 // Puts a cut's wasted and never started loaves on offer. `product` is that of its order.
 pub fn left_by(cut: Cancellation, product: Product, schedule: Schedule, at: Moment) -> Spares {
+  claim result.are_left_by(cut)
+
   var lots = List<Spare>()
-  for account in cut.accounts {
+  for done, account in cut.accounts {
+    invariant lots.sum(lot => lot.loaves)
+      == cut.accounts[..done].sum(each => each.loaves.wasted)
+        + cut.accounts[..done].sum(each => each.loaves.never_started)
+    invariant lots.sum(lot => lot.loaves * lot.spent_per_loaf.units)
+      == cut.accounts[..done].sum(each => each.waste())
+    invariant every each in cut.accounts[..done] {
+      each.loaves.wasted + each.loaves.never_started == 0
+        or any spare in lots { spare.is_rest_of(each) }
+    }
+
     loaves = account.loaves.wasted + account.loaves.never_started
     if loaves == 0 { continue }
     lots.push(Spare {
@@ -126,10 +155,67 @@ pub fn Holding.redirect(edit self, to: Order, loaves: Loaves) {
 // A cut from an earlier set of changes. `charge` is what it stood at before this set.
 pub data EarlierCut { order: Order, charge: Charge, spent_on_lapsed: Cost, holdings: List<Holding> }
 
+// Whether this is that entry of the plan's spares at this time, whatever has been taken.
+pub spec fn EarlierCut.is_of(self, entry: Spares, at: Moment) -> Bool {
+  @order.id == entry.order
+    and @charge.units == entry.spent() / 100
+    and @spent_on_lapsed == entry.spent_on_lapsed
+    and @holdings.size == entry.lots.size
+    and every place, holding in @holdings {
+      holding.spare == entry.lots[place]
+        and holding.has_lapsed == entry.lots[place].has_lapsed_by(at)
+    }
+}
+
+pub spec fn are_of(earlier: [EarlierCut], plan: Plan, at: Moment) -> Bool {
+  earlier.size == plan.spares.size and every position, cut in earlier {
+    cut.is_of(plan.spares[position], at) and plan.orders.has(cut.order)
+  }
+}
+
+pub spec fn EarlierCut.is_but_for_takers(self, other: EarlierCut) -> Bool {
+  @order == other.order
+    and @charge == other.charge
+    and @spent_on_lapsed == other.spent_on_lapsed
+    and @holdings.size == other.holdings.size
+    and every at, holding in @holdings {
+      holding.spare == other.holdings[at].spare
+        and holding.has_lapsed == other.holdings[at].has_lapsed
+    }
+}
+
+// What was spent on the cut's loaves that nobody takes, now or before, in hundredths of a cent.
+pub spec fn EarlierCut.spent_on_untaken(self) -> Int {
+  @spent_on_lapsed.units + @holdings.sum(each => each.untaken * each.spare.spent_per_loaf.units)
+}
+
+pub spec fn EarlierCut.taken(self) -> Int {
+  @holdings.sum(each => each.spare.loaves - each.untaken)
+}
+
+pub spec fn EarlierCut.on_offer(self) -> Int { @holdings.sum(each => each.on_offer()) }
+
 // Checks the plan's spares, and finds which have lapsed by the time of the changes.
 pub fn carry(recipes: Recipes, plan: Plan, schedule: Schedule, at: Moment) -> List<EarlierCut> {
+  claim if succeeds and schedule.is_of(recipes, plan) { are_of(result, plan, at) }
+  claim if succeeds {
+    every cut in result {
+      every holding in cut.holdings { holding.redirections.is_empty() }
+    }
+  }
+
   var cuts = List<EarlierCut>(), doughs = Map<Text, Size>(), total = schedule.total_loaves
-  for spares in plan.spares {
+  for done, spares in plan.spares {
+    invariant cuts.size == done
+    invariant every cut in cuts {
+      every holding in cut.holdings { holding.redirections.is_empty() }
+    }
+
+    invariant every place, cut in cuts {
+      cut.is_of(plan.spares[place], at)
+        and if schedule.is_of(recipes, plan) { plan.orders.has(cut.order) }
+    }
+
     position = schedule.find(spares.order) else fail Problem.unknown_order(spares.order)
     booking = schedule.bookings[position]
     dough = recipes.products[booking.product].dough
@@ -157,10 +243,31 @@ pub fn carry(recipes: Recipes, plan: Plan, schedule: Schedule, at: Moment) -> Li
   cuts
 }
 
+// Whether these are the cut's spares that are still on offer, with the cost of all its untaken
+// ones.
+internal spec fn Spares.are_rest_of(self, cut: EarlierCut) -> Bool {
+  @order == cut.order.id
+    and @spent() == cut.spent_on_untaken()
+    and @loaves() == cut.on_offer()
+    and every holding in cut.holdings {
+      holding.on_offer() == 0 or @lots.has(Spare { ..holding.spare, loaves: holding.untaken })
+    }
+}
+
 // What the cut still has on offer.
 pub fn EarlierCut.rest(self) -> Spares {
+  claim result.are_rest_of(self)
+
   var lots = List<Spare>(), spent_on_lapsed = @spent_on_lapsed.units
-  for holding in @holdings {
+  for done, holding in @holdings {
+    invariant spent_on_lapsed + lots.sum(lot => lot.loaves * lot.spent_per_loaf.units)
+      == @spent_on_lapsed.units
+        + @holdings[..done].sum(each => each.untaken * each.spare.spent_per_loaf.units)
+    invariant lots.sum(lot => lot.loaves) == @holdings[..done].sum(each => each.on_offer())
+    invariant every each in @holdings[..done] {
+      each.on_offer() == 0 or lots.has(Spare { ..each.spare, loaves: each.untaken })
+    }
+
     if holding.has_lapsed {
       spent_on_lapsed += holding.untaken * holding.spare.spent_per_loaf.units
     } else if holding.untaken > 0 {
@@ -182,27 +289,49 @@ pub data Credit {
 
 pub Credit is Json
 
-// There's one for each cut that has had spares taken.
+// Whether this credits the cut for all that's taken, so that it then pays for just the rest.
+internal spec fn Credit.is_for(self, cut: EarlierCut) -> Bool {
+  @order == cut.order.id
+    and @customer == cut.order.customer
+    and @loaves == cut.taken()
+    and cut.charge.units - @credit.units == cut.spent_on_untaken() / 100
+    and @redirections == cut.holdings.flat_map(holding => holding.redirections)
+}
+
+// Whether there's one credit for each cut that has had spares taken, in the same order.
+pub spec fn are_for(credits: [Credit], earlier: [EarlierCut]) -> Bool {
+  credited = earlier.filter(cut => cut.taken() > 0)
+  credits.size == credited.size and every at, credit in credits { credit.is_for(credited[at]) }
+}
+
 pub fn credits(earlier: [EarlierCut]) -> List<Credit> {
+  claim if succeeds { are_for(result, earlier) }
+  claim if succeeds {
+    result.sum(credit => credit.loaves) == earlier.sum(cut => cut.taken())
+  }
+
   var credits = List<Credit>()
-  for cut in earlier {
-    if cut.holdings.any(holding => not holding.redirections.is_empty()) {
-      credits.push(cut.credit())
-    }
+  for done, cut in earlier {
+    invariant are_for(credits, earlier[..done])
+    invariant credits.sum(credit => credit.loaves) == earlier[..done].sum(each => each.taken())
+
+    taken = cut.holdings.sum(each => each.spare.loaves - each.untaken)
+    if taken > 0 { credits.push(cut.credit(taken)) }
   }
 
   credits
 }
 
 // The whole charge is worked out again, so that no cent is lost by rounding each credit.
-fn EarlierCut.credit(self) -> Credit {
-  redirections = @holdings.flat_map(holding => holding.redirections)
+fn EarlierCut.credit(self, taken: Loaves) -> Credit {
+  claim if succeeds and taken == @taken() { result.is_for(self) }
+
   Credit {
     order: @order.id,
     customer: @order.customer,
-    loaves: redirections.sum(to => to.loaves),
+    loaves: taken,
     credit: @charge - @rest().charge(),
-    redirections,
+    redirections: @holdings.flat_map(holding => holding.redirections),
   }
 }
 
@@ -220,6 +349,11 @@ pub SpareTally is Json
 
 // `planned` is the tally of the plan's other loaves.
 pub fn tally(earlier: [EarlierCut], planned: Tally) -> SpareTally {
+  claim result.new == planned.wasted + planned.never_started
+  claim result.carried == earlier.sum(cut => cut.holdings.sum(each => each.spare.loaves))
+  claim result.taken == earlier.sum(cut => cut.taken())
+  claim result.on_offer == result.new + earlier.sum(cut => cut.on_offer())
+
   new = planned.wasted + planned.never_started
   var counts = SpareTally { new, on_offer: new }
   for cut in earlier {

@@ -60,7 +60,7 @@ proof fn accounts_as_promised(
   }
 
   prove every each in released {
-    every to in each.account.redirections { is_wanted(to, plan, changes) }
+    every to in each.account.redirections { is_wanted(to.order, to.product, plan, changes) }
   }
 }
 
@@ -149,6 +149,46 @@ proof fn redirected_by_cuts(order: Str, released: [Release], cancellations: [Can
 
   if not cancellations.is_empty() {
     redirected_by_cuts(order, released, cancellations[..cancellations.size - 1])
+  }
+}
+
+proof fn taken_by_credits(order: Str, credits: [Credit]) {
+  claim credited_for(order, credits)
+    == spares_to(order, credits.flat_map(each => each.redirections))
+
+  if not credits.is_empty() { taken_by_credits(order, credits[..credits.size - 1]) }
+}
+
+proof fn carried_as_promised(earlier: [EarlierCut], plan: Plan, at: Moment) {
+  require spares.are_of(earlier, plan, at)
+  claim earlier.sum(cut => cut.holdings.sum(each => each.spare.loaves))
+    == plan.spares.sum(entry => entry.loaves())
+
+  prove every position, cut in earlier {
+    cut.holdings.sum(each => each.spare.loaves) == plan.spares[position].loaves()
+  }
+}
+
+proof fn takers_as_promised(
+  recipes: Recipes,
+  plan: Plan,
+  changes: Changes,
+  schedule: Schedule,
+  requests: Requests,
+  earlier: [EarlierCut],
+  credits: [Credit],
+) {
+  require schedule.is_of(recipes, plan), requests.is_of(schedule, changes)
+  require releases.go_to_increases(earlier, schedule, requests.increases),
+    spares.are_for(credits, earlier)
+  claim every credit in credits {
+    every to in credit.redirections { is_wanted(to.order, to.product, plan, changes) }
+  }
+
+  prove every cut in earlier {
+    every holding in cut.holdings {
+      every to in holding.redirections { is_wanted(to.order, to.product, plan, changes) }
+    }
   }
 }
 
