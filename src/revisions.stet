@@ -421,7 +421,6 @@ fn revised_spares(
   var cuts = earlier.map(cut => cut.rest())
   for position, cancellation in cancellations {
     invariant cuts.size == earlier.size + position
-    invariant every at, cut in earlier { cuts[at].are_rest_of(cut) }
     invariant every at in 0..position { cuts[earlier.size + at].are_left_by(cancellations[at]) }
     invariant cuts.sum(entry => entry.loaves())
       == earlier.sum(cut => cut.on_offer())

@@ -207,10 +207,6 @@ pub fn carry(recipes: Recipes, plan: Plan, schedule: Schedule, at: Moment) -> Li
   var cuts = List<EarlierCut>(), doughs = Map<Text, Size>(), total = schedule.total_loaves
   for done, spares in plan.spares {
     invariant cuts.size == done
-    invariant every cut in cuts {
-      every holding in cut.holdings { holding.redirections.is_empty() }
-    }
-
     invariant every place, cut in cuts {
       cut.is_of(plan.spares[place], at)
         and if schedule.is_of(recipes, plan) { plan.orders.has(cut.order) }
@@ -263,10 +259,6 @@ pub fn EarlierCut.rest(self) -> Spares {
     invariant spent_on_lapsed + lots.sum(lot => lot.loaves * lot.spent_per_loaf.units)
       == @spent_on_lapsed.units
         + @holdings[..done].sum(each => each.untaken * each.spare.spent_per_loaf.units)
-    invariant lots.sum(lot => lot.loaves) == @holdings[..done].sum(each => each.on_offer())
-    invariant every each in @holdings[..done] {
-      each.on_offer() == 0 or lots.has(Spare { ..each.spare, loaves: each.untaken })
-    }
 
     if holding.has_lapsed {
       spent_on_lapsed += holding.untaken * holding.spare.spent_per_loaf.units
@@ -312,7 +304,6 @@ pub fn credits(earlier: [EarlierCut]) -> List<Credit> {
 
   var credits = List<Credit>()
   for done, cut in earlier {
-    invariant are_for(credits, earlier[..done])
     invariant credits.sum(credit => credit.loaves) == earlier[..done].sum(each => each.taken())
 
     taken = cut.holdings.sum(each => each.spare.loaves - each.untaken)

@@ -163,10 +163,6 @@ proof fn carried_as_promised(earlier: [EarlierCut], plan: Plan, at: Moment) {
   require spares.are_of(earlier, plan, at)
   claim earlier.sum(cut => cut.holdings.sum(each => each.spare.loaves))
     == plan.spares.sum(entry => entry.loaves())
-
-  prove every position, cut in earlier {
-    cut.holdings.sum(each => each.spare.loaves) == plan.spares[position].loaves()
-  }
 }
 
 proof fn takers_as_promised(
