@@ -294,4 +294,13 @@ test "the most extreme numbers are priced or refused, and never overflow" {
   }
 
   expect revision.loaves.redirected + revision.loaves.wasted == loaves
+
+  later = revise(doughs, revision.plan, changes(each(10, 15), [
+    ("ann", each(1, most / 2)),
+  ])) catch problem {
+    expect problem is :too_many_loaves | :too_much_money
+    return
+  }
+
+  expect later.spare_loaves.carried == revision.loaves.wasted
 }
