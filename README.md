@@ -2,7 +2,8 @@
 
 A library, with a small command, that prices last-minute changes to wholesale bread orders. It works
 out what the dough released by each cut can still become, gives it to orders that have gone up, and
-returns the cancellation charges, the rush charges and the revised orders and batches.
+returns the cancellation charges, the rush charges and the revised orders and batches. Loaves that
+nobody takes stay on offer to later changes, and their cut is credited if they're taken.
 
 ## The command
 
@@ -16,12 +17,32 @@ with 1 if the input is wrong, 2 for a bad option or an unreadable file, and 3 if
 | File | What's in it |
 |-|-|
 | [doughs](examples/doughs.json) | For each dough, a tree of stages with their minutes and cost per loaf, and the size and fee of a rush batch. A stage with no `next` is a product. |
-| [plan](examples/plan.json) | The orders, each with the time it's due, and the batches, each with its start and the loaves that it makes for each order. For a customer's new order, list it with 0 loaves. A revised plan also has `revised_at`. |
+| [plan](examples/plan.json) | The orders, each with the time it's due, and the batches, each with its start and the loaves that it makes for each order. For a customer's new order, list it with 0 loaves. A revised plan also has `revised_at`, and any `spares`. |
 | [changes](examples/changes.json) | The time `at` which they take effect, and each order's new total, in order of arrival. |
 
 A revised plan's `revised_at` is the `at` of its changes, even if they changed nothing. Changes dated
 before it are refused as a whole, and the same moment is accepted. A plan without it takes any `at`,
 so the first `at` is taken on trust.
+
+A plan's `spares` has an entry for each cut with loaves still on offer, oldest first. It's left out
+when there are none, and you needn't write it: just pass on the revised plan.
+
+    "spares": [{
+      "order": "F-101",
+      "lots": [{
+        "batch": "W1", "stage": "baked and cooled", "spent_per_loaf": 0.3545,
+        "can_become": ["white medium", "white thick"], "until": "2027-01-08T00:35:00.000Z",
+        "loaves": 150
+      }],
+      "spent_on_lapsed": 0.0000
+    }]
+
+A lot has no `stage` if its batch hadn't started, and no `until` if it never lapses.
+`spent_on_lapsed` is what the cut's lapsed loaves cost, which is needed to work out its charge again.
+
+In the result, `credits` has an entry for each earlier cut that had spares taken, and `spare_loaves`
+counts the spares: `carried` + `new` = `taken` + `lapsed` + `on_offer`. The tally in `loaves` leaves
+carried spares out, since they were counted when they were cut.
 
 ## The library
 
@@ -35,13 +56,19 @@ a whole program that calls it.
 
 - **Stages.** Dough is at a stage from the moment that it begins. From then, that stage's cost is
   spent, and the dough can only become the products below it in the tree.
-- **Increases** get released loaves that will be ready when they're due. The rest is rushed if a
-  batch started now would be in time, and is otherwise reported as short.
+- **Increases** get spares and released loaves that will be ready when they're due. The rest is
+  rushed if a batch started now would be in time, and is otherwise reported as short.
 - **A cut** is charged what was spent on the loaves that are wasted. Loaves that are redirected or
   never started are free.
-- **Other customers** never make you pay more, or go shorter, than if your changes were the only
-  ones in the set. None of your cuts wastes more loaves from any batch than it would then, and none
-  of your increases gets fewer redirected loaves, though they needn't be your own.
+- **Spares** are a cut's wasted and never started loaves. They keep their stage, cost and choice of
+  products, and lapse at the moment that their next stage would begin, or their batch would start.
+  At their last stage they never lapse. A spare that's taken goes back into its own batch.
+- **A credit** is the fall in a cut's charge when that's worked out again, at its original costs,
+  without the spares that have been taken so far. Lapsed loaves stay charged.
+- **Other customers** never make you pay more for a set of changes, after credits, or go shorter,
+  than if your changes and your spares were the only ones. None of your cuts wastes more loaves from
+  any batch than it would then, none of your earlier cuts has fewer started spares taken from any
+  batch, and none of your increases gets fewer redirected loaves, though they needn't be your own.
 - **Rush batches** of one dough are shared. Their fees are split in proportion to the batches that
   each customer would have needed alone.
 
@@ -62,11 +89,18 @@ a panic, is only tested.
 - *Cuts.* Each order that goes down has one cancellation, which accounts for all of its loaves. The
   charge is the wasted loaves times what was spent on each, rounded down to a cent. So loaves that
   are redirected are free, and those of a batch that hasn't started are never counted as wasted.
+- *Spares.* A cut's wasted and never started loaves go into the revised plan, with their stage, cost
+  and choices. A plan's spares that are neither taken nor lapsed stay in it, unchanged. The counts
+  are those of the plan given, the tally, the credits and the revised plan, and they balance.
+- *Credits.* Each earlier cut that has spares taken has one credit, oldest first, for its own
+  customer. What a cut stands at in the plan is first its charge. A credit takes that down to what
+  was spent on its untaken loaves, lapsed or not, rounded down to a cent, and the revised plan
+  carries the exact amount on while the cut has spares.
 - *Increases.* Each order that goes up has one increase, for the difference. Its `redirected` is just
-  what the accounts give it, and they give to no other orders. It's short only if a rush would be
-  too late, and rushed only if that would be in time.
+  what the accounts and credits give it, and they give to no other orders. It's short only if a rush
+  would be too late, and rushed only if that would be in time.
 - *Tallies.* In each, planned = delivered + redirected + wasted + never started. In the overall one,
-  `planned` is the sum of all the batches, and the last three are the totals of the accounts.
+  `planned` is the sum of all the batches' lines, and the last three are the accounts' totals.
 - *Orders.* Each ends at its last requested total, less its shortfall, and nothing else in it changes.
 - *Rushes.* Each dough that needs one has one, at its own fee and batch size, with the fewest batches
   that hold its loaves. A customer is charged once in it, for their own loaves, and no more than
@@ -80,22 +114,30 @@ revision is returned without these checks holding.
 - A cut releases exactly the loaves that were cut. So the overall `delivered` is what the orders had
   and still want.
 - Dough is redirected only to a product on its list, and no account gives away more than it has.
-- No dough is thrown away while an increase that it suits is rushed or left short.
+- A spare is taken only as a product on its list, only before its `until`, and never twice.
+- No dough is thrown away, or left on offer, while an increase that it suits is rushed or left short.
 - The revised batches make exactly the revised orders, in time.
 
 The pairing also checks, on every call, that it has kept to the limits that it was given.
 
-**Only tested,** mostly against a model that tries every fate for every loaf of small random plans
-- The pairing's limits are what each customer would get alone, and nobody pays more for a cut or a
-  rush, or goes shorter, than they would then.
+**Only tested,** mostly against a model that tries every fate for every loaf of small random plans,
+over four sets of changes in a row
+- The pairing's limits are what each customer would get alone, and nobody pays more for a cut, after
+  credits, or for a rush, or goes shorter, than they would then.
+- A spare's `until` is when its next stage would begin, and the spares stay in order of age.
+- Over many calls, a cut's charge less all of its credits is what was spent on its untaken loaves.
+  The proofs cover one call at a time.
 - No other pairing redirects more, and none within the limits leaves fewer loaves short or wastes
   less money. A cut never costs more than it would if nobody took any of its loaves.
 - Who is served first, which loaves are cancelled in a tie, and the order of the results.
 - A cut has just one account for each line of its order, so no batch is counted in place of another.
-- The revised batches hold what the accounts say, never grow, and keep their starts.
+- The revised batches hold what the accounts and credits say, grow only by their own spares, and keep
+  their starts. An emptied one stays just while it has spares.
 - Each customer's exact share of a rush fee, and who pays the odd cents.
 - Which input is refused and with what words, the ids of rush batches, the report and the command.
 
 20,000 changes over 10 doughs take under a second. With two batches to an order, 5,000 changes to
 one dough take about 0.1 seconds, and 50,000 about three. With ten, 5,000 take half a second, or
-three if the dough has hundreds of products.
+three if the dough has hundreds of products. Against the spares of 5,000 cuts, 5,000 changes usually
+take under a second. They take two to four if supply and demand nearly balance, or if there are ten
+batches to an order and hundreds of products.
