@@ -1,14 +1,11 @@
 # Notes
 
 ## Open questions
-SPEC.md is a short brief. These are the guesses that the owner is most likely to want changed.
-
-- **Does rule 8 reach across sets of changes?** Here it holds for each set, against the plan that
-  it's given. Spares aren't reserved: if Di takes Ann's, and Ann then wants them back, Ann keeps her
-  credit and pays for a rush, which may cost her more than if Di had never rung.
-- **Should spares follow a batch that's moved by hand?** Here they don't. If a batch's start or a
-  stage's minutes are edited so that a spare's `until` is no longer true, the plan is refused until
-  that spare is corrected or removed.
+- **Should rule 8 give way to a dough's `min_loaves`?** Here it doesn't. Say that the minimum is 50,
+  Di asks for 60 more, and 25 of Ann's go to her. By the minimum alone she'd be 35 short, though
+  without Ann she'd have had all 60. So those 35 are rushed, and she pays the fee, as she would have
+  alone. If rule 8 gave way, no rush would be under the minimum, but someone else's cut could leave
+  a customer short.
 
 ## Rules that must always hold
 1. Dough, spare or not, is redirected only to a product that it can still become at its current
@@ -16,24 +13,32 @@ SPEC.md is a short brief. These are the guesses that the owner is most likely to
 2. After credits, I pay no waste charge for loaves that someone else takes, or that were never
    started, and never more than was spent on the loaves that are thrown away.
 3. Every planned loaf is delivered, redirected, wasted or never started, and the counts balance.
-4. I get the number of loaves that I last asked for, on time, or I'm told how many I'm short.
-   Somebody else's change never alters my order.
+4. I get the number of loaves that I last asked for, on time, or I'm told how many I'm short,
+   and pay no rush charge for those. Somebody else's change never alters my order.
 5. No dough is thrown away, or left on offer, while an increase that could have used it is rushed or
    left short.
 6. Rush charges add up to the fees of the extra batches, and sharing a batch never costs me more
    than rushing alone.
 7. A plan's time never runs backwards from one set of changes to the next.
-8. I never pay more, after credits, or go shorter, than if my changes and my spares were the only
-   ones.
+8. In a set of changes, I never pay more, after credits, or go shorter on any order, than if my
+   changes and my spares were the only ones.
 9. However many calls it takes, a cut's charge less its credits is just what was spent on its loaves
    that nobody took, rounded down to a cent.
 10. No spare is taken twice, or once it has lapsed, and carried + new = taken + lapsed + on offer.
+11. A dough's `min_loaves` only decides whether loaves are rushed or short. It never alters the
+    pairing, and a dough without one has every loaf rushed that can be in time.
 
 ## Other rules
 - A customer may reuse their own dough: what one of their orders releases can go to another.
 - A planned batch never grows, except by its own spares. An increase gets spares or loaves that a cut
   released, or goes into a rush batch.
 - An order that doesn't change keeps its own batches, even while spares of its product are on offer.
+- Spares aren't reserved for the customer who cut them. If Di takes Ann's, and Ann later wants them
+  back, Ann keeps her credit, and her increase is treated like any other.
+- A customer's loaves of one dough aren't rushed if, after the pairing, those that a rush could
+  deliver in time total less than `min_loaves`. The one exception is for rule 8: they're rushed if
+  they'd have reached it with just that customer's changes and spares.
+- Loaves from an earlier set of changes, rushed or short, don't count toward `min_loaves`.
 - An earlier rush fee or shortfall stands, and a rush batch's unused room isn't spare.
 - A rush batch can always start at once. Mixers and ovens have no limit.
 - There's no shelf life, since a plan covers one delivery day. Released loaves may go to any order
@@ -42,7 +47,8 @@ SPEC.md is a short brief. These are the guesses that the owner is most likely to
   dearer dough may be binned, and an increase that's too late to rush may go short, while a customer
   keeps their own loaves.
 - When released loaves are scarce, increases that are too late to rush get them first, and then the
-  others in order of arrival. The pairing doesn't try to save a rush batch by favoring anyone.
+  others in order of arrival. The pairing doesn't favor anyone to save a rush batch, or because
+  they're under `min_loaves`.
 - When takers are scarce, the dough that has cost most is saved first. Among equals, the earlier cut
   is spared. The cuts that left spares count as earlier than the set's own, oldest first.
 - If an order is spread over several batches, its cut comes from those that someone else can use,
@@ -61,7 +67,8 @@ SPEC.md is a short brief. These are the guesses that the owner is most likely to
 - A plan is refused if its spares name an unknown order or batch, or don't fit that batch's dough,
   even if they've lapsed. To fit, they're of the same dough as their order, the batch's lines and its
   other spares, their `stage`, `can_become` and `until` agree with the tree, and they've cost nothing
-  if they haven't started. Their cost needn't be today's.
+  if they haven't started. Their cost needn't be today's. So if an edit by hand to a batch's start or
+  a stage's minutes makes a spare's `until` untrue, that spare has to be corrected or removed.
 - Orders, batches, doughs and products need unique names. Other stages don't.
 - A cost per loaf has up to four decimal places, and a fee two. Odd cents of a shared fee go to the
   largest remainders, and then to whoever asked first.
@@ -69,4 +76,4 @@ SPEC.md is a short brief. These are the guesses that the owner is most likely to
 - In the revised plan, an order cut to 0 stays and a batch left empty goes once it has no spares.
   One dough's rush batches are one entry, which starts at `at` and has the first free id of `rush-1`,
   `rush-2` and so on.
-- The command refuses a JSON field that it doesn't know.
+- The command refuses a JSON field that it doesn't know, and a `min_loaves` of `null`.
