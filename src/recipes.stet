@@ -3,14 +3,17 @@ part proofs/recipes
 
 import json { Json }
 import ./problems { Problem }
-import ./units { Charge, Cost, ExactAmount, Minutes }
+import ./units { Charge, Cost, ExactAmount, Loaves, Minutes }
 
 // A dough's name is that of its first stage.
 pub data Dough { first_stage: Stage, rush: RushTerms }
 pub Dough is Json
 
 // An extra batch makes at most `batch_size` loaves, and costs `fee` however full it is.
-pub data RushTerms { batch_size: BatchSize, fee: Charge }
+// `min_loaves` is the smallest rush that's sold to one customer.
+pub data RushTerms { batch_size: BatchSize, fee: Charge, min_loaves: Loaves? = none }
+pub RushTerms is Json { null_is_none = false }
+
 pub type BatchSize = Int where it >= 1
 
 // Something that's done to dough, such as mixing, shaping or bagging. Each stage in `next` is one

@@ -208,3 +208,34 @@ test "a plan whose spares don't belong to it exits with 1" with scenarios {
       == refusal(`the spares of order "A1" don't fit the dough of batch "W2"`)
   })
 }
+
+// Runs the command with this as the white dough's `min_loaves`, when Cy asks for some bloomers.
+fn with_minimum(min_loaves: Str, loaves: Int, print: Str = "json") -> CommandResult {
+  write_file("doughs", doughs_json.replace("85.00", "85.00, \"min_loaves\": {min_loaves}"))
+  change(morning_json, "03:00:00Z", "\{ \"order\": \"C1\", \"loaves\": {loaves} }", print)
+}
+
+test "a minimum that isn't a whole number from 0 up exits with 1" with scenarios {
+  with_examples(() => {
+    expect with_minimum("-1", 1) == refusal(`doughs: "[0].rush.min_loaves": must be at least 0`)
+
+    refused = with_minimum(each("2.5", `"50"`, "null", "true", "[50]"), 1)
+    expect refused.exit_code == 1 and refused.stdout.is_empty()
+    expect refused.stderr.contains("[0].rush.min_loaves")
+  })
+}
+
+fn first_terms(printed: CommandResult) -> Text {
+  compact(json.parse(printed.stdout).at("rushes").item(0).at("terms").json())
+}
+
+test "a rush's terms repeat the minimum only if it was given" with scenarios {
+  with_examples(() => {
+    expect first_terms(run_command("doughs plan changes --print json"))
+      == `{"batch_size":600,"fee":85.00}`
+
+    given = each("0", "1", "50", "700")
+    expect first_terms(with_minimum(given, 700))
+      == "\{\"batch_size\":600,\"fee\":85.00,\"min_loaves\":{given}}"
+  })
+}
