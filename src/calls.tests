@@ -191,3 +191,89 @@ test "spares only go to an order that they'll be ready for" {
   day.plan.orders[3].due = clock("05:19:59")
   expect day.call("04:00", [("D1", 60)]) == ["Di is 60 short"]
 }
+
+// A morning when white dough has a smallest rush, and rye has none.
+fn with_minimum(min_loaves: Int = 50) -> Morning {
+  var day = morning()
+  day.doughs[0].rush.min_loaves = min_loaves
+  day.plan = Plan {
+    orders: [
+      order("A1", "Ann", "white medium", 100),
+      order("C1", "Cy", "bloomer", 0),
+      order("D1", "Di", "white medium", 0),
+      order("D2", "Di", "bloomer", 0),
+      order("D3", "Di", "dark rye", 0),
+    ],
+    batches: [batch("W1", "01:00", [("A1", 100)])],
+  }
+
+  day
+}
+
+// What comes of the first set of changes on such a morning.
+fn first_call(at: Str, totals: [(Str, Int)], min_loaves: Int = 50) -> List<Text> {
+  var day = with_minimum(min_loaves)
+  day.call(at, totals)
+}
+
+fn Morning.totals(self) -> List<Int> { @plan.orders.map(each => Int(each.loaves)) }
+
+test "loaves under the minimum are short, and leave the plan as it was" {
+  var day = with_minimum()
+  expect day.call("03:00", [("D1", 49)]) == ["Di is 49 short"]
+  expect day.plan == Plan { ..with_minimum().plan, revised_at: clock("03:00") }
+  expect day.call("03:10", [("D1", 50)]) == ["Di rushes 50 for 85.00"]
+
+  // Those 50 don't count toward a later set's minimum.
+  expect day.call("03:20", [("D1", 60)]) == ["Di is 10 short"]
+  expect day.totals() == [100, 0, 50, 0, 0]
+}
+
+test "a customer's orders of one dough count together" {
+  expect first_call("03:00", [("D1", 30), ("D2", 20)]) == ["Di rushes 50 for 85.00"]
+  expect first_call("03:00", [("D1", 30), ("D2", 19)]) == ["Di is 30 short", "Di is 19 short"]
+}
+
+test "each customer is judged separately, though someone else's rush batch has room" {
+  expect first_call("03:00", [("D1", 30), ("C1", 30)]) == ["Di is 30 short", "Cy is 30 short"]
+  expect first_call("03:00", [("D1", 30), ("C1", 200)])
+    == ["Cy rushes 200 for 85.00", "Di is 30 short"]
+  expect first_call("03:00", [("D1", 30), ("C1", 200), ("A1", 150)])
+    == ["Cy rushes 200 for 42.50", "Ann rushes 50 for 42.50", "Di is 30 short"]
+}
+
+test "each dough is judged separately" {
+  expect first_call("03:00", [("D1", 45), ("D3", 5)])
+    == ["Di rushes 5 for 110.00", "Di is 45 short"]
+}
+
+test "loaves that are too late to rush don't count toward the minimum" {
+  expect first_call("08:00", [("D1", 40), ("D2", 40)]) == ["Di is 40 short", "Di is 40 short"]
+  expect first_call("08:00", [("D1", 40), ("D2", 50)])
+    == ["Di rushes 50 for 85.00", "Di is 40 short"]
+}
+
+test "my own spares come first, and don't count toward the minimum" {
+  var day = with_minimum()
+  expect day.call("03:00", [("A1", 70)]) == ["Ann pays 10.63"]
+
+  var more = copy day
+  expect day.call("04:00", [("A1", 130)])
+    == ["Ann gets 10.63 for 30 of W1 to A1", "Ann is 30 short"]
+  expect day.totals() == [100, 0, 0, 0, 0]
+  expect more.call("04:00", [("A1", 150)])
+    == ["Ann gets 10.63 for 30 of W1 to A1", "Ann rushes 50 for 85.00"]
+}
+
+test "an order under the minimum keeps what was redirected to it" {
+  var day = with_minimum()
+  expect day.call("03:00", [("A1", 75), ("D1", 40)]) == ["Ann pays 0.00", "Di is 15 short"]
+  expect day.totals() == [75, 0, 25, 0, 0]
+}
+
+test "a minimum of 0 or 1 refuses nothing, and one may exceed the batch size" {
+  expect first_call("03:00", [("D1", 1)], each(0, 1)) == ["Di rushes 1 for 85.00"]
+  expect first_call("03:00", [("D1", 699)], 700) == ["Di is 699 short"]
+  expect first_call("03:00", [("D1", 700)], 700) == ["Di rushes 700 for 170.00"]
+  expect first_call("03:00", [("D1", 700)], Int.max_value()) == ["Di is 700 short"]
+}

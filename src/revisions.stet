@@ -19,7 +19,7 @@ pub type Increase {
   pub readonly extra: Loaves,
   pub readonly redirected: Loaves,
   pub readonly rushed: Loaves,
-  pub readonly short: Loaves,  // These can't be ready in time, so the order goes without.
+  pub readonly short: Loaves,  // These are too late or too few to rush, so the order goes without.
 }
   claim @extra == @redirected + @rushed + @short
 
@@ -106,7 +106,8 @@ pub fn revise(doughs: [Dough], plan: Plan, changes: Changes) -> Revision {
   cancellations = price_cuts(schedule, requests, released)
   credits = spares.credits(earlier)
   taken = credits.flat_map(credit => credit.redirections)
-  increases = fill_increases(recipes, schedule, requests, released, taken)
+  filled = fill_increases(recipes, schedule, requests, released, taken)
+  increases = without_small_rushes(recipes, schedule, requests, filled)
   on_offer = revised_spares(recipes, schedule, requests, earlier, cancellations)
   untaken = on_offer.flat_map(cut => cut.lots)
   if wastes_wanted_dough(recipes, schedule, requests, untaken, increases) {
@@ -270,6 +271,31 @@ fn fill_increases(
       redirected,
       rushed: if can_rush { rest } else { 0 },
       short: if can_rush { 0 } else { rest },
+    }
+  })
+}
+
+// A customer who needs less of a dough than its smallest rush goes short instead.
+fn without_small_rushes(
+  recipes: Recipes,
+  schedule: Schedule,
+  requests: Requests,
+  increases: [Increase],
+) -> List<Increase> {
+  var needs = Map<(Text, Size), Loaves>()
+  for position, increase in increases {
+    dough = recipes.products[schedule.bookings[requests.increases[position].booking].product].dough
+    needs.get_or_insert((increase.customer, dough), 0) += increase.rushed
+  }
+
+  List.filled_by(increases.size, position => {
+    increase = increases[position]
+    dough = recipes.products[schedule.bookings[requests.increases[position].booking].product].dough
+    if recipes.doughs[dough].rush.min_loaves is some(least)
+        and needs[(increase.customer, dough)] < least {
+      Increase { ..increase, rushed: 0, short: increase.short + increase.rushed }
+    } else {
+      increase
     }
   })
 }

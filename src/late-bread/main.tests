@@ -239,3 +239,14 @@ test "a rush's terms repeat the minimum only if it was given" with scenarios {
       == "\{\"batch_size\":600,\"fee\":85.00,\"min_loaves\":{given}}"
   })
 }
+
+test "loaves under the minimum are reported like any other shortfall" with scenarios {
+  with_examples(() => {
+    expect with_minimum("50", 49, "report").stdout.starts_with(
+      "Increases\n"
+        + "order  customer  extra  redirected  rushed  short\n"
+        + "C1     Cy           49           0       0     49\n"
+        + "\nRevised orders\n"
+    )
+  })
+}
