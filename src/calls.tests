@@ -277,3 +277,26 @@ test "a minimum of 0 or 1 refuses nothing, and one may exceed the batch size" {
   expect first_call("03:00", [("D1", 700)], 700) == ["Di rushes 700 for 170.00"]
   expect first_call("03:00", [("D1", 700)], Int.max_value()) == ["Di is 700 short"]
 }
+
+test "someone else's cut doesn't cost me a rush that I'd have had alone" {
+  expect first_call("03:00", [("D1", 60)]) == ["Di rushes 60 for 85.00"]
+  expect first_call("03:00", [("A1", 75), ("D1", 60)])
+    == ["Ann pays 0.00", "Di rushes 35 for 85.00"]
+  expect first_call("03:00", [("A1", 75), ("D1", 49)]) == ["Ann pays 0.00", "Di is 24 short"]
+  expect first_call("03:00", [("A1", 40), ("D1", 60)]) == ["Ann pays 0.00"]
+
+  // It's the same if Ann's loaves fill one of Di's orders, and leave the other as it was.
+  expect first_call("03:00", [("A1", 70), ("D1", 30), ("D2", 20)])
+    == ["Ann pays 0.00", "Di rushes 20 for 85.00"]
+}
+
+test "nor do someone else's spares, though my own can" {
+  var day = with_minimum()
+  expect day.call("03:00", [("A1", 70)]) == ["Ann pays 10.63"]
+
+  var own = copy day
+  expect day.call("04:00", [("D1", 60)])
+    == ["Ann gets 10.63 for 30 of W1 to D1", "Di rushes 30 for 85.00"]
+  expect own.call("04:00", [("A1", 149)])
+    == ["Ann gets 10.63 for 30 of W1 to A1", "Ann is 49 short"]
+}

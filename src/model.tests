@@ -36,7 +36,7 @@ fn random_stage(edit rng: random.Rng, name: Str, depth: Int) -> Stage {
   }
 }
 
-fn random_night(seed: u64, order_count: Int = 6) -> Night {
+fn random_night(seed: u64, order_count: Int = 6, has_minimums: Bool = false) -> Night {
   var rng = random.new(seed)
   var doughs = List<Dough>()
   var orders = List<Order>()
@@ -80,11 +80,14 @@ fn random_night(seed: u64, order_count: Int = 6) -> Night {
   rng.shuffle(edit orders)
 
   totals = random_totals(edit rng, orders)
-  Night {
-    doughs,
-    plan: Plan { orders, batches },
-    changes: Changes { at: minute(10 * rng.below(6)), orders: totals },
+  changes = Changes { at: minute(10 * rng.below(6)), orders: totals }
+  if has_minimums {
+    for edit dough in doughs {
+      dough.rush.min_loaves = [0, 1, 2, 2, 2, 3, 3, 5][rng.below(8)]
+    }
   }
+
+  Night { doughs, plan: Plan { orders, batches }, changes }
 }
 
 // Most orders are changed once, but some aren't changed and some are changed twice.
@@ -101,8 +104,9 @@ fn random_totals(edit rng: random.Rng, orders: [Order]) -> List<Change> {
 }
 
 // A night's four sets of changes, each against the revised plan of the one before.
-fn random_calls(seed: u64, order_count: Int = 6) -> List<Night> {
-  var rng = random.new(~seed), night = random_night(seed, order_count), calls = List<Night>()
+fn random_calls(seed: u64, order_count: Int = 6, has_minimums: Bool = false) -> List<Night> {
+  var rng = random.new(~seed), calls = List<Night>()
+  var night = random_night(seed, order_count, has_minimums)
   for _ in 0..4 {
     calls.push(night)
     revision = night.revised()
@@ -220,6 +224,30 @@ fn Night.alone(self, customer: Str) -> Night {
 }
 
 fn Night.revised(self) -> Revision { revise(@doughs, @plan, @changes) }
+
+fn Night.dough_of(self, order: Size) -> Dough {
+  product = @plan.orders[order].product
+  @doughs.first_where(dough => makes(dough.first_stage, product)) else panic("no {product}")
+}
+
+// Whether this order's customer still needs the smallest rush of its dough, after the pairing.
+fn Night.reaches_minimum(self, revision: Revision, order: Size) -> Bool {
+  dough = @dough_of(order)
+  least = dough.rush.min_loaves else return true
+  counted = revision.increases.filter(each => {
+    other = @position(each.order)
+    each.customer == @plan.orders[order].customer and @dough_of(other) == dough and @can_rush(other)
+  })
+
+  counted.sum(each => each.extra - each.redirected) >= least
+}
+
+// Whether what the order still needs is rushed. Nobody loses a rush that they'd have had alone.
+fn Night.is_rushed(self, revision: Revision, order: Size) -> Bool {
+  if not @can_rush(order) { return false }
+  @reaches_minimum(revision, order)
+    or @reaches_minimum(@alone(@plan.orders[order].customer).revised(), order)
+}
 
 // A loaf is on offer for as long as no stage would have begun since it was cut.
 fn Night.spares_of(self, cut: PastCut, at: Moment) -> List<Untaken> {
@@ -447,7 +475,8 @@ fn keep_least(edit endings: Map<List<Int>, Loss>, left: List<Int>, loss: Loss) {
 }
 
 fn expect_the_best_pairing(night: Night, revision: Revision, limits: Limits) {
-  short = revision.increases.sum(each => each.short)
+  too_late = revision.increases.filter(each => not night.can_rush(night.position(each.order)))
+  short = too_late.sum(each => each.short)
   var unfilled = List.filled(night.plan.orders.size, 0)
   for each in revision.increases {
     unfilled[night.position(each.order)] = each.rushed + each.short
@@ -637,7 +666,7 @@ fn expect_the_books_agree(night: Night, revision: Revision) {
     expect each.redirected
       == redirections.filter(to => to.order == each.order).sum(to => to.loaves)
         + taken.filter(to => to.order == each.order).sum(to => to.loaves)
-    expect if night.can_rush(order) { each.short == 0 } else { each.rushed == 0 }
+    expect if night.is_rushed(revision, order) { each.short == 0 } else { each.rushed == 0 }
   }
 
   // The loaves that each batch makes for each order.
@@ -756,6 +785,27 @@ test "so is each later one, with the spares of those before it" (seed: u64) {
   }
 }
 
+test "so is each one when the doughs have minimums" (seed: u64) {
+  for variation in 0..3 {
+    for night in random_calls(seed *% 3 +% u64(variation), has_minimums: true) {
+      expect_as_modeled(night)
+    }
+  }
+}
+
+test "a minimum changes no pairing, and decides just what's rushed and what's short" (seed: u64) {
+  for night in random_calls(seed, 24, has_minimums: true) {
+    var without = copy night
+    for edit dough in without.doughs { dough.rush.min_loaves = none }
+    revision = night.revised()
+    usual = without.revised()
+    expect revision.cancellations == usual.cancellations and revision.credits == usual.credits
+    expect revision.loaves == usual.loaves and revision.plan.spares == usual.plan.spares
+    expect_the_books_agree(night, revision)
+    expect_rushes_billed(night, revision)
+  }
+}
+
 // In cents.
 fn rush_charge(revision: Revision, dough: Str, customer: Str) -> Int {
   charges = revision.rushes.filter(rush => rush.dough == dough).flat_map(rush => rush.charges)
@@ -801,6 +851,14 @@ test "nobody pays more or goes shorter than if their changes and spares were the
   }
 }
 
+test "nor when the doughs have minimums" (seed: u64) {
+  for order_count in [6, 12, 24] {
+    for night in random_calls(seed, order_count, has_minimums: true) {
+      expect_no_worse_than_alone(night)
+    }
+  }
+}
+
 test "the limits often rule out pairings of the random nights" {
   nights = List.filled_by(200, seed => random_night(u64(seed)))
   expect nights.count(night => night.all_endings(night.limits()) != night.all_endings(Limits {}))
@@ -826,4 +884,19 @@ test "later calls often take spares, let them lapse, and meet the limit on them"
     limits = night.limits()
     night.all_endings(limits) != night.all_endings(Limits { ..limits, left: Map() })
   }) >= 20
+}
+
+test "minimums often refuse a rush, and often give way to what a customer would have had alone" {
+  nights = List.filled_by(100, seed => random_calls(u64(seed), 12, has_minimums: true))
+  var refused = 0, under = 0
+  for night in nights.flat_map(calls => calls) {
+    revision = night.revised()
+    for each in revision.increases {
+      order = night.position(each.order)
+      if each.short > 0 and night.can_rush(order) { refused += 1 }
+      if each.rushed > 0 and not night.reaches_minimum(revision, order) { under += 1 }
+    }
+  }
+
+  expect refused >= 40 and under >= 20
 }

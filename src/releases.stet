@@ -77,6 +77,14 @@ pub spec fn are_of(
     }
 }
 
+pub data Outcome {
+  releases: List<Release>,
+
+  // The loaves that each increase would get if its customer's changes and spares were the only
+  // ones. The keys are positions in the schedule's bookings.
+  redirected_alone: Map<Size, Loaves>,
+}
+
 // Returns every lot of every cut order, with what becomes of its loaves, and notes in `earlier`
 // which spares are taken.
 //
@@ -90,8 +98,8 @@ pub fn release(
   schedule: Schedule,
   requests: Requests,
   edit earlier: List<EarlierCut>,
-) -> List<Release> {
-  claim are_of(result, recipes, plan, schedule, requests)
+) -> Outcome {
+  claim are_of(result.releases, recipes, plan, schedule, requests)
   claim if go_to_increases(old earlier, schedule, []) {
     go_to_increases(earlier, schedule, requests.increases)
   }
@@ -108,7 +116,13 @@ pub fn release(
   })
 
   supply = Supply.new(schedule, requests, earlier, releases)
-  shared = pairing.pair(fair_market(recipes, schedule, supply, increases))
+  market = fair_market(recipes, schedule, supply, increases)
+  var redirected_alone = Map<Size, Loaves>()
+  for taker, increase in increases {
+    redirected_alone[increase.booking] = market.takers[taker].promised
+  }
+
+  shared = pairing.pair(market)
   spare_lots = shared.size - releases.size
   redirect_spares(edit earlier, schedule, increases, shared[..spare_lots])
   for offer, shares in shared[spare_lots..] {
@@ -125,7 +139,7 @@ pub fn release(
     }
   }
 
-  releases
+  Outcome { releases, redirected_alone }
 }
 
 // `shared` has the shares of each lot of spares, in order.

@@ -102,12 +102,13 @@ pub fn revise(doughs: [Dough], plan: Plan, changes: Changes) -> Revision {
   schedule = Schedule.new(recipes, plan)
   var earlier = spares.carry(recipes, plan, schedule, changes.at)
   requests = Requests.new(schedule, changes)
-  released = releases.release(recipes, plan, schedule, requests, edit earlier)
+  outcome = releases.release(recipes, plan, schedule, requests, edit earlier)
+  released = outcome.releases
   cancellations = price_cuts(schedule, requests, released)
   credits = spares.credits(earlier)
   taken = credits.flat_map(credit => credit.redirections)
   filled = fill_increases(recipes, schedule, requests, released, taken)
-  increases = without_small_rushes(recipes, schedule, requests, filled)
+  increases = without_small_rushes(recipes, schedule, requests, filled, outcome.redirected_alone)
   on_offer = revised_spares(recipes, schedule, requests, earlier, cancellations)
   untaken = on_offer.flat_map(cut => cut.lots)
   if wastes_wanted_dough(recipes, schedule, requests, untaken, increases) {
@@ -275,25 +276,33 @@ fn fill_increases(
   })
 }
 
-// A customer who needs less of a dough than its smallest rush goes short instead.
+// A customer who needs less of a dough than its smallest rush goes short instead. Loaves that
+// they only get thanks to other customers still count as needed. Otherwise someone else's cut could
+// take them under the minimum, and leave them shorter than they'd have been alone.
 fn without_small_rushes(
   recipes: Recipes,
   schedule: Schedule,
   requests: Requests,
   increases: [Increase],
+  redirected_alone: Map<Size, Loaves>,
 ) -> List<Increase> {
   var needs = Map<(Text, Size), Loaves>()
   for position, increase in increases {
-    dough = recipes.products[schedule.bookings[requests.increases[position].booking].product].dough
-    needs.get_or_insert((increase.customer, dough), 0) += increase.rushed
+    booking = schedule.bookings[requests.increases[position].booking]
+    if not booking.can_start_at(recipes, requests.at) { continue }
+    alone = redirected_alone[requests.increases[position].booking]
+    if increase.redirected < alone { panic("no increase gets fewer loaves than it would alone") }
+    dough = recipes.products[booking.product].dough
+    needs.get_or_insert((increase.customer, dough), 0) += increase.extra - alone
   }
 
   List.filled_by(increases.size, position => {
     increase = increases[position]
     dough = recipes.products[schedule.bookings[requests.increases[position].booking].product].dough
-    if recipes.doughs[dough].rush.min_loaves is some(least)
+    if increase.rushed > 0
+        and recipes.doughs[dough].rush.min_loaves is some(least)
         and needs[(increase.customer, dough)] < least {
-      Increase { ..increase, rushed: 0, short: increase.short + increase.rushed }
+      Increase { ..increase, rushed: 0, short: increase.rushed }
     } else {
       increase
     }
