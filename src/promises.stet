@@ -73,7 +73,7 @@ spec fn is_wanted(id: Str, product: Str, plan: Plan, changes: Changes) -> Bool {
 }
 
 // Each order that goes up has one increase, for the difference, and no other has any. It's only
-// short if a batch started now would be too late, and only rushed if that would be in time.
+// rushed if a batch started now would be in time.
 spec fn increases_are_answered(
   increases: [Increase],
   recipes: Recipes,
@@ -89,13 +89,55 @@ spec fn increases_are_answered(
         each.order == order.id
           and each.customer == order.customer
           and each.extra == changes.total_for(order) - order.loaves
-          and if order.is_ready_from(changes.at, recipes) {
-            each.short == 0
-          } else {
-            each.rushed == 0
-          }
+          and (each.rushed == 0 or order.is_ready_from(changes.at, recipes))
       }
     }
+}
+
+// Each customer is judged separately, for each dough.
+spec fn minimums_are_kept(
+  increases: [Increase],
+  recipes: Recipes,
+  orders: [Order],
+  at: Moment,
+) -> Bool {
+  every position, dough in recipes.doughs {
+    every customer: Text {
+      keeps_minimum(
+        in_time_for(customer, position, increases, recipes, orders, at),
+        dough.rush.min_loaves else 0,
+      )
+    }
+  }
+}
+
+// Loaves that could be rushed are short only if all of them are, and they're under the minimum. So
+// without one, none is. They're rushed only if the customer asked for at least that many more.
+spec fn keeps_minimum(increases: [Increase], least: Int) -> Bool {
+  rushed = increases.sum(each => each.rushed)
+  short = increases.sum(each => each.short)
+  (short == 0 or (rushed == 0 and short < least))
+    and (rushed == 0 or increases.sum(each => each.extra) >= least)
+}
+
+// One customer's increases of one dough, if a batch started at `at` would be in time for them.
+spec fn in_time_for(
+  customer: Str,
+  dough: Int,
+  increases: [Increase],
+  recipes: Recipes,
+  orders: [Order],
+  at: Moment,
+) -> [Increase] {
+  increases.filter(each => {
+    each.customer == customer
+      and is_of_dough(each.order, dough, recipes, orders)
+      and is_in_time(each.order, recipes, orders, at)
+  })
+}
+
+spec fn is_in_time(id: Str, recipes: Recipes, orders: [Order], start: Moment) -> Bool {
+  orders.any(order => order.id == id and order.is_ready_from(start, recipes))
 }
 
 spec fn redirected_to(order: Str, cancellations: [Cancellation]) -> Int {

@@ -80,6 +80,11 @@ pub fn revise(doughs: [Dough], plan: Plan, changes: Changes) -> Revision {
       and rushes_are_billed(result.rushes, result.increases, recipes, plan)
   }
 
+  // A rush that would be in time is refused only for being under its dough's minimum.
+  claim if succeeds and Recipes.new(doughs) returns recipes {
+    minimums_are_kept(result.increases, recipes, plan.orders, changes.at)
+  }
+
   // Nobody goes without while dough that suits them is thrown away, or left on offer.
   claim if succeeds and Recipes.new(doughs) returns recipes {
     nothing_wanted_is_wasted(result.cancellations, result.increases, recipes, plan)
@@ -153,12 +158,7 @@ pub fn revise(doughs: [Dough], plan: Plan, changes: Changes) -> Revision {
     recipes, plan, schedule, requests, cancellations, revised.spares, increases,
   )
   proof increases_as_promised(recipes, plan, changes, schedule, requests, increases)
-  prove every each in increases {
-    each.redirected == redirected_to(each.order, cancellations) + credited_for(each.order, credits)
-  } by {
-    redirected_by_cuts(each.order, released, cancellations)
-    taken_by_credits(each.order, credits)
-  }
+  proof redirected_as_promised(released, cancellations, credits, increases)
 
   Revision { cancellations, credits, increases, rushes, loaves, spare_loaves, plan: revised }
 }
@@ -227,6 +227,7 @@ fn fill_increases(
   taken: [SpareRedirection],
 ) -> List<Increase> {
   claim match_increases(result, recipes, schedule, requests)
+  claim are_short_only_if_late(result, recipes, schedule, requests)
   claim every each in result {
     each.redirected
       == released.sum(release => given_to(each.order, release.account.redirections))
@@ -286,8 +287,29 @@ fn without_small_rushes(
   increases: [Increase],
   redirected_alone: Map<Size, Loaves>,
 ) -> List<Increase> {
+  proved require match_increases(increases, recipes, schedule, requests)
+  proved require are_short_only_if_late(increases, recipes, schedule, requests)
+  proved require every booking in schedule.bookings {
+    recipes.products.get(booking.product)?.name() == booking.order.product
+  }
+
+  spec orders = schedule.bookings.map(booking => booking.order)
+  claim match_increases(result, recipes, schedule, requests)
+  claim every at, each in result {
+    each.order == increases[at].order and each.redirected == increases[at].redirected
+  }
+
+  claim minimums_are_kept(result, recipes, orders, requests.at)
+
   var needs = Map<(Text, Size), Loaves>()
   for position, increase in increases {
+    invariant every customer: Text, dough: Size {
+      counted = in_time_for(customer, dough, increases[..position], recipes, orders, requests.at)
+      counted.sum(each => each.rushed)
+        <= (needs.get((customer, dough)) else 0)
+        <= counted.sum(each => each.extra)
+    }
+
     booking = schedule.bookings[requests.increases[position].booking]
     if not booking.can_start_at(recipes, requests.at) { continue }
     alone = redirected_alone[requests.increases[position].booking]
@@ -296,7 +318,7 @@ fn without_small_rushes(
     needs.get_or_insert((increase.customer, dough), 0) += increase.extra - alone
   }
 
-  List.filled_by(increases.size, position => {
+  judged = List.filled_by(increases.size, position => {
     increase = increases[position]
     dough = recipes.products[schedule.bookings[requests.increases[position].booking].product].dough
     if increase.rushed > 0
@@ -307,6 +329,20 @@ fn without_small_rushes(
       increase
     }
   })
+
+  prove every at, dough in recipes.doughs {
+    every customer: Text {
+      keeps_minimum(
+        in_time_for(customer, at, judged, recipes, orders, requests.at),
+        dough.rush.min_loaves else 0,
+      )
+    }
+  } by {
+    is_refused = (needs.get((customer, at)) else 0) < (dough.rush.min_loaves else 0)
+    totals_once_judged(customer, at, is_refused, increases, judged, recipes, orders, requests.at)
+  }
+
+  judged
 }
 
 // Checks the pairing, which isn't proved. `untaken` has this set's wasted loaves too.

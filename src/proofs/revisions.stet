@@ -111,11 +111,22 @@ spec fn match_increases(
       and each.customer == booking.order.customer
       and each.extra == requests.increases[at].loaves
       and booking.product < recipes.products.size
-      and if booking.can_start_at(recipes, requests.at) {
-        each.short == 0
-      } else {
-        each.rushed == 0
-      }
+      and (each.rushed == 0 or booking.can_start_at(recipes, requests.at))
+  }
+}
+
+// Whether just the loaves that are too late to rush are short.
+spec fn are_short_only_if_late(
+  increases: [Increase],
+  recipes: Recipes,
+  schedule: Schedule,
+  requests: Requests,
+) -> Bool {
+  every at, each in increases {
+    requests.increases.get(at) is some(request)
+      and schedule.bookings.get(request.booking) is some(booking)
+      and booking.product < recipes.products.size
+      and (each.short == 0 or not booking.can_start_at(recipes, requests.at))
   }
 }
 
@@ -134,6 +145,77 @@ proof fn increases_as_promised(
   prove every at, order in plan.orders {
     increases.count(each => each.order == order.id)
       == requests.increases.count(each => each.booking == at)
+  }
+}
+
+// The totals of one customer and dough, once their rush has been either refused or left alone.
+proof fn totals_once_judged(
+  customer: Str,
+  dough: Int,
+  is_refused: Bool,
+  before: [Increase],
+  after: [Increase],
+  recipes: Recipes,
+  orders: [Order],
+  at: Moment,
+) {
+  require after.size == before.size
+  require every i, each in before {
+    after[i].order == each.order
+      and after[i].customer == each.customer
+      and after[i].extra == each.extra
+  }
+
+  require every i, each in before {
+    if each.customer == customer
+        and is_of_dough(each.order, dough, recipes, orders)
+        and is_in_time(each.order, recipes, orders, at) {
+      after[i].rushed + after[i].short == each.rushed
+        and if is_refused { after[i].rushed == 0 } else { after[i].short == 0 }
+    }
+  }
+
+  spec asked = in_time_for(customer, dough, before, recipes, orders, at)
+  spec judged = in_time_for(customer, dough, after, recipes, orders, at)
+  spec needed = asked.sum(each => each.rushed)
+  claim judged.sum(each => each.extra) == asked.sum(each => each.extra)
+  claim judged.sum(each => each.rushed) == (if is_refused { 0 } else { needed })
+  claim judged.sum(each => each.short) == (if is_refused { needed } else { 0 })
+
+  if not before.is_empty() {
+    last = before.size - 1
+    totals_once_judged(
+      customer,
+      dough,
+      is_refused,
+      before[..last],
+      after[..last],
+      recipes,
+      orders,
+      at,
+    )
+  }
+}
+
+proof fn redirected_as_promised(
+  released: [Release],
+  cancellations: [Cancellation],
+  credits: [Credit],
+  increases: [Increase],
+) {
+  require every each in released { each.cut < cancellations.size }
+  require every at, cut in cancellations { cut.accounts == accounts_of(released, at) }
+  require every each in increases {
+    each.redirected
+      == released.sum(release => given_to(each.order, release.account.redirections))
+        + spares_to(each.order, credits.flat_map(credit => credit.redirections))
+  }
+
+  claim every each in increases {
+    each.redirected == redirected_to(each.order, cancellations) + credited_for(each.order, credits)
+  } by {
+    redirected_by_cuts(each.order, released, cancellations)
+    taken_by_credits(each.order, credits)
   }
 }
 
