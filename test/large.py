@@ -135,3 +135,35 @@ for customer in (f"shop {number}" for number in range(5)):
 # Doughs with different demand leave none of those audits with nothing to look at.
 if DOUGHS > 1:
     assert all(fates) and wasted and len(revision["rushes"]) > 1, tally
+
+# With a minimum, the pairing is the same, and each customer's rush of a dough is whole or refused.
+LEAST = 150
+for dough in doughs:
+    dough["rush"]["min_loaves"] = LEAST
+before = resource.getrusage(resource.RUSAGE_CHILDREN).ru_utime
+limited = revise(wanted)
+seconds = resource.getrusage(resource.RUSAGE_CHILDREN).ru_utime - before
+assert seconds < 8, seconds
+assert limited["cancellations"] == revision["cancellations"]
+
+billed = {(rush["dough"], each["customer"]): each["loaves"]
+          for rush in limited["rushes"] for each in rush["charges"]}
+assert all(rushed[dough][customer] == loaves for (dough, customer), loaves in billed.items())
+for usual, increase in zip(revision["increases"], limited["increases"], strict=True):
+    dough, customer = orders[usual["order"]]["product"][0], usual["customer"]
+    if (dough, customer) in billed:
+        assert increase == usual, increase
+    else:
+        assert rushed[dough][customer] < LEAST, increase
+        assert increase == usual | {"rushed": 0, "short": usual["short"] + usual["rushed"]}, increase
+
+# A rush under the minimum is sold just if the customer would have had one alone.
+small = [(dough, customer) for dough, needs in rushed.items()
+         for customer, loaves in needs.items() if 0 < loaves < LEAST]
+sold, refused = [need for need in small if need in billed], [need for need in small if need not in billed]
+for dough, customer in sold[:2] + refused[:2]:
+    alone = revise({order: n for order, n in wanted.items() if orders[order]["customer"] == customer})
+    assert any(rush["dough"] == dough for rush in alone["rushes"]) == ((dough, customer) in billed)
+
+if DOUGHS > 1:
+    assert sold and refused
