@@ -16,9 +16,17 @@ with 1 if the input is wrong, 2 for a bad option or an unreadable file, and 3 if
 
 | File | What's in it |
 |-|-|
-| [doughs](examples/doughs.json) | For each dough, a tree of stages with their minutes and cost per loaf, and the size and fee of a rush batch. A stage with no `next` is a product. |
+| [doughs](examples/doughs.json) | For each dough, a tree of stages with their minutes and cost per loaf, the size and fee of a rush batch, and any smallest rush. A stage with no `next` is a product. |
 | [plan](examples/plan.json) | The orders, each with the time it's due, and the batches, each with its start and the loaves that it makes for each order. For a customer's new order, list it with 0 loaves. A revised plan also has `revised_at`, and any `spares`. |
 | [changes](examples/changes.json) | The time `at` which they take effect, and each order's new total, in order of arrival. |
+
+To set the smallest rush that you sell of a dough, add `min_loaves` to its `rush`:
+
+    "rush": { "batch_size": 600, "fee": 85.00, "min_loaves": 50 }
+
+It's a whole number from 0 up, and may exceed the batch size. Without it, or with 0 or 1, any number
+of loaves is rushed. A rush's `terms` in the result repeat it only if it was given. In a program,
+it's an optional field of `RushTerms`.
 
 A revised plan's `revised_at` is the `at` of its changes, even if they changed nothing. Changes dated
 before it are refused as a whole, and the same moment is accepted. A plan without it takes any `at`,
@@ -58,6 +66,11 @@ a whole program that calls it.
   spent, and the dough can only become the products below it in the tree.
 - **Increases** get spares and released loaves that will be ready when they're due. The rest is
   rushed if a batch started now would be in time, and is otherwise reported as short.
+- **The smallest rush** is judged after the pairing, for each customer and dough. If the loaves that
+  they still need in this set of changes, and that a rush could deliver in time, total less than
+  `min_loaves`, those are short and cost nothing. There's one exception, so that other customers
+  never leave you shorter: if you'd have reached the minimum without their loaves, what you still
+  need is rushed, however little it is.
 - **A cut** is charged what was spent on the loaves that are wasted. Loaves that are redirected or
   never started are free.
 - **Spares** are a cut's wasted and never started loaves. They keep their stage, cost and choice of
@@ -97,8 +110,12 @@ a panic, is only tested.
   was spent on its untaken loaves, lapsed or not, rounded down to a cent, and the revised plan
   carries the exact amount on while the cut has spares.
 - *Increases.* Each order that goes up has one increase, for the difference. Its `redirected` is just
-  what the accounts and credits give it, and they give to no other orders. It's short only if a rush
-  would be too late, and rushed only if that would be in time.
+  what the accounts and credits give it, and they give to no other orders. It's rushed only if that
+  would be in time.
+- *The smallest rush.* A customer's loaves of one dough that could be rushed in time are either all
+  rushed or all short. They're short only if they total less than its `min_loaves`, so never if it
+  has none. They're rushed only if those orders went up by at least that many, counting redirected
+  loaves. Which it is between those two bounds is only tested.
 - *Tallies.* In each, planned = delivered + redirected + wasted + never started. In the overall one,
   `planned` is the sum of all the batches' lines, and the last three are the accounts' totals.
 - *Orders.* Each ends at its last requested total, less its shortfall, and nothing else in it changes.
@@ -127,8 +144,10 @@ over four sets of changes in a row
 - A spare's `until` is when its next stage would begin, and the spares stay in order of age.
 - Over many calls, a cut's charge less all of its credits is what was spent on its untaken loaves.
   The proofs cover one call at a time.
-- No other pairing redirects more, and none within the limits leaves fewer loaves short or wastes
-  less money. A cut never costs more than it would if nobody took any of its loaves.
+- Loaves under `min_loaves` are rushed just when their customer would have reached it alone, and a
+  minimum never changes the pairing.
+- No other pairing redirects more, and none within the limits leaves fewer loaves short for lack of
+  time, or wastes less money. A cut never costs more than it would if nobody took any of its loaves.
 - Who is served first, which loaves are cancelled in a tie, and the order of the results.
 - A cut has just one account for each line of its order, so no batch is counted in place of another.
 - The revised batches hold what the accounts and credits say, grow only by their own spares, and keep
