@@ -25,8 +25,6 @@
 9. However many calls it takes, a cut's charge less its credits is just what was spent on its loaves
    that nobody took, rounded down to a cent.
 10. No spare is taken twice, or once it has lapsed, and carried + new = taken + lapsed + on offer.
-11. A dough's `min_loaves` only decides whether loaves are rushed or short. It never alters the
-    pairing, and a dough without one has every loaf rushed that can be in time.
 
 ## Other rules
 - A customer may reuse their own dough: what one of their orders releases can go to another.
