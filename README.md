@@ -93,60 +93,64 @@ The claims on `revise` say what a caller gets, in the terms of [src/promises.ste
 They cover every revision that's returned. That valid input gets one, and isn't refused or met with
 a panic, is only tested.
 
+The proofs and checks cover one call at a time, and trust the plan that it's given. So always pass on
+the latest revised plan. If you use an older one, or edit its spares, the same loaves can be given
+away and credited twice.
+
+Below, an *account* is the part of a cancellation that says what became of the order's loaves in one
+batch. The *pairing* is the step that decides who gets which released loaves and spares.
+
 **Proved**
 - *The tree.* Every product is found, with the names, times and costs of the stages on its way.
-  Times stop growing at about 36,000 years.
+  Times are capped at about 36,000 years.
 - *Stages.* Each account has the last stage that its batch had begun at the time of the changes, and
-  what had been spent by then. It lists exactly the products of that dough whose routes go through
-  every stage that has begun.
+  what had been spent by then. It lists exactly the products that its dough can still become.
 - *Cuts.* Each order that goes down has one cancellation, which accounts for all of its loaves. The
   charge is the wasted loaves times what was spent on each, rounded down to a cent. So loaves that
   are redirected are free, and those of a batch that hasn't started are never counted as wasted.
 - *Spares.* A cut's wasted and never started loaves go into the revised plan, with their stage, cost
-  and choices. A plan's spares that are neither taken nor lapsed stay in it, unchanged. The counts
-  are those of the plan given, the tally, the credits and the revised plan, and they balance.
-- *Credits.* Each earlier cut that has spares taken has one credit, oldest first, for its own
-  customer. What a cut stands at in the plan is first its charge. A credit takes that down to what
-  was spent on its untaken loaves, lapsed or not, rounded down to a cent, and the revised plan
-  carries the exact amount on while the cut has spares.
-- *Increases.* Each order that goes up has one increase, for the difference. Its `redirected` is just
-  what the accounts and credits give it, and they give to no other orders. It's rushed only if that
-  would be in time.
-- *The smallest rush.* A customer's loaves of one dough that could be rushed in time are either all
-  rushed or all short. They're short only if they total less than its `min_loaves`, so never if it
-  has none. They're rushed only if those orders went up by at least that many, counting redirected
-  loaves. Which it is between those two bounds is only tested.
-- *Tallies.* In each, planned = delivered + redirected + wasted + never started. In the overall one,
-  `planned` is the sum of all the batches' lines, and the last three are the accounts' totals.
+  and choice of products. Earlier spares that are neither taken nor lapsed stay in it, unchanged. The
+  counts in `spare_loaves` balance, and agree with both plans, the cancellations and the credits.
+- *Credits.* Each earlier cut that has spares taken gets one credit, for its own customer, oldest cut
+  first. The credit brings the cut's charge down to what was spent on its untaken loaves, lapsed or
+  not, rounded down to a cent. While the cut has spares, the revised plan keeps that amount unrounded.
+- *Increases.* Each order that goes up has one increase, and each extra loaf is redirected, rushed or
+  reported short. It gets just the loaves that the accounts and credits send it, and they send none
+  to an order that didn't go up. Loaves are rushed only if they'd be in time.
+- *The smallest rush.* Take the loaves of one dough that a customer still needs after the pairing,
+  and that a rush could deliver in time. They're all rushed or all short. They're rushed if they
+  reach `min_loaves`, or if there's no minimum. They're short if the customer asked for fewer than
+  `min_loaves` extra on those orders to begin with. If it's redirected loaves that took them under
+  the minimum, whether they're rushed is only tested.
+- *Counts.* For each account, each cut and the whole plan, the loaves that are delivered,
+  redirected, wasted and never started add up to those planned. For the whole plan, `planned` is all
+  the loaves in the given plan's batches, and those not delivered are the accounts' totals.
 - *Orders.* Each ends at its last requested total, less its shortfall, and nothing else in it changes.
 - *Rushes.* Each dough that needs one has one, at its own fee and batch size, with the fewest batches
-  that hold its loaves. A customer is charged once in it, for their own loaves, and no more than
-  batches of their own would cost. The charges add up to exactly the fees.
+  that hold its loaves. A customer is charged once in it, for their own rushed loaves, and no more
+  than batches of their own would cost. The charges add up to exactly the fees.
 - *Time.* A revised plan has the time of its changes. Changes from before their plan's time are
   never accepted, so it never runs backwards.
 
-**Checked on every call,** which panics if the check fails. The proofs stop at the pairing, which
-decides who gets which loaves, and at the building of the revised batches. It's proved that no
-revision is returned without these checks holding.
+**Checked on every call,** which panics if a check fails. The pairing and the building of the revised
+batches aren't proved, but it's proved that no revision is returned unless these hold.
 - A cut releases exactly the loaves that were cut. So the overall `delivered` is what the orders had
   and still want.
 - Dough is redirected only to a product on its list, and no account gives away more than it has.
 - A spare is taken only as a product on its list, only before its `until`, and never twice.
-- No dough is thrown away, or left on offer, while an increase that it suits is rushed or left short.
-- The revised batches make exactly the revised orders, in time.
-
-The pairing also checks, on every call, that it has kept to the limits that it was given.
+- No dough is thrown away, or left on offer, while an increase in the same set of changes that could
+  use it is rushed or left short. A rush or a shortfall from an earlier set stands.
 
 **Only tested,** mostly against a model that tries every fate for every loaf of small random plans,
 over four sets of changes in a row
-- The pairing's limits are what each customer would get alone, and nobody pays more for a cut, after
-  credits, or for a rush, or goes shorter, than they would then.
+- In a set of changes, you never pay more, after credits, or go shorter, than you would alone. Each
+  call does check that the pairing keeps to the limits under "Other customers", but working those
+  limits out is only tested.
 - A spare's `until` is when its next stage would begin, and the spares stay in order of age.
 - Over many calls, a cut's charge less all of its credits is what was spent on its untaken loaves.
-  The proofs cover one call at a time.
-- Loaves under `min_loaves` are rushed just when their customer would have reached it alone, and a
-  minimum never changes the pairing.
-- No other pairing redirects more, and none within the limits leaves fewer loaves short for lack of
+- A rush of fewer than `min_loaves` is sold if its customer would have reached the minimum alone, and
+  not otherwise. A minimum never changes the pairing.
+- No other pairing redirects more, and none within those limits leaves fewer loaves short for lack of
   time, or wastes less money. A cut never costs more than it would if nobody took any of its loaves.
 - Who is served first, which loaves are cancelled in a tie, and the order of the results.
 - A cut has just one account for each line of its order, so no batch is counted in place of another.
