@@ -3,7 +3,8 @@ import json
 import time
 import ./changes { Change, Changes }
 import ./plans { Batch, Line, Order, Plan }
-import ./recipes { Dough }
+import ./problems { Problem }
+import ./recipes { Dough, Stage }
 import ./revisions { Revision, revise }
 
 const example_doughs: Str = embed "../examples/doughs.json"
@@ -299,4 +300,63 @@ test "nor do someone else's spares, though my own can" {
     == ["Ann gets 10.63 for 30 of W1 to D1", "Di rushes 30 for 85.00"]
   expect own.call("04:00", [("A1", 149)])
     == ["Ann gets 10.63 for 30 of W1 to A1", "Ann is 49 short"]
+}
+
+// A morning with one batch, after Ann has cut all of it.
+fn after_a_cut(at: Str, charge: Str) -> Morning {
+  var day = morning()
+  day.plan = Plan {
+    orders: [
+      order("A1", "Ann", "white medium", 100),
+      order("C1", "Cy", "bloomer", 0),
+      order("D1", "Di", "white medium", 0),
+      order("E1", "Ed", "white thick", 0),
+    ],
+    batches: [batch("W1", "01:00", [("A1", 100)])],
+  }
+
+  expect day.call(at, [("A1", 0)]) == ["Ann pays {charge}"]
+  day
+}
+
+// Adds a product after the baking of white dough's tins (0) or trays (1).
+fn Morning.add_product(edit self, shape: Size, name: Str) {
+  product = Stage { name, minutes: 15, cost_per_loaf: 0.0610 }
+  @doughs[0].first_stage.next[shape].next[0].next.push(product)
+}
+
+test "a new product that spares could become has to be added to their list" {
+  var day = after_a_cut("03:00", "35.45")
+  day.add_product(0, "white toast")
+  day.plan.orders.push(order("F1", "Flo", "white toast", 0))
+  expect day.call("04:00", [("F1", 60)]) fails Problem.unfit_spares("A1", "W1")
+
+  day.plan.spares[0].lots[0].can_become.push("white toast")
+  expect day.call("04:00", [("F1", 60)]) == ["Ann gets 21.27 for 60 of W1 to F1"]
+}
+
+test "a new product that they couldn't become needs no correction" {
+  var day = after_a_cut("03:00", "35.45")
+  day.add_product(1, "cob")
+  expect day.call("04:00", [("E1", 60)]) == ["Ann gets 21.27 for 60 of W1 to E1"]
+}
+
+test "a spare that leaves out a product is refused, even once it has lapsed" {
+  var day = after_a_cut("03:00", "35.45")
+  day.plan.spares[0].lots[0].can_become = List.filled(each(1, 2), Text("white medium"))
+  expect day.call("04:00", [("E1", 60)]) fails Problem.unfit_spares("A1", "W1")
+  expect day.call("06:00", []) fails Problem.unfit_spares("A1", "W1")
+}
+
+test "a spare may list its products in any order" {
+  var day = after_a_cut("03:00", "35.45")
+  day.plan.spares[0].lots[0].can_become = ["white thick", "white medium"]
+  expect day.call("04:00", [("E1", 60)]) == ["Ann gets 21.27 for 60 of W1 to E1"]
+}
+
+test "spares stay what they were if their order is changed to another product of the dough" {
+  var day = after_a_cut("03:00", "35.45")
+  day.plan.orders[0].product = "bloomer"
+  expect day.call("04:00", [("A1", 10), ("E1", 60)])
+    == ["Ann gets 21.27 for 60 of W1 to E1", "Ann rushes 10 for 85.00"]
 }
