@@ -5,6 +5,7 @@ import random
 import ./accounts { Tally }
 import ./changes { Change, Changes }
 import ./plans { Batch, Line, Order, Plan }
+import ./problems { Problem }
 import ./recipes { Dough, RushTerms, Stage }
 import ./revisions { Revision, revise }
 import ./samples { minute }
@@ -855,6 +856,72 @@ test "nor when the doughs have minimums" (seed: u64) {
   for order_count in [6, 12, 24] {
     for night in random_calls(seed, order_count, has_minimums: true) {
       expect_no_worse_than_alone(night)
+    }
+  }
+}
+
+// The problem with the first spare, if any, whose list isn't what the tree allows.
+fn Night.first_untrue_list(self) -> Problem? {
+  for cut in @plan.spares {
+    product = @plan.orders[@position(cut.order)].product
+    for spare in cut.lots {
+      begun = @begun_by(@plan.revised_at else @changes.at, product, @start_of(spare.batch))
+      choices = products_of(begun.last() else stages_of(@doughs, product)[0])
+      if spare.can_become.sorted() != choices.sorted() {
+        return Problem.unfit_spares(cut.order, spare.batch)
+      }
+    }
+  }
+
+  none
+}
+
+fn Night.problem(self) -> Problem? {
+  _ = @revised() catch problem { return problem }
+  none
+}
+
+// Puts a new product after one of the stages that already have some.
+fn add_product(edit rng: random.Rng, edit stage: Stage) {
+  if stage.next.is_empty() { return }
+  way = rng.below(stage.next.size)
+  if stage.next[way].next.is_empty() or rng.below(3) == 0 {
+    stage.next.insert(way, Stage { name: "new", minutes: 10, cost_per_loaf: 0 })
+  } else {
+    add_product(edit rng, edit stage.next[way])
+  }
+}
+
+// The night after someone adds a product, or rewrites one spare's list.
+fn Night.with_choices_edited(self, edit rng: random.Rng) -> Night {
+  var night = copy self
+  edit lots = night.plan.spares[rng.below(@plan.spares.size)].lots
+  edit listed = lots[rng.below(lots.size)].can_become
+  products = @doughs.flat_map(dough => products_of(dough.first_stage))
+  other = products[rng.below(products.size)]
+  stages = stages_of(@doughs, other)
+  match rng.below(6) {
+    0 => _ = listed.remove(rng.below(listed.size))
+    1 => listed.push(other)
+    2 => listed[rng.below(listed.size)] = other
+    3 => listed = products_of(stages[rng.below(stages.size)])
+    4 => rng.shuffle(edit listed)
+    else => add_product(edit rng, edit night.doughs[0].first_stage)
+  }
+
+  night
+}
+
+test "a plan is accepted just if each spare lists what the tree lets it become" (seed: u64) {
+  var rng = random.new(seed)
+  for night in random_calls(seed).filter(each => not each.plan.spares.is_empty()) {
+    expect night.problem() is none
+    for _ in 0..20 {
+      edited = night.with_choices_edited(edit rng)
+      expect edited.problem() == edited.first_untrue_list()
+      if edited.problem() is none {
+        expect_the_best_pairing(edited, edited.revised(), edited.limits())
+      }
     }
   }
 }

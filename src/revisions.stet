@@ -91,6 +91,11 @@ pub fn revise(doughs: [Dough], plan: Plan, changes: Changes) -> Revision {
       and nothing_wanted_is_spare(result.plan.spares, result.increases, recipes, plan)
   }
 
+  // That goes by the spares' own lists, so the given ones can hide nothing that the tree allows.
+  claim if succeeds and Recipes.new(doughs) returns recipes {
+    spares.are_true(plan.spares, recipes)
+  }
+
   // Everyone gets what they last asked for, on time, or is told how many they're short.
   claim if succeeds { orders_are_revised(result, plan, changes) }
   claim if succeeds and Recipes.new(doughs) returns recipes { result.plan.is_met(recipes) }

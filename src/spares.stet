@@ -100,9 +100,28 @@ pub fn left_by(cut: Cancellation, product: Product, schedule: Schedule, at: Mome
   Spares { order: cut.order, lots }
 }
 
+// Whether these have the stage of dough for `product`, `elapsed` after its batch starts, and list
+// just the products that it can then become.
+spec fn Spare.is_at(self, product: Product, elapsed: Duration, recipes: Recipes) -> Bool {
+  @stage == product.stage_after(elapsed)?.name
+    and (every name in @can_become { recipes.find(name) is not none })
+    and every other in recipes.products {
+      @can_become.has(other.name()) == product.can_become(other, elapsed)
+    }
+}
+
+// Whether these are at some stage of the tree, with all of its choices and no others.
+spec fn Spare.is_true(self, recipes: Recipes) -> Bool {
+  any product in recipes.products {
+    any elapsed: Duration { @is_at(product, elapsed, recipes) }
+  }
+}
+
 // Whether the tree of this dough has such a stage, with these choices, that lasts until then. The
 // cost isn't compared, since it's the one that the cut was charged at.
 fn Spare.fits(self, recipes: Recipes, dough: Size, start: Moment) -> Bool {
+  claim if result { @is_true(recipes) }
+
   choices = @can_become.filter_map(name => recipes.find(name))
   if choices.is_empty() or choices.size < @can_become.size { return false }
 
@@ -195,9 +214,16 @@ pub spec fn EarlierCut.taken(self) -> Int {
 
 pub spec fn EarlierCut.on_offer(self) -> Int { @holdings.sum(each => each.on_offer()) }
 
+pub spec fn are_true(entries: [Spares], recipes: Recipes) -> Bool {
+  every entry in entries {
+    every spare in entry.lots { spare.is_true(recipes) }
+  }
+}
+
 // Checks the plan's spares, and finds which have lapsed by the time of the changes.
 pub fn carry(recipes: Recipes, plan: Plan, schedule: Schedule, at: Moment) -> List<EarlierCut> {
   claim if succeeds and schedule.is_of(recipes, plan) { are_of(result, plan, at) }
+  claim if succeeds { are_true(plan.spares, recipes) }
   claim if succeeds {
     every cut in result {
       every holding in cut.holdings { holding.redirections.is_empty() }
@@ -207,6 +233,7 @@ pub fn carry(recipes: Recipes, plan: Plan, schedule: Schedule, at: Moment) -> Li
   var cuts = List<EarlierCut>(), doughs = Map<Text, Size>(), total = schedule.total_loaves
   for done, spares in plan.spares {
     invariant cuts.size == done
+    invariant are_true(plan.spares[..done], recipes)
     invariant every place, cut in cuts {
       cut.is_of(plan.spares[place], at)
         and if schedule.is_of(recipes, plan) { plan.orders.has(cut.order) }
@@ -215,7 +242,9 @@ pub fn carry(recipes: Recipes, plan: Plan, schedule: Schedule, at: Moment) -> Li
     position = schedule.find(spares.order) else fail Problem.unknown_order(spares.order)
     booking = schedule.bookings[position]
     dough = recipes.products[booking.product].dough
-    for spare in spares.lots {
+    for place, spare in spares.lots {
+      invariant every each in spares.lots[..place] { each.is_true(recipes) }
+
       mix = schedule.mixes.get(spare.batch) else fail Problem.unknown_batch(spare.batch)
 
       // A batch with no lines is of the same dough as its first spares.
