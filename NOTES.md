@@ -64,9 +64,12 @@
   batches don't make exactly its loaves.
 - A plan is refused if its spares name an unknown order or batch, or don't fit that batch's dough,
   even if they've lapsed. To fit, they're of the same dough as their order, the batch's lines and its
-  other spares, their `stage`, `can_become` and `until` agree with the tree, and they've cost nothing
-  if they haven't started. Their cost needn't be today's. So if an edit by hand to a batch's start or
-  a stage's minutes makes a spare's `until` untrue, that spare has to be corrected or removed.
+  other spares, their `stage` and `until` agree with the tree, `can_become` names each product below
+  that stage once and no others, and they've cost nothing if they haven't started. Their cost needn't
+  be today's. So if an edit by hand to a batch's start or a stage's minutes makes a spare's `until`
+  untrue, that spare has to be corrected or removed.
+- If several stages have a spare's name and times, it's at the one on the way to its order's product.
+  If that has none, because the order's product was changed, its `can_become` says which.
 - Orders, batches, doughs and products need unique names. Other stages don't.
 - A cost per loaf has up to four decimal places, and a fee two. Odd cents of a shared fee go to the
   largest remainders, and then to whoever asked first.

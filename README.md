@@ -48,6 +48,11 @@ when there are none, and you needn't write it: just pass on the revised plan.
 A lot has no `stage` if its batch hadn't started, and no `until` if it never lapses.
 `spent_on_lapsed` is what the cut's lapsed loaves cost, which is needed to work out its charge again.
 
+A plan is refused unless each lot's `can_become` names all the products that its dough can become
+from its stage, once each and in any order, and no others. That goes for lapsed spares too. So
+**adding a product to the doughs can mean correcting the spares:** add it to the `can_become` of each
+lot that could become it. The problem names the order and the batch of the first that needs it.
+
 In the result, `credits` has an entry for each earlier cut that had spares taken, and `spare_loaves`
 counts the spares: `carried` + `new` = `taken` + `lapsed` + `on_offer`. The tally in `loaves` leaves
 carried spares out, since they were counted when they were cut.

@@ -226,7 +226,7 @@ test "a batch with no lines stays in the plan just while it has spares" {
   spare = Spare {
     batch: "W1",
     spent_per_loaf: 0,
-    can_become: ["thin"],
+    can_become: ["thin", "thick", "bloomer"],
     until: minute(50),
     loaves: 5,
   }

@@ -117,20 +117,42 @@ spec fn Spare.is_true(self, recipes: Recipes) -> Bool {
   }
 }
 
-// Whether the tree of this dough has such a stage, with these choices, that lasts until then. The
-// cost isn't compared, since it's the one that the cut was charged at.
-fn Spare.fits(self, recipes: Recipes, dough: Size, start: Moment) -> Bool {
+// How long after their batch starts these are last held, if they're dough for this product.
+fn Spare.last_held(self, product: Product, start: Moment) -> Duration {
+  if @until is some(until) { until - 1us - start } else { product.lead_time() }
+}
+
+// Whether dough for this product passes through such a stage, which lasts until then.
+fn Spare.is_on_the_way_to(self, product: Product, start: Moment) -> Bool {
+  elapsed = @last_held(product, start)
+  product.stage_after(elapsed)?.name == @stage
+    and lapse_time(product, start, start + elapsed) == @until
+}
+
+// Whether the tree of their order's dough has such a stage, with just these choices. The cost isn't
+// compared, since it's the one that the cut was charged at.
+fn Spare.fits(self, recipes: Recipes, ordered: Product, start: Moment) -> Bool {
+  proved require recipes.products.has(ordered)
   claim if result { @is_true(recipes) }
 
-  choices = @can_become.filter_map(name => recipes.find(name))
+  listed = @can_become.filter_map(name => recipes.find(name))
+  choices = Set.of(listed)
   if choices.is_empty() or choices.size < @can_become.size { return false }
+  prove every name in @can_become { recipes.find(name) is not none }
+  prove every at, other in recipes.products { choices.has(at) == @can_become.has(other.name()) }
 
-  product = recipes.products[choices[0]]
-  last_moment = if @until is some(until) { until - 1us } else { start + product.lead_time() }
-  product.dough == dough
-    and product.stage_after(last_moment - start)?.name == @stage
-    and lapse_time(product, start, last_moment) == @until
-    and choices.all(other => product.can_become(recipes.products[other], last_moment - start))
+  // Two branches may have stages with the same name and times, so the list is only trusted to say
+  // which is meant if the order has since been changed to a product that has no such stage.
+  product = if @is_on_the_way_to(ordered, start) { ordered } else { recipes.products[listed[0]] }
+  elapsed = @last_held(product, start)
+  for position, other in recipes.products {
+    if choices.has(position) != product.can_become(other, elapsed) { return false }
+  }
+
+  prove recipes.products.has(product)
+  prove if @is_on_the_way_to(product, start) { @is_at(product, elapsed, recipes) }
+  product.dough == ordered.dough
+    and @is_on_the_way_to(product, start)
     and (@stage is not none or @spent_per_loaf == 0)
 }
 
@@ -241,15 +263,15 @@ pub fn carry(recipes: Recipes, plan: Plan, schedule: Schedule, at: Moment) -> Li
 
     position = schedule.find(spares.order) else fail Problem.unknown_order(spares.order)
     booking = schedule.bookings[position]
-    dough = recipes.products[booking.product].dough
+    product = recipes.products[booking.product]
     for place, spare in spares.lots {
       invariant every each in spares.lots[..place] { each.is_true(recipes) }
 
       mix = schedule.mixes.get(spare.batch) else fail Problem.unknown_batch(spare.batch)
 
       // A batch with no lines is of the same dough as its first spares.
-      if doughs.get_or_insert(spare.batch, mix.dough else dough) != dough
-          or not spare.fits(recipes, dough, mix.start) {
+      if doughs.get_or_insert(spare.batch, mix.dough else product.dough) != product.dough
+          or not spare.fits(recipes, product, mix.start) {
         fail Problem.unfit_spares(spares.order, spare.batch)
       }
 

@@ -1,5 +1,5 @@
 import ./plans { Batch }
-import ./samples { batch, minute, order, sample_recipes }
+import ./samples { batch, dough, minute, order, sample_recipes, stage }
 
 // Ten of Ann's loaves, in a batch that starts at minute 0.
 fn tins() -> Spare {
@@ -17,8 +17,8 @@ fn bagged() -> Spare {
   Spare { ..tins(), stage: "thin", can_become: ["thin"], until: none }
 }
 
-fn unstarted(product: Str) -> Spare {
-  Spare { batch: "B1", spent_per_loaf: 0, can_become: [product], until: minute(0), loaves: 10 }
+fn unstarted(can_become: List<Text> = ["thin", "thick", "bloomer"]) -> Spare {
+  Spare { batch: "B1", spent_per_loaf: 0, can_become, until: minute(0), loaves: 10 }
 }
 
 fn of(order: Str, lots: [Spare]) -> Spares { Spares { order, lots } }
@@ -43,7 +43,7 @@ test "spares lapse at the moment that their next stage would begin, and stay cha
 }
 
 test "spares that haven't started lapse when their batch does" {
-  spares = [of("ann", [unstarted("bloomer")])]
+  spares = [of("ann", [unstarted()])]
   expect carried(spares, minute(0) - 1us) == spares
   expect carried(spares, minute(0)) == [of("ann", [])]
 }
@@ -57,7 +57,7 @@ test "spares are of the same dough as their order, their batch and its other spa
   expect carried([of("di", [tins()])]) fails Problem.unfit_spares("di", "B1")
   expect carried([of("ann", [tins()])], rye: 1) fails Problem.unfit_spares("ann", "B1")
 
-  rye = of("di", [unstarted("rye loaf")])
+  rye = of("di", [unstarted(["rye loaf"])])
   expect carried([rye], minute(-1), rye: each(0, 1)) == [rye]
   expect carried([of("ann", [tins()]), rye]) fails Problem.unfit_spares("di", "B1")
 }
@@ -65,6 +65,9 @@ test "spares are of the same dough as their order, their batch and its other spa
 test "spares that disagree with the tree are refused, even if they've lapsed" {
   spare = each(
     Spare { ..tins(), can_become: [] },
+    Spare { ..tins(), can_become: ["thick"] },
+    Spare { ..tins(), can_become: ["thin", "thick", "thin"] },
+    unstarted(["thin", "thick"]),
     Spare { ..tins(), can_become: ["thin", "bloomer"] },
     Spare { ..tins(), can_become: ["thin", "rye loaf"] },
     Spare { ..tins(), can_become: ["thin", "tin"] },
@@ -75,10 +78,18 @@ test "spares that disagree with the tree are refused, even if they've lapsed" {
     Spare { ..tins(), until: none },
     Spare { ..bagged(), can_become: ["thin", "thick"] },
     Spare { ..bagged(), until: minute(160) },
-    Spare { ..unstarted("thin"), spent_per_loaf: 0.20 },
+    Spare { ..unstarted(), spent_per_loaf: 0.20 },
   )
   at = minute(each(100, 999))
   expect carried([of("ann", [spare])], at) fails Problem.unfit_spares("ann", "B1")
+}
+
+test "spares can't be moved to another branch whose stage has the same name and times" {
+  twins = ["a", "b"].map(name => stage("baked", 10, 0, [stage(name, 10, 0)]))
+  recipes = Recipes.new([dough(stage("white", 10, 0, twins))])
+  spare = Spare { ..tins(), stage: "baked", can_become: ["a"], until: minute(20) }
+  expect spare.fits(recipes, recipes.products[0], minute(0))
+  expect not Spare { ..spare, can_become: ["b"] }.fits(recipes, recipes.products[0], minute(0))
 }
 
 test "spares whose cost can't be added up are refused" {
@@ -88,6 +99,6 @@ test "spares whose cost can't be added up are refused" {
 }
 
 test "more spares than can be counted are refused" {
-  many = Spare { ..unstarted("thin"), loaves: Int.max_value() }
+  many = Spare { ..unstarted(), loaves: Int.max_value() }
   expect carried([of("ann", [many]), of("ann", [tins()])]) fails Problem.too_many_loaves
 }
