@@ -360,3 +360,29 @@ test "spares stay what they were if their order is changed to another product of
   expect day.call("04:00", [("A1", 10), ("E1", 60)])
     == ["Ann gets 21.27 for 60 of W1 to E1", "Ann rushes 10 for 85.00"]
 }
+
+test "bagged spares are refused in a batch that hadn't begun bagging when the plan was revised" {
+  var day = after_a_cut("05:10", "41.55")
+  day.plan.batches[0].start = clock(each("06:40", "01:06"))
+  expect day.call("05:20", [(each("C1", "D1"), 100)]) fails Problem.unfit_spares("A1", "W1")
+}
+
+test "a stage that begins at the moment of the revision has begun" {
+  var day = after_a_cut("05:10", "41.55")
+  day.plan.batches[0].start = clock(each("01:05", "00:30"))
+  expect day.call("05:20", [("D1", 100)]) == ["Ann gets 41.55 for 100 of W1 to D1"]
+}
+
+test "bagged spares are refused if a longer stage means that bagging hadn't begun" {
+  var day = after_a_cut("05:10", "41.55")
+  day.doughs[0].first_stage.minutes = 145
+  expect day.call("05:20", [("D1", 100)]) fails Problem.unfit_spares("A1", "W1")
+}
+
+test "the spares of a plan with no time of its own go by the time of the changes" {
+  var day = after_a_cut("05:10", "41.55")
+  day.plan.batches[0].start = clock("01:15")
+  day.plan.revised_at = none
+  expect day.call("05:19", [("D1", 100)]) fails Problem.unfit_spares("A1", "W1")
+  expect day.call("05:20", [("D1", 100)]) == ["Ann gets 41.55 for 100 of W1 to D1"]
+}
