@@ -926,6 +926,75 @@ test "a plan is accepted just if each spare lists what the tree lets it become" 
   }
 }
 
+// The night after someone moves a batch with its spares' times, or changes the plan's own time.
+fn Night.with_times_edited(self, edit rng: random.Rng) -> Night {
+  var night = copy self
+  moved = @plan.spares[rng.below(@plan.spares.size)].lots[0].batch
+  delay = [-10m, 0m, 1us, 10m, 20m][rng.below(5)]
+  for edit batch in night.plan.batches {
+    if batch.id == moved { batch.start += delay }
+  }
+
+  for edit cut in night.plan.spares {
+    for edit spare in cut.lots {
+      if spare.batch == moved { spare.until = spare.until.map(until => until + delay) }
+    }
+  }
+
+  // This keeps the batch in time for its orders.
+  for edit order in night.plan.orders { order.due += 20m }
+  match rng.below(3) {
+    0 => night.plan.revised_at = none
+    1 => night.plan.revised_at = @plan.revised_at.map(at => at - 10m)
+    else => {}
+  }
+
+  night
+}
+
+// The problem with the first spare, if any, that has been through more stages than its batch has on
+// the edited night.
+fn Night.first_spare_ahead_of(self, edited: Night) -> Problem? {
+  revised_at = @plan.revised_at else panic("it has been revised")
+  edited_at = edited.plan.revised_at else edited.changes.at
+  for cut in @plan.spares {
+    product = @plan.orders[@position(cut.order)].product
+    for spare in cut.lots {
+      if @begun_by(revised_at, product, @start_of(spare.batch)).size
+          > @begun_by(edited_at, product, edited.start_of(spare.batch)).size {
+        return Problem.unfit_spares(cut.order, spare.batch)
+      }
+    }
+  }
+
+  none
+}
+
+test "a plan is accepted just if each spare's batch had begun its stage" (seed: u64) {
+  var rng = random.new(seed)
+  for night in random_calls(seed).filter(each => not each.plan.spares.is_empty()) {
+    for _ in 0..20 {
+      edited = night.with_times_edited(edit rng)
+      expect edited.problem() == night.first_spare_ahead_of(edited)
+      if edited.problem() is none { expect_spares_as_their_batches_are(edited) }
+    }
+  }
+}
+
+// What's left on offer is what its batch really holds, and no increase that goes without suits it.
+fn expect_spares_as_their_batches_are(night: Night) {
+  revision = night.revised()
+  wanting = revision.increases.filter(each => each.redirected < each.extra)
+  for cut in revision.plan.spares {
+    order = night.position(cut.order)
+    for spare in cut.lots {
+      start = night.start_of(spare.batch)
+      expect spare.stage == night.begun(night.plan.orders[order].product, start).last()?.name
+      expect not wanting.any(each => night.suited_by(order, start).has(night.position(each.order)))
+    }
+  }
+}
+
 test "the limits often rule out pairings of the random nights" {
   nights = List.filled_by(200, seed => random_night(u64(seed)))
   expect nights.count(night => night.all_endings(night.limits()) != night.all_endings(Limits {}))

@@ -91,9 +91,10 @@ pub fn revise(doughs: [Dough], plan: Plan, changes: Changes) -> Revision {
       and nothing_wanted_is_spare(result.plan.spares, result.increases, recipes, plan)
   }
 
-  // That goes by the spares' own lists, so the given ones can hide nothing that the tree allows.
+  // That goes by the spares' own lists, so each given one has to have the stage and all the choices
+  // that its batch really had at the plan's time.
   claim if succeeds and Recipes.new(doughs) returns recipes {
-    spares.are_true(plan.spares, recipes)
+    spares.are_true(plan.spares, plan.batches, recipes, plan.revised_at else changes.at)
   }
 
   // Everyone gets what they last asked for, on time, or is told how many they're short.

@@ -1,7 +1,7 @@
 // Loaves that a cut released and nobody took. They stay in the plan, on offer, until they lapse.
 import json { Json }
 import ./accounts { Account, Cancellation, Tally }
-import ./plans { Order, Plan, Schedule }
+import ./plans { Batch, Order, Plan, Schedule }
 import ./problems { Problem }
 import ./recipes { Product, Recipes }
 import ./units { Amount, Charge, Cost, ExactAmount, Loaves }
@@ -110,10 +110,14 @@ spec fn Spare.is_at(self, product: Product, elapsed: Duration, recipes: Recipes)
     }
 }
 
-// Whether these are at some stage of the tree, with all of its choices and no others.
-spec fn Spare.is_true(self, recipes: Recipes) -> Bool {
+// Whether these are what dough in a batch with this start is at `time`, or was before they lapsed.
+spec fn Spare.is_true(self, recipes: Recipes, start: Moment, time: Moment) -> Bool {
   any product in recipes.products {
-    any elapsed: Duration { @is_at(product, elapsed, recipes) }
+    if @until is some(until) and until <= time {
+      @is_at(product, until - 1us - start, recipes)
+    } else {
+      @is_at(product, time - start, recipes)
+    }
   }
 }
 
@@ -133,7 +137,6 @@ fn Spare.is_on_the_way_to(self, product: Product, start: Moment) -> Bool {
 // compared, since it's the one that the cut was charged at.
 fn Spare.fits(self, recipes: Recipes, ordered: Product, start: Moment) -> Bool {
   proved require recipes.products.has(ordered)
-  claim if result { @is_true(recipes) }
 
   listed = @can_become.filter_map(name => recipes.find(name))
   choices = Set.of(listed)
@@ -236,16 +239,25 @@ pub spec fn EarlierCut.taken(self) -> Int {
 
 pub spec fn EarlierCut.on_offer(self) -> Int { @holdings.sum(each => each.on_offer()) }
 
-pub spec fn are_true(entries: [Spares], recipes: Recipes) -> Bool {
+pub spec fn are_true(entries: [Spares], batches: [Batch], recipes: Recipes, time: Moment) -> Bool {
   every entry in entries {
-    every spare in entry.lots { spare.is_true(recipes) }
+    every spare in entry.lots { spare.is_true_in(batches, recipes, time) }
+  }
+}
+
+spec fn Spare.is_true_in(self, batches: [Batch], recipes: Recipes, time: Moment) -> Bool {
+  every batch in batches {
+    if batch.id == @batch { @is_true(recipes, batch.start, time) }
   }
 }
 
 // Checks the plan's spares, and finds which have lapsed by the time of the changes.
 pub fn carry(recipes: Recipes, plan: Plan, schedule: Schedule, at: Moment) -> List<EarlierCut> {
   claim if succeeds and schedule.is_of(recipes, plan) { are_of(result, plan, at) }
-  claim if succeeds { are_true(plan.spares, recipes) }
+  claim if succeeds and schedule.has_starts_of(plan) {
+    are_true(plan.spares, plan.batches, recipes, plan.revised_at else at)
+  }
+
   claim if succeeds {
     every cut in result {
       every holding in cut.holdings { holding.redirections.is_empty() }
@@ -255,7 +267,10 @@ pub fn carry(recipes: Recipes, plan: Plan, schedule: Schedule, at: Moment) -> Li
   var cuts = List<EarlierCut>(), doughs = Map<Text, Size>(), total = schedule.total_loaves
   for done, spares in plan.spares {
     invariant cuts.size == done
-    invariant are_true(plan.spares[..done], recipes)
+    invariant if schedule.has_starts_of(plan) {
+      are_true(plan.spares[..done], plan.batches, recipes, plan.revised_at else at)
+    }
+
     invariant every place, cut in cuts {
       cut.is_of(plan.spares[place], at)
         and if schedule.is_of(recipes, plan) { plan.orders.has(cut.order) }
@@ -265,7 +280,11 @@ pub fn carry(recipes: Recipes, plan: Plan, schedule: Schedule, at: Moment) -> Li
     booking = schedule.bookings[position]
     product = recipes.products[booking.product]
     for place, spare in spares.lots {
-      invariant every each in spares.lots[..place] { each.is_true(recipes) }
+      invariant if schedule.has_starts_of(plan) {
+        every each in spares.lots[..place] {
+          each.is_true_in(plan.batches, recipes, plan.revised_at else at)
+        }
+      }
 
       mix = schedule.mixes.get(spare.batch) else fail Problem.unknown_batch(spare.batch)
 
