@@ -15,8 +15,8 @@
 3. Every planned loaf is delivered, redirected, wasted or never started, and the counts balance.
 4. I get the number of loaves that I last asked for, on time, or I'm told how many I'm short,
    and pay no rush charge for those. Somebody else's change never alters my order.
-5. No dough is thrown away, or left on offer, while an increase that could have used it is rushed or
-   left short.
+5. In any plan that's accepted, no dough is thrown away, or left on offer, while an increase in that
+   set, which the tree lets it serve in time, is rushed or left short.
 6. Rush charges add up to the fees of the extra batches, and sharing a batch never costs me more
    than rushing alone.
 7. A plan's time never runs backwards from one set of changes to the next.
@@ -25,6 +25,7 @@
 9. However many calls it takes, a cut's charge less its credits is just what was spent on its loaves
    that nobody took, rounded down to a cent.
 10. No spare is taken twice, or once it has lapsed, and carried + new = taken + lapsed + on offer.
+11. A revised plan that I pass on unedited, with the same doughs, is never refused for its spares.
 
 ## Other rules
 - A customer may reuse their own dough: what one of their orders releases can go to another.
@@ -64,10 +65,10 @@
   batches don't make exactly its loaves.
 - A plan is refused if its spares name an unknown order or batch, or don't fit that batch's dough,
   even if they've lapsed. To fit, they're of the same dough as their order, the batch's lines and its
-  other spares, their `stage` and `until` agree with the tree, `can_become` names each product below
-  that stage once and no others, and they've cost nothing if they haven't started. Their cost needn't
-  be today's. So if an edit by hand to a batch's start or a stage's minutes makes a spare's `until`
-  untrue, that spare has to be corrected or removed.
+  other spares, their `stage` and `until` agree with the tree, the batch had begun that stage by the
+  plan's time, `can_become` names each of its products once and no others, and they've cost nothing
+  if they haven't started. Their cost needn't be today's. So if an edit by hand to a batch's start or
+  a stage's minutes makes a spare's `stage` or `until` untrue, it has to be corrected or removed.
 - If several stages have a spare's name and times, it's at the one on the way to its order's product.
   If that has none, because the order's product was changed, its `can_become` says which.
 - Orders, batches, doughs and products need unique names. Other stages don't.

@@ -53,6 +53,10 @@ from its stage, once each and in any order, and no others. That goes for lapsed 
 **adding a product to the doughs can mean correcting the spares:** add it to the `can_become` of each
 lot that could become it. The problem names the order and the batch of the first that needs it.
 
+It's refused in the same way if a lot is at a stage that its batch hadn't begun by the plan's
+`revised_at`, or by the changes' `at` if it has none. That can follow from making a batch start
+later, or making a stage longer.
+
 In the result, `credits` has an entry for each earlier cut that had spares taken, and `spare_loaves`
 counts the spares: `carried` + `new` = `taken` + `lapsed` + `on_offer`. The tally in `loaves` leaves
 carried spares out, since they were counted when they were cut.

@@ -121,22 +121,16 @@ spec fn Spare.is_true(self, recipes: Recipes, start: Moment, time: Moment) -> Bo
   }
 }
 
-// How long after their batch starts these are last held, if they're dough for this product.
-fn Spare.last_held(self, product: Product, start: Moment) -> Duration {
-  if @until is some(until) { until - 1us - start } else { product.lead_time() }
+// Whether dough for this product is at this stage at `time`, and stays there until these lapse.
+fn Spare.is_on_the_way_to(self, product: Product, start: Moment, time: Moment) -> Bool {
+  product.stage_after(time - start)?.name == @stage and lapse_time(product, start, time) == @until
 }
 
-// Whether dough for this product passes through such a stage, which lasts until then.
-fn Spare.is_on_the_way_to(self, product: Product, start: Moment) -> Bool {
-  elapsed = @last_held(product, start)
-  product.stage_after(elapsed)?.name == @stage
-    and lapse_time(product, start, start + elapsed) == @until
-}
-
-// Whether the tree of their order's dough has such a stage, with just these choices. The cost isn't
-// compared, since it's the one that the cut was charged at.
-fn Spare.fits(self, recipes: Recipes, ordered: Product, start: Moment) -> Bool {
+// Whether a batch of their order's dough had reached this stage by the plan's time, and it has just
+// these choices. The cost isn't compared, since it's the one that the cut was charged at.
+fn Spare.fits(self, recipes: Recipes, ordered: Product, start: Moment, plan_time: Moment) -> Bool {
   proved require recipes.products.has(ordered)
+  claim if result { @is_true(recipes, start, plan_time) }
 
   listed = @can_become.filter_map(name => recipes.find(name))
   choices = Set.of(listed)
@@ -144,18 +138,24 @@ fn Spare.fits(self, recipes: Recipes, ordered: Product, start: Moment) -> Bool {
   prove every name in @can_become { recipes.find(name) is not none }
   prove every at, other in recipes.products { choices.has(at) == @can_become.has(other.name()) }
 
+  time = if @until is some(until) and until <= plan_time { until - 1us } else { plan_time }
+
   // Two branches may have stages with the same name and times, so the list is only trusted to say
   // which is meant if the order has since been changed to a product that has no such stage.
-  product = if @is_on_the_way_to(ordered, start) { ordered } else { recipes.products[listed[0]] }
-  elapsed = @last_held(product, start)
+  product = if @is_on_the_way_to(ordered, start, time) {
+    ordered
+  } else {
+    recipes.products[listed[0]]
+  }
+
   for position, other in recipes.products {
-    if choices.has(position) != product.can_become(other, elapsed) { return false }
+    if choices.has(position) != product.can_become(other, time - start) { return false }
   }
 
   prove recipes.products.has(product)
-  prove if @is_on_the_way_to(product, start) { @is_at(product, elapsed, recipes) }
+  prove if @is_on_the_way_to(product, start, time) { @is_at(product, time - start, recipes) }
   product.dough == ordered.dough
-    and @is_on_the_way_to(product, start)
+    and @is_on_the_way_to(product, start, time)
     and (@stage is not none or @spent_per_loaf == 0)
 }
 
@@ -264,11 +264,12 @@ pub fn carry(recipes: Recipes, plan: Plan, schedule: Schedule, at: Moment) -> Li
     }
   }
 
+  plan_time = plan.revised_at else at
   var cuts = List<EarlierCut>(), doughs = Map<Text, Size>(), total = schedule.total_loaves
   for done, spares in plan.spares {
     invariant cuts.size == done
     invariant if schedule.has_starts_of(plan) {
-      are_true(plan.spares[..done], plan.batches, recipes, plan.revised_at else at)
+      are_true(plan.spares[..done], plan.batches, recipes, plan_time)
     }
 
     invariant every place, cut in cuts {
@@ -281,16 +282,14 @@ pub fn carry(recipes: Recipes, plan: Plan, schedule: Schedule, at: Moment) -> Li
     product = recipes.products[booking.product]
     for place, spare in spares.lots {
       invariant if schedule.has_starts_of(plan) {
-        every each in spares.lots[..place] {
-          each.is_true_in(plan.batches, recipes, plan.revised_at else at)
-        }
+        every each in spares.lots[..place] { each.is_true_in(plan.batches, recipes, plan_time) }
       }
 
       mix = schedule.mixes.get(spare.batch) else fail Problem.unknown_batch(spare.batch)
 
       // A batch with no lines is of the same dough as its first spares.
       if doughs.get_or_insert(spare.batch, mix.dough else product.dough) != product.dough
-          or not spare.fits(recipes, product, mix.start) {
+          or not spare.fits(recipes, product, mix.start, plan_time) {
         fail Problem.unfit_spares(spares.order, spare.batch)
       }
 

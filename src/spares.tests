@@ -13,8 +13,9 @@ fn tins() -> Spare {
   }
 }
 
+// These are from an earlier batch.
 fn bagged() -> Spare {
-  Spare { ..tins(), stage: "thin", can_become: ["thin"], until: none }
+  Spare { ..tins(), batch: "B0", stage: "thin", can_become: ["thin"], until: none }
 }
 
 fn unstarted(can_become: List<Text> = ["thin", "thick", "bloomer"]) -> Spare {
@@ -27,7 +28,7 @@ fn of(order: Str, lots: [Spare]) -> Spares { Spares { order, lots } }
 fn carried(spares: [Spares], at: Moment = minute(100), rye: Int = 0) -> List<Spares> {
   plan = Plan {
     orders: [order("ann", "thin", 0), order("di", "rye loaf", rye)],
-    batches: [batch("B1", 0, if rye > 0 { [("di", rye)] } else { [] })],
+    batches: [batch("B0", -60, []), batch("B1", 0, if rye > 0 { [("di", rye)] } else { [] })],
     spares,
   }
 
@@ -77,19 +78,31 @@ test "spares that disagree with the tree are refused, even if they've lapsed" {
     Spare { ..tins(), until: minute(150) },
     Spare { ..tins(), until: none },
     Spare { ..bagged(), can_become: ["thin", "thick"] },
-    Spare { ..bagged(), until: minute(160) },
+    Spare { ..bagged(), until: minute(100) },
     Spare { ..unstarted(), spent_per_loaf: 0.20 },
   )
   at = minute(each(100, 999))
-  expect carried([of("ann", [spare])], at) fails Problem.unfit_spares("ann", "B1")
+  expect carried([of("ann", [spare])], at) fails Problem.unfit_spares("ann", spare.batch)
+}
+
+test "spares are refused until the moment that their stage begins" {
+  (spare, begins) = each((tins(), minute(60)), (bagged(), minute(90)))
+  spares = [of("ann", [spare])]
+  expect carried(spares, begins) == spares
+  expect carried(spares, begins - 1us) fails Problem.unfit_spares("ann", spare.batch)
 }
 
 test "spares can't be moved to another branch whose stage has the same name and times" {
   twins = ["a", "b"].map(name => stage("baked", 10, 0, [stage(name, 10, 0)]))
   recipes = Recipes.new([dough(stage("white", 10, 0, twins))])
   spare = Spare { ..tins(), stage: "baked", can_become: ["a"], until: minute(20) }
-  expect spare.fits(recipes, recipes.products[0], minute(0))
-  expect not Spare { ..spare, can_become: ["b"] }.fits(recipes, recipes.products[0], minute(0))
+  expect spare.fits(recipes, recipes.products[0], minute(0), minute(15))
+  expect not Spare { ..spare, can_become: ["b"] }.fits(
+    recipes,
+    recipes.products[0],
+    minute(0),
+    minute(15),
+  )
 }
 
 test "spares whose cost can't be added up are refused" {
