@@ -386,3 +386,27 @@ test "the spares of a plan with no time of its own go by the time of the changes
   expect day.call("05:19", [("D1", 100)]) fails Problem.unfit_spares("A1", "W1")
   expect day.call("05:20", [("D1", 100)]) == ["Ann gets 41.55 for 100 of W1 to D1"]
 }
+
+// Di's two orders are under these names, and white dough has a minimum of 50.
+fn with_second_order(first_name: Str, second_name: Str) -> Morning {
+  var day = with_minimum()
+  day.plan.orders[2].customer = first_name
+  day.plan.orders[3] = order("D2", second_name, "white medium", 0)
+  day
+}
+
+test "names that differ only by white space at an end are refused, even with no changes" {
+  var day = with_second_order("Di", each("Di ", "\tDi", "Di\u{a0}"))
+  totals: List<(Str, Int)> = each([("D1", 30), ("D2", 20)], [])
+  expect day.call("03:00", totals) fails Problem.lookalike_customers("D1", "D2")
+}
+
+test "a customer is otherwise known by the exact text of their name" {
+  totals = [("D1", 30), ("D2", 20)]
+  var same = with_second_order("Di ", "Di ")
+  expect same.call("03:00", totals) == ["Di  rushes 50 for 85.00"]
+
+  name = each("di", "D i")
+  var other = with_second_order("Di", name)
+  expect other.call("03:00", totals) == ["Di is 30 short", "{name} is 20 short"]
+}

@@ -5,6 +5,7 @@ pub type Problem =
   | repeated_product(Text)
   | repeated_order(Text)
   | repeated_batch(Text)
+  | lookalike_customers(order: Text, other_order: Text)
   | unknown_product(order: Text, product: Text)
   | unknown_order(Text)
   | unknown_batch(Text)
@@ -24,6 +25,9 @@ pub Problem is Shown {
       :repeated_product(name) => "two products are named \"{name}\""
       :repeated_order(id) => "two orders have the id \"{id}\""
       :repeated_batch(id) => "two batches have the id \"{id}\""
+      :lookalike_customers(order, other_order) =>
+        "orders \"{order}\" and \"{other_order}\" have customers whose names differ only by white"
+          + " space at the start or end"
       :unknown_product(order, product) =>
         "order \"{order}\" is for \"{product}\", which isn't a product"
       :unknown_order(id) => "there's no order \"{id}\""

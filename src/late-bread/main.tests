@@ -209,6 +209,14 @@ test "a plan whose spares don't belong to it exits with 1" with scenarios {
   })
 }
 
+test "a plan with a stray space in a customer's name exits with 1" with scenarios {
+  with_examples(() => {
+    expect change(morning_json.replace(`"Cy"`, `"Bo "`), "03:00:00Z", "") == refusal(
+      `orders "B1" and "C1" have customers whose names differ only by white space at the start or end`
+    )
+  })
+}
+
 // Runs the command with this as the white dough's `min_loaves`, when Cy asks for some bloomers.
 fn with_minimum(min_loaves: Str, loaves: Int, print: Str = "json") -> CommandResult {
   write_file("doughs", doughs_json.replace("85.00", "85.00, \"min_loaves\": {min_loaves}"))
