@@ -1,5 +1,6 @@
 // The bakery's orders and the batches that make them.
 import json { Json }
+import unicode
 import ./problems { Problem }
 import ./recipes { Recipes }
 import ./spares { Spares }
@@ -21,6 +22,17 @@ internal spec fn Plan.total_loaves(self) -> Int {
 pub spec fn have_own_ids(batches: [Batch]) -> Bool {
   every i in 0..batches.size {
     every j in 0..i { batches[i].id != batches[j].id }
+  }
+}
+
+// Whether names that look alike, but for white space at their ends, are all spelled the same.
+pub spec fn spell_customers_one_way(orders: [Order]) -> Bool {
+  every order in orders {
+    every other in orders {
+      if unicode.trim(order.customer) == unicode.trim(other.customer) {
+        order.customer == other.customer
+      }
+    }
   }
 }
 
@@ -117,6 +129,7 @@ pub fn Schedule.new(recipes: Recipes, plan: Plan) -> Schedule {
   claim if succeeds { result.is_of(recipes, plan) }
   claim if succeeds { plan.is_met(recipes) and have_own_ids(plan.batches) }
   claim if succeeds { result.has_starts_of(plan) }
+  claim if succeeds { spell_customers_one_way(plan.orders) }
 
   var bookings = List<Booking>(), by_id = Map<Text, Size>()
   for done, order in plan.orders {

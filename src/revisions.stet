@@ -85,6 +85,9 @@ pub fn revise(doughs: [Dough], plan: Plan, changes: Changes) -> Revision {
     minimums_are_kept(result.increases, recipes, plan.orders, changes.at)
   }
 
+  // The claims above know a customer by their exact name, so no stray space may make two of one.
+  claim if succeeds { plans.spell_customers_one_way(plan.orders) }
+
   // Nobody goes without while dough that suits them is thrown away, or left on offer.
   claim if succeeds and Recipes.new(doughs) returns recipes {
     nothing_wanted_is_wasted(result.cancellations, result.increases, recipes, plan)
