@@ -20,6 +20,10 @@ with 1 if the input is wrong, 2 for a bad option or an unreadable file, and 3 if
 | [plan](examples/plan.json) | The orders, each with the time it's due, and the batches, each with its start and the loaves that it makes for each order. For a customer's new order, list it with 0 loaves. A revised plan also has `revised_at`, and any `spares`. |
 | [changes](examples/changes.json) | The time `at` which they take effect, and each order's new total, in order of arrival. |
 
+A plan is refused if two customers' names differ only by white space at their start or end, whether or
+not their orders change, and the problem names an order of each. Otherwise a customer is known by the
+exact text of their name, so "Di" and "di" are two customers.
+
 To set the smallest rush that you sell of a dough, add `min_loaves` to its `rush`:
 
     "rush": { "batch_size": 600, "fee": 85.00, "min_loaves": 50 }

@@ -390,8 +390,9 @@ test "the spares of a plan with no time of its own go by the time of the changes
 // Di's two orders are under these names, and white dough has a minimum of 50.
 fn with_second_order(first_name: Str, second_name: Str) -> Morning {
   var day = with_minimum()
-  day.plan.orders[2].customer = first_name
-  day.plan.orders[3] = order("D2", second_name, "white medium", 0)
+  day.plan.orders.retain(each => each.customer != "Di")
+  day.plan.orders.push(order("D1", first_name, "white medium", 0))
+  day.plan.orders.push(order("D2", second_name, "white medium", 0))
   day
 }
 

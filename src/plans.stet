@@ -147,6 +147,8 @@ pub fn Schedule.new(recipes: Recipes, plan: Plan) -> Schedule {
     bookings.push(Booking { order, product })
   }
 
+  check_customers(plan.orders)
+
   var mixes = Map<Text, Mix>(), total_loaves: Loaves = 0
   for position, batch in plan.batches {
     invariant have_own_ids(plan.batches[..position])
@@ -216,6 +218,26 @@ pub fn Schedule.new(recipes: Recipes, plan: Plan) -> Schedule {
   }
 
   Schedule { bookings, total_loaves, mixes, by_id }
+}
+
+// A stray space would split a customer in two, and nobody could see it in the report.
+fn check_customers(orders: [Order]) {
+  claim succeeds == spell_customers_one_way(orders)
+
+  var first_by_name = Map<Text, Size>()
+  for position, order in orders {
+    invariant every name, at in first_by_name {
+      at < position and unicode.trim(orders[at].customer) == name
+    }
+
+    invariant every each in orders[..position] {
+      first_by_name.get(unicode.trim(each.customer)) is some(at)
+        and orders[at].customer == each.customer
+    }
+
+    first = orders[first_by_name.get_or_insert(unicode.trim(order.customer), position)]
+    if first.customer != order.customer { fail Problem.lookalike_customers(first.id, order.id) }
+  }
 }
 
 // The position in `bookings` of the order with this id.
