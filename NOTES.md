@@ -1,11 +1,7 @@
 # Notes
 
 ## Open questions
-- **Should rule 8 give way to a dough's `min_loaves`?** Here it doesn't. Say that the minimum is 50,
-  Di asks for 60 more, and 25 of Ann's go to her. By the minimum alone she'd be 35 short, though
-  without Ann she'd have had all 60. So those 35 are rushed, and she pays the fee, as she would have
-  alone. If rule 8 gave way, no rush would be under the minimum, but someone else's cut could leave
-  a customer short.
+None.
 
 ## Rules that must always hold
 1. Dough, spare or not, is redirected only to a product that it can still become at its current
@@ -36,7 +32,7 @@
   back, Ann keeps her credit, and her increase is treated like any other.
 - A customer's loaves of one dough aren't rushed if, after the pairing, those that a rush could
   deliver in time total less than `min_loaves`. The one exception is for rule 8: they're rushed if
-  they'd have reached it with just that customer's changes and spares.
+  they'd have reached it with just that customer's changes and spares, even if just one loaf is left.
 - Loaves from an earlier set of changes, rushed or short, don't count toward `min_loaves`.
 - An earlier rush fee or shortfall stands, and a rush batch's unused room isn't spare.
 - A rush batch can always start at once. Mixers and ovens have no limit.

@@ -98,7 +98,7 @@ a whole program that calls it.
 - **Rush batches** of one dough are shared. Their fees are split in proportion to the batches that
   each customer would have needed alone.
 
-[NOTES.md](NOTES.md) has the open questions, and how ties and odd cases are settled.
+[NOTES.md](NOTES.md) has the rules that always hold, and how ties and odd cases are settled.
 
 ## How sure it is
 

@@ -283,6 +283,7 @@ test "someone else's cut doesn't cost me a rush that I'd have had alone" {
   expect first_call("03:00", [("D1", 60)]) == ["Di rushes 60 for 85.00"]
   expect first_call("03:00", [("A1", 75), ("D1", 60)])
     == ["Ann pays 0.00", "Di rushes 35 for 85.00"]
+  expect first_call("03:00", [("A1", 41), ("D1", 60)]) == ["Ann pays 0.00", "Di rushes 1 for 85.00"]
   expect first_call("03:00", [("A1", 75), ("D1", 49)]) == ["Ann pays 0.00", "Di is 24 short"]
   expect first_call("03:00", [("A1", 40), ("D1", 60)]) == ["Ann pays 0.00"]
 
