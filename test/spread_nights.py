@@ -4,6 +4,7 @@ increases due at many different times. Those make the pairing move a lot of loav
 """
 import json
 import os
+import random
 import resource
 import subprocess
 import tempfile
@@ -67,3 +68,32 @@ for demand in 0.5, 2:
     scaled = [(order, int(loaves * demand)) for order, loaves in increases]
     revise(f"{demand} times the increases", with_spares, 101, scaled)
     revise(f"a mixed set with {demand} times the increases", plan, 100, cuts[:2500] + scaled[:2500])
+
+# Any night of that size has to be as quick, so these draw its shape.
+for seed in range(10):
+    rng = random.Random(seed)
+    batches, lots, customers = rng.choice((50, 200)), rng.choice((3, 10)), rng.choice((1, 500, 5000))
+    kept, demand, at = rng.choice((0, 0, 0.5)), rng.choice((0.5, 1, 1, 2)), rng.choice((-5, 100, 250))
+    dues = [rng.uniform(260, 750) for _ in range(ORDERS)]
+    dues = rng.choice((dues, sorted(dues), sorted(dues, reverse=True)))
+    plan = plan_for([500 * n / batches for n in range(batches)], [
+        (rng.randrange(customers), rng.choice(PRODUCTS),
+         [(batch, rng.randrange(1, 200)) for batch in rng.sample(range(batches), lots)], due)
+        for due in dues])
+    cuts = [(order["id"], int(order["loaves"] * kept)) for order in plan["orders"][::2]]
+    increases = [(f"b{i}", int(rng.randrange(200 * lots) * (1 - kept) * demand)) for i in range(ORDERS)]
+
+    night = f"night {seed}"
+    revise(night, revise(night, plan, at, cuts)["plan"], at + 1, increases)
+    revise(night, plan, at, cuts[::2] + increases[::2])
+
+# The longest chain of moves: each increase takes one batch, and could wait for just the next. The
+# last can only use the first batch, so all the others have to move up one.
+plan = plan_for([n / 10 for n in range(ORDERS)], [
+    (i, PRODUCTS[0], [((i + 7 * k) % ORDERS, 10) for k in range(10)], 260 + (i + 1) % ORDERS / 10)
+    for i in range(ORDERS)])
+for order in plan["orders"]:
+    order["customer"] = order["id"]  # Nobody has loaves of their own to take first.
+totals = [(f"a{i}", 0) for i in range(ORDERS)] + [(f"b{i}", 100) for i in range(ORDERS)]
+tally = revise("the chain", plan, -1, totals)["loaves"]
+assert tally["redirected"] == 100 * ORDERS, tally
