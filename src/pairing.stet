@@ -143,19 +143,19 @@ fn Flow.shift(edit self, path: Path, loaves: Loaves) {
   }
 }
 
-// `from` is the position in the trail of the visit that led here.
-data Visit { node: Node, from: Size? }
-
-// A breadth-first search for a path. It finds a shortest one, so the number of searches doesn't
-// depend on the number of loaves.
+// A search for a shortest path, so the number of searches doesn't depend on the number of loaves.
+// Among equals, it finds the one that takes the first way on at each step.
+//
+// An offer's distance is how many more offers a path from it has to visit to end at an open one.
+// Shifting loaves along a shortest path never shortens a distance. So the search keeps a lower
+// bound on each, follows the bounds downhill, and raises one wherever it's stuck. What one search
+// learns serves all the later ones, which saves each from going over the whole market.
 type Search {
   offers_of_cut: List<List<Size>>,
-  seen_takers: List<Bool>,
-  seen_offers: List<Bool>,
-  seen_cuts: List<Bool>,
-  seen_on_shelf: List<Size>,    // This many offers at the front of each shelf have been seen.
-  closed_on_shelf: List<Size>,  // And this many are known not to be open.
-  trail: List<Visit> = [],
+  bounds: List<Size?>,                 // This is none for an offer that leads to no open one.
+  dead_on_shelf: List<Size>,           // This many offers at the front of each shelf have no bound.
+  further_on_shelf: List<List<Size>>,  // And for each distance, this many are further than that.
+  steps: Int = 0,                      // This counts the work done for the current path.
 }
 
 fn Search.new(market: Market) -> Search {
@@ -163,103 +163,138 @@ fn Search.new(market: Market) -> Search {
   for position, offer in market.offers { offers_of_cut[offer.cut].push(position) }
   Search {
     offers_of_cut,
-    seen_takers: List.filled(market.takers.size, false),
-    seen_offers: List.filled(market.offers.size, false),
-    seen_cuts: List.filled(market.cuts.size, false),
-    seen_on_shelf: List.filled(market.shelves.size, Size(0)),
-    closed_on_shelf: List.filled(market.shelves.size, Size(0)),
+    bounds: List.filled(market.offers.size, some(Size(0))),
+    dead_on_shelf: List.filled(market.shelves.size, Size(0)),
+    further_on_shelf: List.filled(market.shelves.size, List<Size>()),
   }
 }
 
 fn Search.find_path(edit self, market: Market, flow: Flow, taker: Size) -> Path? {
-  @trail.clear()
-  @visit(:taker(taker), none)
-
-  var at: Size = 0, checked: Size = 0
-  while at < @trail.size {
-    // Every path ends with a taker and an open offer. Looking for one as soon as a taker is on the
-    // trail saves visiting the neighbors of all that's ahead of it.
-    for last in checked..@trail.size {
-      :taker(other) = @trail[last].node else continue
-      offer = @first_open_offer(market, flow, other) else continue
-      @forget_trail(market)
-      return @path_to(last) + [:offer(offer), :cut(market.offers[offer].cut)]
+  @steps = 0
+  var distance: Size = 0, surveyed = 0
+  loop {
+    if @first_within(market, taker, distance) is some(first) {
+      if @descend(market, flow, [:taker(taker), :offer(first)]) is some(path) { return path }
+    } else {
+      distance += 1
     }
 
-    checked = @trail.size
-    @visit_neighbors(market, flow, at)
-    at += 1
+    // Raising bounds by one is slow to find a very long path, and never shows that there's none. A
+    // survey does both, and is allowed only as much work as has been done without it.
+    if @steps > 2 * surveyed {
+      surveyed = @steps
+      distance = max(distance, try @survey(market, flow, taker, surveyed))
+    }
+  }
+}
+
+// Takes a path on from its last offer to an open one. It's none if that's further than its bound.
+fn Search.descend(edit self, market: Market, flow: Flow, take path: Path) -> Path? {
+  while path.last() is some(:offer(offer)) {
+    if flow.is_open(market, offer) { return path + [:cut(market.offers[offer].cut)] }
+
+    bound = @bounds[offer] else panic("a path only visits offers that have a bound")
+    if bound > 0 and @step_within(market, flow, offer, bound - 1) is some((way, next)) {
+      path.extend([way, :offer(next)])
+    } else {
+      @bounds[offer] = bound + 1
+      path.truncate(path.size - 2)
+    }
   }
 
-  // Nothing on this trail leads to a loaf, so no later path can pass through it and change that.
-  // It stays seen, which saves every later search from trying it again.
   none
 }
 
-fn Search.first_open_offer(edit self, market: Market, flow: Flow, taker: Size) -> Size? {
-  Taker { shelf, reach, .. } = market.takers[taker]
-  edit closed = @closed_on_shelf[shelf]
-  while closed < reach {
-    offer = market.shelves[shelf][closed]
-    if flow.is_open(market, offer) { return offer }
-    closed += 1
-  }
-
-  none
-}
-
-fn Search.visit_neighbors(edit self, market: Market, flow: Flow, at: Size) {
-  node = @trail[at].node
-  match node {
-    :taker(taker) => {
-      Taker { shelf, reach, .. } = market.takers[taker]
-      for place in @seen_on_shelf[shelf]..reach { @visit(:offer(market.shelves[shelf][place]), at) }
-      @seen_on_shelf[shelf] = max(@seen_on_shelf[shelf], reach)
-    }
-    :offer(offer) => {
-      Offer { cut, loaves } = market.offers[offer]
-      if flow.released[offer] < loaves { @visit(:cut(cut), at) }
-      for taker, _ in flow.shares[offer] {
-        // A taker leads nowhere new if all that it can reach has been seen.
-        Taker { shelf, reach, .. } = market.takers[taker]
-        if reach > @seen_on_shelf[shelf] { @visit(:taker(taker), at) }
+// The first offer after `from` that may be within this distance, and the cut or taker between them.
+fn Search.step_within(
+  edit self,
+  market: Market,
+  flow: Flow,
+  from: Size,
+  distance: Size,
+) -> (Node, Size)? {
+  Offer { cut, loaves } = market.offers[from]
+  if flow.released[from] < loaves {
+    for offer in @offers_of_cut[cut] {
+      @steps += 1
+      if flow.released[offer] > 0 and is_within(@bounds[offer], distance) {
+        return (:cut(cut), offer)
       }
     }
-    :cut(cut) => for place in 0..@offers_of_cut[cut].size {
-      offer = @offers_of_cut[cut][place]
-      if flow.released[offer] > 0 { @visit(:offer(offer), at) }
+  }
+
+  for taker, _ in flow.shares[from] {
+    if @first_within(market, taker, distance) is some(offer) { return (:taker(taker), offer) }
+  }
+
+  none
+}
+
+// The first offer that the taker can use, of those that may be within this distance.
+fn Search.first_within(edit self, market: Market, taker: Size, distance: Size) -> Size? {
+  Taker { shelf, reach, .. } = market.takers[taker]
+  @steps += 1
+  @further_on_shelf[shelf].grow_to(distance + 1, @dead_on_shelf[shelf])
+  edit further = @further_on_shelf[shelf][distance]
+  while further < reach {
+    offer = market.shelves[shelf][further]
+    if is_within(@bounds[offer], distance) { return offer }
+    further += 1
+    @steps += 1
+  }
+
+  none
+}
+
+fn is_within(bound: Size?, distance: Size) -> Bool { bound is some(least) and least <= distance }
+
+// Spreads out from the taker, breadth first, until it meets an open offer or has taken `limit`
+// steps, and raises the bounds of the offers that it passed. Returns a lower bound on the distance
+// of the taker's own offers, or none if it leads to no open one.
+fn Search.survey(edit self, market: Market, flow: Flow, taker: Size, limit: Int) -> Size? {
+  var depths = Map<Size, Size>(), seen_cuts = Set<Size>(), seen_on_shelf = Map<Size, Size>()
+  var takers: List<Size> = [taker], offers = List<Size>(), depth: Size = 0, steps = 0
+  while not takers.is_empty() or not offers.is_empty() {
+    for each in takers {
+      Taker { shelf, reach, .. } = market.takers[each]
+      edit seen = seen_on_shelf.get_or_insert(shelf, @dead_on_shelf[shelf])
+      steps += 1 + max(reach - seen, 0)
+      if steps > limit { return @raise_bounds(depths, depth) }
+      if seen < reach { offers.extend(market.shelves[shelf][seen..reach]) }
+      seen = max(seen, reach)
     }
-  }
-}
 
-fn Search.is_seen(self, node: Node) -> edit Bool {
-  match node {
-    :taker(taker) => @seen_takers[taker]
-    :offer(offer) => @seen_offers[offer]
-    :cut(cut) => @seen_cuts[cut]
-  }
-}
+    if steps > limit or offers.any(offer => flow.is_open(market, offer)) {
+      return @raise_bounds(depths, depth)
+    }
 
-fn Search.visit(edit self, node: Node, from: Size?) {
-  if @is_seen(node) { return }
-  @is_seen(node) = true
-  @trail.push(Visit { node, from })
-}
+    takers.clear()
+    for offer in replace(edit offers, []) {
+      if @bounds[offer] is none or depths.has(offer) { continue }
+      depths[offer] = depth
+      for each, _ in flow.shares[offer] { takers.push(each) }
+      Offer { cut, loaves } = market.offers[offer]
+      if flow.released[offer] < loaves and not seen_cuts.has(cut) {
+        seen_cuts.add(cut)
+        steps += @offers_of_cut[cut].size
+        offers.append(@offers_of_cut[cut].filter(other => flow.released[other] > 0))
+      }
+    }
 
-fn Search.forget_trail(edit self, market: Market) {
-  for at in 0..@trail.size {
-    node = @trail[at].node
-    @is_seen(node) = false
-    if node is :taker(taker) { @seen_on_shelf[market.takers[taker].shelf] = 0 }
-  }
-}
-
-fn Search.path_to(self, end: Size) -> Path {
-  var path: Path = [], next: Size? = end
-  while next is some(at) {
-    path.push(@trail[at].node)
-    next = @trail[at].from
+    depth += 1
   }
 
-  path.reversed()
+  // Nothing here leads to a loaf, so no later path can pass through it and change that.
+  for offer, _ in depths { @bounds[offer] = none }
+  for shelf, seen in seen_on_shelf { @dead_on_shelf[shelf] = seen }
+  none
+}
+
+// Notes that no open offer is less than `distance` from a taker that has these at these depths.
+fn Search.raise_bounds(edit self, depths: Map<Size, Size>, distance: Size) -> Size {
+  for offer, depth in depths {
+    @bounds[offer] = @bounds[offer].map(bound => max(bound, Size(distance - depth)))
+  }
+
+  distance
 }

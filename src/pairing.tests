@@ -124,3 +124,77 @@ test "promises that would have been kept anyway change nobody's share" (seed: u6
     expect pair(market) == shares
   }
 }
+
+// The offers stand in a ring, and each taker or cut has a few that are close together. So making
+// room takes long paths, and many lead nowhere.
+fn ring_market(seed: u64) -> Market {
+  var rng = random.new(seed)
+  cuts: List<Loaves> = List.filled_by(30, _ => Loaves(4 + rng.below(6)))
+  offers = List.filled_by(60, at => Offer { cut: at / 2, loaves: rng.below(9) })
+  shelves = List.filled_by(60, at => List.filled_by(5, step => Size((at + step) % offers.size)))
+  takers = List.filled_by(120, _ => {
+    Taker { loaves: rng.below(4), shelf: rng.below(shelves.size), reach: 3 + rng.below(3) }
+  })
+
+  Market { cuts, offers, shelves, takers }
+}
+
+// The first of the shortest paths, by a breadth-first search that remembers nothing.
+fn plain_path(market: Market, flow: Flow, taker: Size) -> Path? {
+  var paths = Deque<Path>(), seen = Set<Node>()
+  paths.push_back([:taker(taker)])
+  while paths.pop_front() is some(path) {
+    node = path[path.size - 1]
+    if seen.has(node) { continue }
+    seen.add(node)
+    match node {
+      :taker(
+        at
+      ) => for offer in market.shelves[market.takers[at].shelf][..market.takers[at].reach] {
+        paths.push_back(path + [:offer(offer)])
+      }
+      :offer(at) => {
+        Offer { cut, loaves } = market.offers[at]
+        if flow.released[at] < loaves { paths.push_back(path + [:cut(cut)]) }
+        for holder, _ in flow.shares[at] { paths.push_back(path + [:taker(holder)]) }
+      }
+      :cut(cut) => {
+        if flow.left[cut] > 0 { return path }
+        for at, offer in market.offers {
+          if offer.cut == cut and flow.released[at] > 0 { paths.push_back(path + [:offer(at)]) }
+        }
+      }
+    }
+  }
+
+  none
+}
+
+// Serves the takers, and returns the number of nodes on the longest path.
+fn expect_plain_paths(market: Market) -> Int {
+  var flow = Flow.new(market), search = Search.new(market), longest = 0
+  for position, taker in market.takers {
+    var wanted = taker.loaves
+    while wanted > 0 {
+      found = search.find_path(market, flow, position)
+      expect found == plain_path(market, flow, position)
+      path = found else break
+      loaves = min(wanted, flow.capacity(market, path))
+      flow.shift(path, loaves)
+      wanted -= loaves
+      longest = max(longest, path.size)
+    }
+  }
+
+  longest
+}
+
+test "whatever the search remembers, it finds the path that a plain one does" (seed: u64) {
+  _ = expect_plain_paths(random_market(seed))
+  _ = expect_plain_paths(ring_market(seed))
+}
+
+test "the rings often need long paths" {
+  lengths = List.filled_by(40, seed => expect_plain_paths(ring_market(u64(seed))))
+  expect lengths.count(nodes => nodes >= 13) >= 10
+}
