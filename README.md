@@ -106,9 +106,9 @@ The claims on `revise` say what a caller gets, in the terms of [src/promises.ste
 They cover every revision that's returned. That valid input gets one, and isn't refused or met with
 a panic, is only tested.
 
-The proofs and checks cover one call at a time, and trust the plan that it's given. So always pass on
-the latest revised plan. If you use an older one, or edit its spares, the same loaves can be given
-away and credited twice.
+The proofs and checks cover one call at a time, and trust the count and cost of the spares in the plan
+that it's given. So always pass on the latest revised plan. If you use an older one, or edit those,
+the same loaves can be given away and credited twice.
 
 Below, an *account* is the part of a cancellation that says what became of the order's loaves in one
 batch. The *pairing* is the step that decides who gets which released loaves and spares.
@@ -124,6 +124,11 @@ batch. The *pairing* is the step that decides who gets which released loaves and
 - *Spares.* A cut's wasted and never started loaves go into the revised plan, with their stage, cost
   and choice of products. Earlier spares that are neither taken nor lapsed stay in it, unchanged. The
   counts in `spare_loaves` balance, and agree with both plans, the cancellations and the credits.
+- *Given spares.* In a plan that's accepted, each spare has the stage that dough started with its
+  batch would be at, at the plan's time, or just before the spare lapsed if that's earlier. It lists
+  all the products that such dough can still become, and no others. That this is the batch's own
+  dough, and the right branch of it, is only tested.
+- *Customers.* In a plan that's accepted, no two names differ only by white space at their ends.
 - *Credits.* Each earlier cut that has spares taken gets one credit, for its own customer, oldest cut
   first. The credit brings the cut's charge down to what was spent on its untaken loaves, lapsed or
   not, rounded down to a cent. While the cut has spares, the revised plan keeps that amount unrounded.
@@ -152,7 +157,7 @@ batches aren't proved, but it's proved that no revision is returned unless these
 - Dough is redirected only to a product on its list, and no account gives away more than it has.
 - A spare is taken only as a product on its list, only before its `until`, and never twice.
 - No dough is thrown away, or left on offer, while an increase in the same set of changes that could
-  use it is rushed or left short. A rush or a shortfall from an earlier set stands.
+  use it, going by its list, is rushed or left short. A rush or a shortfall from an earlier set stands.
 
 **Only tested,** mostly against a model that tries every fate for every loaf of small random plans,
 over four sets of changes in a row
@@ -160,6 +165,9 @@ over four sets of changes in a row
   call does check that the pairing keeps to the limits under "Other customers", but working those
   limits out is only tested.
 - A spare's `until` is when its next stage would begin, and the spares stay in order of age.
+- A revised plan that's passed on unedited, with the same doughs, is never refused for its spares.
+- After a product is added, a spare's list is edited or a batch is moved, the plan is either refused,
+  or leaves no spare on offer that the tree would let a rushed or short increase use.
 - Over many calls, a cut's charge less all of its credits is what was spent on its untaken loaves.
 - A rush of fewer than `min_loaves` is sold if its customer would have reached the minimum alone, and
   not otherwise. A minimum never changes the pairing.
@@ -172,8 +180,20 @@ over four sets of changes in a row
 - Each customer's exact share of a rush fee, and who pays the odd cents.
 - Which input is refused and with what words, the ids of rush batches, the report and the command.
 
-20,000 changes over 10 doughs take under a second. With two batches to an order, 5,000 changes to
-one dough take about 0.1 seconds, and 50,000 about three. With ten, 5,000 take half a second, or
-three if the dough has hundreds of products. Against the spares of 5,000 cuts, 5,000 changes usually
-take under a second. They take two to four if supply and demand nearly balance, or if there are ten
-batches to an order and hundreds of products.
+## How fast it is
+
+These times are for the whole command, and vary by about half with the machine's load.
+
+| The night | Seconds |
+|-|-|
+| 20,000 changes over 10 doughs | 0.4 |
+| 5,000 changes to one dough, with two batches to an order | 0.1 to 0.3 |
+| 50,000 of those | 1 to 4 |
+| 5,000 changes to one dough, with ten batches to an order | 0.3 to 1 |
+| Those, if the dough has thousands of batches, and the increases due last arrive first | up to 5 |
+| Those, if the dough has hundreds of products | 3 to 7 |
+| Those, if it has both | about 10 |
+
+The times for one dough hold against the spares of as many cuts too, with due times spread over eight
+hours, and with half or twice the demand. With hundreds of products, every lot lists them, so such a
+night can also take 2 GB of memory.

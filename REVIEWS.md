@@ -105,3 +105,7 @@ These use the same doughs, date and batch W1 as the six cases above, which all s
 2. **A customer is known only by the exact text of their name.** With `min_loaves` 50, at 03:00 Di
    asks for 30 on an order under "Di", and 20 on one under "Di ". Both are short, where one spelling
    would have had all 50 rushed. The report's tables show the two names alike.
+
+## Since those reviews
+The bug of speed is mended. Plans are now refused in the first review's case 5, and in both of the
+second's. The owner has settled the first review's other five cases as they stand.
