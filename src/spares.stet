@@ -152,7 +152,6 @@ fn Spare.fits(self, recipes: Recipes, ordered: Product, start: Moment, plan_time
     if choices.has(position) != product.can_become(other, time - start) { return false }
   }
 
-  prove recipes.products.has(product)
   prove if @is_on_the_way_to(product, start, time) { @is_at(product, time - start, recipes) }
   product.dough == ordered.dough
     and @is_on_the_way_to(product, start, time)
