@@ -65,11 +65,11 @@ None.
   plan's time, `can_become` names each of its products once and no others, and they've cost nothing
   if they haven't started. Their cost needn't be today's. So if an edit by hand to a batch's start or
   a stage's minutes makes a spare's `stage` or `until` untrue, it has to be corrected or removed.
-- If several stages have a spare's name and times, it's at the one on the way to its order's product.
-  If that has none, because the order's product was changed, its `can_become` says which.
+- If several stages have a spare's `stage` and `until`, it's at the one on the way to its order's
+  product. If that has none, because the order's product was changed, its `can_become` says which.
 - Orders, batches, doughs and products need unique names. Other stages don't.
-- The white space that mustn't be all that tells two customers apart is Unicode's, so it includes
-  tabs, line breaks and no-break spaces, but not zero-width characters.
+- White space at the start or end of a customer's name includes tabs, line breaks and no-break
+  spaces, but not zero-width characters.
 - A cost per loaf has up to four decimal places, and a fee two. Odd cents of a shared fee go to the
   largest remainders, and then to whoever asked first.
 - A loaf's normal price isn't the library's business: it returns only the extra charges.

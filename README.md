@@ -124,10 +124,10 @@ batch. The *pairing* is the step that decides who gets which released loaves and
 - *Spares.* A cut's wasted and never started loaves go into the revised plan, with their stage, cost
   and choice of products. Earlier spares that are neither taken nor lapsed stay in it, unchanged. The
   counts in `spare_loaves` balance, and agree with both plans, the cancellations and the credits.
-- *Given spares.* In a plan that's accepted, each spare has the stage that dough started with its
-  batch would be at, at the plan's time, or just before the spare lapsed if that's earlier. It lists
-  all the products that such dough can still become, and no others. That this is the batch's own
-  dough, and the right branch of it, is only tested.
+- *Given spares.* In a plan that's accepted, each spare is at a stage that dough would be at, if it
+  had started with the spare's batch. That's judged at `revised_at` (or `at`, if there's none), or just
+  before the spare lapsed if that's earlier. It lists all the products that such dough can still
+  become, and no others. That this is the batch's own dough, and the right branch, is only tested.
 - *Customers.* In a plan that's accepted, no two names differ only by white space at their ends.
 - *Credits.* Each earlier cut that has spares taken gets one credit, for its own customer, oldest cut
   first. The credit brings the cut's charge down to what was spent on its untaken loaves, lapsed or

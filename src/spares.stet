@@ -138,16 +138,16 @@ fn Spare.fits(self, recipes: Recipes, ordered: Product, start: Moment, plan_time
   prove every name in @can_become { recipes.find(name) is not none }
   prove every at, other in recipes.products { choices.has(at) == @can_become.has(other.name()) }
 
-  time = if @until is some(until) and until <= plan_time { until - 1us } else { plan_time }
-
-  // Two branches may have stages with the same name and times, so the list is only trusted to say
-  // which is meant if the order has since been changed to a product that has no such stage.
-  product = if @is_on_the_way_to(ordered, start, time) {
+  // Two branches may have stages with the same name and end, so the list is only trusted to say
+  // which is meant if the order has since been changed to a product that has no such stage. A last
+  // stage's name is its product's, so that's never in doubt.
+  product = if @until is some(until) and @is_on_the_way_to(ordered, start, until - 1us) {
     ordered
   } else {
     recipes.products[listed[0]]
   }
 
+  time = if @until is some(until) and until <= plan_time { until - 1us } else { plan_time }
   for position, other in recipes.products {
     if choices.has(position) != product.can_become(other, time - start) { return false }
   }

@@ -105,6 +105,17 @@ test "spares can't be moved to another branch whose stage has the same name and 
   )
 }
 
+// Otherwise a plan could be accepted, and then its revised plan refused.
+test "which branch spares are on doesn't change as time passes" {
+  sooner = stage("baked", 20, 0, [stage("a", 10, 0)])
+  later = stage("rested", 10, 0, [stage("baked", 10, 0, [stage("b", 10, 0)])])
+  recipes = Recipes.new([dough(stage("white", 10, 0, [sooner, later]))])
+  spare = Spare { ..tins(), stage: "baked", can_become: ["a"], until: minute(30) }
+  ordered = recipes.products[each(0, 1)]
+  expect spare.fits(recipes, ordered, minute(0), minute(15))
+    == spare.fits(recipes, ordered, minute(0), minute(each(25, 99)))
+}
+
 test "spares whose cost can't be added up are refused" {
   many = Spare { ..tins(), loaves: Int.max_value() / 2500 }
   lots = [many, each(tins(), Spare { ..many, spent_per_loaf: 1 })]
