@@ -1,88 +1,19 @@
 // Mornings on which customers ring one at a time, each against the revised plan of the call before.
 import json
-import time
-import ./changes { Change, Changes }
-import ./plans { Batch, Line, Order, Plan }
+import ./mornings { Morning, clock, minute_of, morning, morning_with_bo }
+import ./plans { Plan }
 import ./problems { Problem }
-import ./recipes { Dough, Stage }
-import ./revisions { Revision, revise }
-
-const example_doughs: Str = embed "../examples/doughs.json"
-
-// `time` is "05:05" or "05:04:59".
-fn clock(time_of_day: Str) -> Moment {
-  seconds = if time_of_day.size == 5 { ":00" } else { "" }
-  time.parse("2027-01-07T{time_of_day}{seconds}Z") else panic("that's a time")
-}
-
-fn order(id: Str, customer: Str, product: Str, loaves: Int) -> Order {
-  Order { id, customer, product, loaves, due: clock("12:00") }
-}
-
-fn batch(id: Str, start: Str, lines: [(Str, Int)]) -> Batch {
-  Batch { id, start: clock(start), lines: lines.map(((to, loaves)) => Line { order: to, loaves }) }
-}
-
-data Morning { doughs: List<Dough>, plan: Plan }
-
-// White dough is in tins after 45 minutes, baked after 1:45, and at its last stage after 4:05.
-fn morning(w1: Str = "01:00", w2: Str = "01:00") -> Morning {
-  plan = Plan {
-    orders: [
-      order("A1", "Ann", "white medium", 100),
-      order("B1", "Bo", "white medium", 100),
-      order("C1", "Cy", "bloomer", 0),
-      order("D1", "Di", "white medium", 0),
-    ],
-    batches: [batch("W1", w1, [("A1", 100)]), batch("W2", w2, [("B1", 100)])],
-  }
-
-  Morning { doughs: json.decode<List<Dough>>(example_doughs), plan }
-}
-
-// Revises the plan, by way of its JSON, and says who pays, gets what, or goes short.
-fn Morning.call(edit self, at: Str, totals: [(Str, Int)]) -> List<Text> {
-  orders = totals.map(((id, loaves)) => Change { order: id, loaves })
-  revision = revise(@doughs, @plan, Changes { at: clock(at), orders })
-  @plan = json.decode_strict<Plan>(json.encode(revision.plan))
-  outcomes(revision)
-}
-
-fn outcomes(revision: Revision) -> List<Text> {
-  var lines = revision.cancellations.map(cut => "{cut.customer} pays {cut.charge}")
-  for each in revision.credits {
-    taken = each.redirections.map(to => "{to.loaves} of {to.batch} to {to.order}")
-    lines.push("{each.customer} gets {each.credit} for {taken.join(", ")}")
-  }
-
-  for rush in revision.rushes {
-    for each in rush.charges {
-      lines.push("{each.customer} rushes {each.loaves} for {each.charge}")
-    }
-  }
-
-  for each in revision.increases {
-    if each.short > 0 { lines.push("{each.customer} is {each.short} short") }
-  }
-
-  lines
-}
-
-fn Morning.on_offer(self) -> List<Text> {
-  @plan.spares.flat_map(cut => cut.lots.map(spare => {
-    until = if spare.until is some(moment) { " until {"{moment}"[11..16]}" } else { "" }
-    "{spare.loaves} of {cut.order} in {spare.batch}{until}"
-  }))
-}
+import ./recipes { Stage }
+import ./samples { batch }
 
 test "spares are taken and credited until the moment that their next stage would begin" {
-  var day = morning()
+  var day = morning_with_bo()
   expect day.call("03:00", [("A1", 0)]) == ["Ann pays 35.45"]
-  expect day.plan.batches[0] == batch("W1", "01:00", [])
+  expect day.plan.batches[0] == batch("W1", minute_of("01:00"), [])
   expect day.on_offer() == ["100 of A1 in W1 until 05:05"]
 
   expect day.call("04:00", [("D1", 60)]) == ["Ann gets 21.27 for 60 of W1 to D1"]
-  expect day.plan.batches[0] == batch("W1", "01:00", [("D1", 60)])
+  expect day.plan.batches[0] == batch("W1", minute_of("01:00"), [("D1", 60)])
 
   var sooner = copy day
   expect sooner.call("05:04:59", [("D1", 100)]) == ["Ann gets 14.18 for 40 of W1 to D1"]
@@ -91,11 +22,11 @@ test "spares are taken and credited until the moment that their next stage would
 }
 
 test "spares only become what their stage allows" {
-  var mixed = morning()
+  var mixed = morning_with_bo()
   expect mixed.call("01:10", [("A1", 0)]) == ["Ann pays 18.50"]
   expect mixed.call("01:30", [("C1", 100)]) == ["Ann gets 18.50 for 100 of W1 to C1"]
 
-  var tinned = morning()
+  var tinned = morning_with_bo()
   expect tinned.call("01:50", [("A1", 0)]) == ["Ann pays 22.70"]
   expect tinned.call("02:00", [("C1", 100)]) == ["Cy rushes 100 for 85.00"]
   expect tinned.on_offer() == ["100 of A1 in W1 until 02:45"]
@@ -105,7 +36,7 @@ test "spares only become what their stage allows" {
 }
 
 test "credits for one loaf at a time add up to the whole charge" {
-  var day = morning()
+  var day = morning_with_bo()
   expect day.call("06:00", [("A1", 97)]) == ["Ann pays 1.24"]
   expect day.call("09:00", [("D1", 1)]) == ["Ann gets 0.41 for 1 of W1 to D1"]
   expect day.call("09:01", [("D1", 2)]) == ["Ann gets 0.42 for 1 of W1 to D1"]
@@ -113,10 +44,10 @@ test "credits for one loaf at a time add up to the whole charge" {
 }
 
 test "a lapsed loaf stays charged, and still counts in the rounding" {
-  var day = morning()
+  var day = morning_with_bo()
   day.plan.batches = [
-    batch("W1", "01:00", [("A1", 99)]),
-    batch("W2", "03:00", [("B1", 100), ("A1", 1)]),
+    batch("W1", minute_of("01:00"), [("A1", 99)]),
+    batch("W2", minute_of("03:00"), [("B1", 100), ("A1", 1)]),
   ]
   expect day.call("06:00", [("A1", 0)]) == ["Ann pays 41.48"]
   expect day.on_offer() == ["99 of A1 in W1", "1 of A1 in W2 until 07:05"]
@@ -125,29 +56,29 @@ test "a lapsed loaf stays charged, and still counts in the rounding" {
 }
 
 test "loaves that were never started are on offer until their batch starts" {
-  var day = morning(w2: "07:00")
+  var day = morning_with_bo(w2: "07:00")
   expect day.call("06:00", [("B1", 0)]) == ["Bo pays 0.00"]
   expect day.on_offer() == ["100 of B1 in W2 until 07:00"]
   expect day.call("06:30", [("C1", 60)]) == ["Bo gets 0.00 for 60 of W2 to C1"]
-  expect day.plan.batches[1] == batch("W2", "07:00", [("C1", 60)])
+  expect day.plan.batches[1] == batch("W2", minute_of("07:00"), [("C1", 60)])
   expect day.call("07:00", [("C1", 100)]) == ["Cy rushes 40 for 85.00"]
 }
 
 test "spares go before a set's own loaves, unless those have cost more" {
   totals = [("B1", 0), ("D1", 100)]
-  var equal = morning()
+  var equal = morning_with_bo()
   expect equal.call("06:00", [("A1", 0)]) == ["Ann pays 41.55"]
   expect equal.call("07:00", totals) == ["Bo pays 41.55", "Ann gets 41.55 for 100 of W1 to D1"]
   expect equal.on_offer() == ["100 of B1 in W2"]
 
-  var cheaper = morning(w1: "05:30")
+  var cheaper = morning_with_bo(w1: "05:30")
   expect cheaper.call("06:00", [("A1", 0)]) == ["Ann pays 18.50"]
   expect cheaper.call("06:10", totals) == ["Bo pays 0.00"]
   expect cheaper.on_offer() == ["100 of A1 in W1 until 06:15"]
 }
 
 test "spares go to whoever asks first, unless their own customer wants them" {
-  var day = morning()
+  var day = morning_with_bo()
   expect day.call("06:00", [("A1", 0)]) == ["Ann pays 41.55"]
 
   var own = copy day
@@ -158,7 +89,7 @@ test "spares go to whoever asks first, unless their own customer wants them" {
 }
 
 test "my spares are taken when I want more, though someone else's are dearer" {
-  var day = morning(w2: "05:30")
+  var day = morning_with_bo(w2: "05:30")
   expect day.call("05:40", [("A1", 0), ("B1", 0)]) == ["Ann pays 41.55", "Bo pays 18.50"]
 
   var both = copy day
@@ -168,7 +99,7 @@ test "my spares are taken when I want more, though someone else's are dearer" {
 }
 
 test "two cuts of one order are credited apart, oldest first" {
-  var day = morning()
+  var day = morning_with_bo()
   expect day.call("06:00", [("A1", 99)]) == ["Ann pays 0.41"]
   expect day.call("06:01", [("A1", 97)]) == ["Ann pays 0.83"]
   expect day.call("06:02", [("D1", 2)])
@@ -176,66 +107,58 @@ test "two cuts of one order are credited apart, oldest first" {
 }
 
 test "a credit is at the cut's own costs, though they've since changed" {
-  var day = morning()
+  var day = morning_with_bo()
   expect day.call("06:00", [("A1", 0)]) == ["Ann pays 41.55"]
   day.doughs[0].first_stage.cost_per_loaf = each(0, 5)
   expect day.call("07:00", [("D1", 60)]) == ["Ann gets 24.93 for 60 of W1 to D1"]
 }
 
 test "spares only go to an order that they'll be ready for" {
-  var day = morning()
+  var day = morning_with_bo()
   expect day.call("03:00", [("A1", 0)]) == ["Ann pays 35.45"]
 
   var in_time = copy day
-  in_time.plan.orders[3].due = clock("05:20")
+  in_time.order("D1").due = clock("05:20")
   expect in_time.call("04:00", [("D1", 60)]) == ["Ann gets 21.27 for 60 of W1 to D1"]
-  day.plan.orders[3].due = clock("05:19:59")
+  day.order("D1").due = clock("05:19:59")
   expect day.call("04:00", [("D1", 60)]) == ["Di is 60 short"]
 }
 
-// A morning when white dough has a smallest rush, and rye has none.
-fn with_minimum(min_loaves: Int = 50) -> Morning {
+// White dough has a smallest rush, and rye has none. Di has an order for each, and a second for
+// white.
+fn morning_with_minimum(min_loaves: Int = 50) -> Morning {
   var day = morning()
   day.doughs[0].rush.min_loaves = min_loaves
-  day.plan = Plan {
-    orders: [
-      order("A1", "Ann", "white medium", 100),
-      order("C1", "Cy", "bloomer", 0),
-      order("D1", "Di", "white medium", 0),
-      order("D2", "Di", "bloomer", 0),
-      order("D3", "Di", "dark rye", 0),
-    ],
-    batches: [batch("W1", "01:00", [("A1", 100)])],
-  }
-
+  day.add_order("D2", "Di", "bloomer")
+  day.add_order("D3", "Di", "dark rye")
   day
 }
 
 // What comes of the first set of changes on such a morning.
 fn first_call(at: Str, totals: [(Str, Int)], min_loaves: Int = 50) -> List<Text> {
-  var day = with_minimum(min_loaves)
+  var day = morning_with_minimum(min_loaves)
   day.call(at, totals)
 }
 
 fn Morning.totals(self) -> List<Int> { @plan.orders.map(each => Int(each.loaves)) }
 
 test "loaves under the minimum are short, and leave the plan as it was" {
-  var day = with_minimum()
+  var day = morning_with_minimum()
   expect day.call("03:00", [("D1", 49)]) == ["Di is 49 short"]
-  expect day.plan == Plan { ..with_minimum().plan, revised_at: clock("03:00") }
+  expect day.plan == Plan { ..morning_with_minimum().plan, revised_at: clock("03:00") }
   expect day.call("03:10", [("D1", 50)]) == ["Di rushes 50 for 85.00"]
 
   // Those 50 don't count toward a later set's minimum.
   expect day.call("03:20", [("D1", 60)]) == ["Di is 10 short"]
-  expect day.totals() == [100, 0, 50, 0, 0]
+  expect day.totals() == [100, 0, 50, 0, 0, 0]
 }
 
-test "a customer's orders of one dough count together" {
+test "a customer's orders of one dough count together toward the minimum" {
   expect first_call("03:00", [("D1", 30), ("D2", 20)]) == ["Di rushes 50 for 85.00"]
   expect first_call("03:00", [("D1", 30), ("D2", 19)]) == ["Di is 30 short", "Di is 19 short"]
 }
 
-test "each customer is judged separately, though someone else's rush batch has room" {
+test "each customer has to reach the minimum, though someone else's rush batch has room" {
   expect first_call("03:00", [("D1", 30), ("C1", 30)]) == ["Di is 30 short", "Cy is 30 short"]
   expect first_call("03:00", [("D1", 30), ("C1", 200)])
     == ["Cy rushes 200 for 85.00", "Di is 30 short"]
@@ -243,7 +166,7 @@ test "each customer is judged separately, though someone else's rush batch has r
     == ["Cy rushes 200 for 42.50", "Ann rushes 50 for 42.50", "Di is 30 short"]
 }
 
-test "each dough is judged separately" {
+test "each dough is judged separately against its minimum" {
   expect first_call("03:00", [("D1", 45), ("D3", 5)])
     == ["Di rushes 5 for 110.00", "Di is 45 short"]
 }
@@ -255,21 +178,21 @@ test "loaves that are too late to rush don't count toward the minimum" {
 }
 
 test "my own spares come first, and don't count toward the minimum" {
-  var day = with_minimum()
+  var day = morning_with_minimum()
   expect day.call("03:00", [("A1", 70)]) == ["Ann pays 10.63"]
 
   var more = copy day
   expect day.call("04:00", [("A1", 130)])
     == ["Ann gets 10.63 for 30 of W1 to A1", "Ann is 30 short"]
-  expect day.totals() == [100, 0, 0, 0, 0]
+  expect day.totals() == [100, 0, 0, 0, 0, 0]
   expect more.call("04:00", [("A1", 150)])
     == ["Ann gets 10.63 for 30 of W1 to A1", "Ann rushes 50 for 85.00"]
 }
 
 test "an order under the minimum keeps what was redirected to it" {
-  var day = with_minimum()
+  var day = morning_with_minimum()
   expect day.call("03:00", [("A1", 75), ("D1", 40)]) == ["Ann pays 0.00", "Di is 15 short"]
-  expect day.totals() == [75, 0, 25, 0, 0]
+  expect day.totals() == [75, 0, 25, 0, 0, 0]
 }
 
 test "a minimum of 0 or 1 refuses nothing, and one may exceed the batch size" {
@@ -292,8 +215,8 @@ test "someone else's cut doesn't cost me a rush that I'd have had alone" {
     == ["Ann pays 0.00", "Di rushes 20 for 85.00"]
 }
 
-test "nor do someone else's spares, though my own can" {
-  var day = with_minimum()
+test "someone else's spares don't cost me a rush that I'd have had alone, though my own can" {
+  var day = morning_with_minimum()
   expect day.call("03:00", [("A1", 70)]) == ["Ann pays 10.63"]
 
   var own = copy day
@@ -303,19 +226,9 @@ test "nor do someone else's spares, though my own can" {
     == ["Ann gets 10.63 for 30 of W1 to A1", "Ann is 49 short"]
 }
 
-// A morning with one batch, after Ann has cut all of it.
+// The morning after Ann has cut all of her order.
 fn after_a_cut(at: Str, charge: Str) -> Morning {
   var day = morning()
-  day.plan = Plan {
-    orders: [
-      order("A1", "Ann", "white medium", 100),
-      order("C1", "Cy", "bloomer", 0),
-      order("D1", "Di", "white medium", 0),
-      order("E1", "Ed", "white thick", 0),
-    ],
-    batches: [batch("W1", "01:00", [("A1", 100)])],
-  }
-
   expect day.call(at, [("A1", 0)]) == ["Ann pays {charge}"]
   day
 }
@@ -329,14 +242,14 @@ fn Morning.add_product(edit self, shape: Size, name: Str) {
 test "a new product that spares could become has to be added to their list" {
   var day = after_a_cut("03:00", "35.45")
   day.add_product(0, "white toast")
-  day.plan.orders.push(order("F1", "Flo", "white toast", 0))
+  day.add_order("F1", "Flo", "white toast")
   expect day.call("04:00", [("F1", 60)]) fails Problem.unfit_spares("A1", "W1")
 
   day.plan.spares[0].lots[0].can_become.push("white toast")
   expect day.call("04:00", [("F1", 60)]) == ["Ann gets 21.27 for 60 of W1 to F1"]
 }
 
-test "a new product that they couldn't become needs no correction" {
+test "a new product that spares couldn't become needs no correction" {
   var day = after_a_cut("03:00", "35.45")
   day.add_product(1, "cob")
   expect day.call("04:00", [("E1", 60)]) == ["Ann gets 21.27 for 60 of W1 to E1"]
@@ -357,7 +270,7 @@ test "a spare may list its products in any order" {
 
 test "spares stay what they were if their order is changed to another product of the dough" {
   var day = after_a_cut("03:00", "35.45")
-  day.plan.orders[0].product = "bloomer"
+  day.order("A1").product = "bloomer"
   expect day.call("04:00", [("A1", 10), ("E1", 60)])
     == ["Ann gets 21.27 for 60 of W1 to E1", "Ann rushes 10 for 85.00"]
 }
@@ -390,10 +303,10 @@ test "the spares of a plan with no time of its own go by the time of the changes
 
 // Di's two orders are under these names, and white dough has a minimum of 50.
 fn with_second_order(first_name: Str, second_name: Str) -> Morning {
-  var day = with_minimum()
-  day.plan.orders.retain(each => each.customer != "Di")
-  day.plan.orders.push(order("D1", first_name, "white medium", 0))
-  day.plan.orders.push(order("D2", second_name, "white medium", 0))
+  var day = morning()
+  day.doughs[0].rush.min_loaves = 50
+  day.order("D1").customer = first_name
+  day.add_order("D2", second_name, "white medium")
   day
 }
 
@@ -403,7 +316,7 @@ test "names that differ only by white space at an end are refused, even with no 
   expect day.call("03:00", totals) fails Problem.lookalike_customers("D1", "D2")
 }
 
-test "a customer is otherwise known by the exact text of their name" {
+test "names that are the same text are one customer, and names that differ within are two" {
   totals = [("D1", 30), ("D2", 20)]
   var same = with_second_order("Di ", "Di ")
   expect same.call("03:00", totals) == ["Di  rushes 50 for 85.00"]

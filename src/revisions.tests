@@ -1,3 +1,4 @@
+import ./mornings { morning_with_bo }
 import ./recipes { RushTerms }
 import ./samples { batch, changes, minute, order, sample_doughs, stage }
 import ./spares { Spare }
@@ -145,24 +146,12 @@ test "a customer can take their own dough" {
   expect revision.cancellations[0].charge == 0 and revision.rushes.is_empty()
 }
 
-const example_doughs: Str = embed "../examples/doughs.json"
-
-fn hour(hours: Int, minutes: Int = 0) -> Int { 60 * hours + minutes }
-
-// What comes of each change, on a morning when Bo's batch starts at 01:00, and Ann's at `start`.
-// Loaves are bagged from 4 hours and 5 minutes after that, and everything is due at noon.
-fn morning(start: Int, at: Int, totals: [(Str, Int)]) -> List<Text> {
-  plan = Plan {
-    orders: [
-      order("ann/1", "white medium", 100, hour(12)),
-      order("ann/2", "white medium", 0, hour(12)),
-      order("bo", "white medium", 100, hour(12)),
-      order("cy", "bloomer", 0, hour(12)),
-    ],
-    batches: [batch("W1", hour(1), [("bo", 100)]), batch("W2", start, [("ann/1", 100)])],
-  }
-
-  revision = revise(json.decode<List<Dough>>(example_doughs), plan, changes(at, totals))
+// What becomes of the loaves that are cut, and who pays, when Ann has a second order to move hers
+// to.
+fn fates(w1: Str, at: Str, totals: [(Str, Int)]) -> List<Text> {
+  var day = morning_with_bo(w1)
+  day.add_order("A2", "Ann", "white medium")
+  revision = day.revision(at, totals)
   cuts = revision.cancellations.map(cut => {
     var fates = cut.accounts[0].redirections.map(to => "{to.loaves} to {to.order}")
     if cut.loaves.wasted > 0 { fates.push("{cut.loaves.wasted} wasted") }
@@ -175,28 +164,28 @@ fn morning(start: Int, at: Int, totals: [(Str, Int)]) -> List<Text> {
 }
 
 test "moving loaves between my orders is free, though someone else cut the same bread first" {
-  expect morning(hour(1), hour(6), [("bo", 0), ("ann/1", 0), ("ann/2", 100)])
-    == ["bo: 100 wasted, for 41.55", "ann/1: 100 to ann/2, for 0.00"]
-  expect morning(hour(1), hour(6), [("bo", 0), ("ann/1", 0), ("ann/2", 150)])
-    == ["bo: 50 to ann/2, 50 wasted, for 20.77", "ann/1: 100 to ann/2, for 0.00"]
+  expect fates("01:00", "06:00", [("B1", 0), ("A1", 0), ("A2", 100)])
+    == ["B1: 100 wasted, for 41.55", "A1: 100 to A2, for 0.00"]
+  expect fates("01:00", "06:00", [("B1", 0), ("A1", 0), ("A2", 150)])
+    == ["B1: 50 to A2, 50 wasted, for 20.77", "A1: 100 to A2, for 0.00"]
 }
 
 test "moving loaves between my orders is free, though dearer ones are then binned" {
-  expect morning(hour(5, 30), hour(6), [("bo", 0), ("ann/1", 0), ("ann/2", 100)])
-    == ["bo: 100 wasted, for 41.55", "ann/1: 100 to ann/2, for 0.00"]
+  expect fates("05:30", "06:00", [("B1", 0), ("A1", 0), ("A2", 100)])
+    == ["B1: 100 wasted, for 41.55", "A1: 100 to A2, for 0.00"]
 }
 
 test "my increase gets someone else's loaves if mine are taken too, or never started" {
-  expect morning(hour(5, 30), hour(6), [("bo", 0), ("ann/1", 0), ("ann/2", 100), ("cy", 100)])
-    == ["bo: 100 to ann/2, for 0.00", "ann/1: 100 to cy, for 0.00"]
-  expect morning(hour(7), hour(6), [("bo", 0), ("ann/1", 0), ("ann/2", 100)])
-    == ["bo: 100 to ann/2, for 0.00", "ann/1: 100 unstarted, for 0.00"]
+  expect fates("05:30", "06:00", [("B1", 0), ("A1", 0), ("A2", 100), ("C1", 100)])
+    == ["B1: 100 to A2, for 0.00", "A1: 100 to C1, for 0.00"]
+  expect fates("07:00", "06:00", [("B1", 0), ("A1", 0), ("A2", 100)])
+    == ["B1: 100 to A2, for 0.00", "A1: 100 unstarted, for 0.00"]
 }
 
 test "I keep the loaves that I move, though someone else asked for more first" {
-  totals = [("bo", 200), ("ann/1", 0), ("ann/2", 100)]
-  expect morning(hour(1), hour(6), totals) == ["ann/1: 100 to ann/2, for 0.00", "1 white: bo 85.00"]
-  expect morning(hour(1), hour(9), totals) == ["ann/1: 100 to ann/2, for 0.00", "bo: 100 short"]
+  totals = [("B1", 200), ("A1", 0), ("A2", 100)]
+  expect fates("01:00", "06:00", totals) == ["A1: 100 to A2, for 0.00", "1 white: Bo 85.00"]
+  expect fates("01:00", "09:00", totals) == ["A1: 100 to A2, for 0.00", "B1: 100 short"]
 }
 
 test "later changes are priced against the revised plan" {

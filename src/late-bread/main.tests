@@ -1,5 +1,6 @@
 // These tests run the real main on a simulated machine, with the files in examples/.
 import server/scenarios { CommandResult, run_command, write_file }
+import ../mornings { morning_with_bo }
 
 const doughs_json: Str = embed "../../examples/doughs.json"
 const plan_json: Str = embed "../../examples/plan.json"
@@ -80,32 +81,19 @@ test "the same changes aren't charged again against the revised plan" with scena
 }
 
 // Ann's and Bo's loaves are mixed at 01:00, and bagged from 05:05.
-const morning_json = """
-  \{
-    "orders": [
-      \{ "id": "A1", "customer": "Ann", "product": "white medium", "loaves": 100, "due": "NOON" },
-      \{ "id": "A2", "customer": "Ann", "product": "white medium", "loaves": 0, "due": "NOON" },
-      \{ "id": "B1", "customer": "Bo", "product": "white medium", "loaves": 100, "due": "NOON" },
-      \{ "id": "C1", "customer": "Cy", "product": "bloomer", "loaves": 0, "due": "NOON" }
-    ],
-    "batches": [
-      \{ "id": "W1", "start": "2027-01-07T01:00:00Z", "lines": [\{ "order": "B1", "loaves": 100 }] },
-      \{ "id": "W2", "start": "2027-01-07T01:00:00Z", "lines": [\{ "order": "A1", "loaves": 100 }] }
-    ]
-  }
-  """
+fn first_plan() -> Text { json.pretty(json.encode(morning_with_bo().plan)) }
 
 const white_to_bloomers = `{ "order": "A1", "loaves": 0 }, { "order": "C1", "loaves": 100 }`
 
 // Runs the command on a plan, with changes at this time of 2027-01-07.
 fn change(plan: Str, time: Str, totals: Str, print: Str = "plan") -> CommandResult {
-  write_file("current", plan.replace("NOON", "2027-01-07T12:00:00Z"))
+  write_file("current", plan)
   write_file("asked", "\{ \"at\": \"2027-01-07T{time}\", \"orders\": [{totals}] }")
   run_command("doughs current asked --print {print}")
 }
 
 fn revised_at_six() -> Text {
-  change(morning_json, "06:00:00Z", `{ "order": "B1", "loaves": 50 }`).stdout
+  change(first_plan(), "06:00:00Z", `{ "order": "B1", "loaves": 50 }`).stdout
 }
 
 fn backdated(at: Str, revised_at: Str) -> CommandResult {
@@ -118,7 +106,7 @@ test "a revised plan ends with the time of its changes" with scenarios {
   with_examples(() => {
     expect revised_at_six().ends_with("  \"revised_at\": \"2027-01-07T06:00:00.000Z\"\n}\n")
 
-    printed = change(morning_json, "06:00:00Z", `{ "order": "B1", "loaves": 50 }`, "json").stdout
+    printed = change(first_plan(), "06:00:00Z", `{ "order": "B1", "loaves": 50 }`, "json").stdout
     expect json.parse(printed).at("cancellations").item(0).at("charge").json() == "20.77"
   })
 }
@@ -156,7 +144,7 @@ test "an empty set of changes charges nothing, and moves the plan's time on" wit
 
 // Ann's 100 loaves are baked, and on offer until 05:05.
 fn cut_at_three() -> Text {
-  change(morning_json, "03:00:00Z", `{ "order": "A1", "loaves": 0 }`).stdout
+  change(first_plan(), "03:00:00Z", `{ "order": "A1", "loaves": 0 }`).stdout
 }
 
 const sixty_more = `{ "order": "B1", "loaves": 160 }`
@@ -166,14 +154,16 @@ fn compact(text: Str) -> Text { json.parse(text).root().json() }
 test "a plan's spares come just before its time, and only while there are any" with scenarios {
   with_examples(() => {
     expect compact(cut_at_three()).ends_with(
-      `"lines":[]}],"spares":[{"order":"A1","lots":[{"batch":"W2","stage":"baked and cooled",`
+      `"lines":[]},{"id":"W2","start":"2027-01-07T01:00:00.000Z",`
+        + `"lines":[{"order":"B1","loaves":100}]}],`
+        + `"spares":[{"order":"A1","lots":[{"batch":"W1","stage":"baked and cooled",`
         + `"spent_per_loaf":0.3545,"can_become":["white medium","white thick"],`
         + `"until":"2027-01-07T05:05:00.000Z","loaves":100}],"spent_on_lapsed":0.0000}],`
         + `"revised_at":"2027-01-07T03:00:00.000Z"}`
     )
 
     lapsed = change(cut_at_three(), "05:05:00Z", "").stdout
-    expect lapsed.contains("W1") and not lapsed.contains("W2") and not lapsed.contains("spares")
+    expect lapsed.contains("W2") and not lapsed.contains("W1") and not lapsed.contains("spares")
   })
 }
 
@@ -182,7 +172,7 @@ test "credits and the counts of spares are printed, in their places" with scenar
     printed = compact(change(cut_at_three(), "04:00:00Z", sixty_more, "json").stdout)
     expect printed.starts_with(
       `{"cancellations":[],"credits":[{"order":"A1","customer":"Ann","loaves":60,"credit":21.27,`
-        + `"redirections":[{"batch":"W2","order":"B1","product":"white medium","loaves":60}]}],`
+        + `"redirections":[{"batch":"W1","order":"B1","product":"white medium","loaves":60}]}],`
         + `"increases":`
     )
     expect printed.contains(
@@ -202,32 +192,33 @@ test "a plan whose spares don't belong to it exits with 1" with scenarios {
     plan = cut_at_three()
     expect change(plan.replace(`"id": "A1"`, `"id": "A3"`), "04:00:00Z", "")
       == refusal(`there's no order "A1"`)
-    expect change(plan.replace(`"id": "W2"`, `"id": "W3"`), "04:00:00Z", "")
-      == refusal(`there's no batch "W2"`)
+    expect change(plan.replace(`"id": "W1"`, `"id": "W3"`), "04:00:00Z", "")
+      == refusal(`there's no batch "W1"`)
     expect change(plan.replace("white thick", "dark rye"), "04:00:00Z", "")
-      == refusal(`the spares of order "A1" don't fit the dough of batch "W2"`)
+      == refusal(`the spares of order "A1" don't fit the dough of batch "W1"`)
   })
 }
 
 test "a plan with a stray space in a customer's name exits with 1" with scenarios {
   with_examples(() => {
-    expect change(morning_json.replace(`"Cy"`, `"Bo "`), "03:00:00Z", "") == refusal(
-      `orders "B1" and "C1" have customers whose names differ only by white space at the start or end`
+    expect change(first_plan().replace(`"Cy"`, `"Bo "`), "03:00:00Z", "") == refusal(
+      `orders "C1" and "B1" have customers whose names differ only by white space at the start or end`
     )
   })
 }
 
 // Runs the command with this as the white dough's `min_loaves`, when Cy asks for some bloomers.
-fn with_minimum(min_loaves: Str, loaves: Int, print: Str = "json") -> CommandResult {
+fn run_with_min_loaves(min_loaves: Str, loaves: Int, print: Str = "json") -> CommandResult {
   write_file("doughs", doughs_json.replace("85.00", "85.00, \"min_loaves\": {min_loaves}"))
-  change(morning_json, "03:00:00Z", "\{ \"order\": \"C1\", \"loaves\": {loaves} }", print)
+  change(first_plan(), "03:00:00Z", "\{ \"order\": \"C1\", \"loaves\": {loaves} }", print)
 }
 
 test "a minimum that isn't a whole number from 0 up exits with 1" with scenarios {
   with_examples(() => {
-    expect with_minimum("-1", 1) == refusal(`doughs: "[0].rush.min_loaves": must be at least 0`)
+    expect run_with_min_loaves("-1", 1)
+      == refusal(`doughs: "[0].rush.min_loaves": must be at least 0`)
 
-    refused = with_minimum(each("2.5", `"50"`, "null", "true", "[50]"), 1)
+    refused = run_with_min_loaves(each("2.5", `"50"`, "null", "true", "[50]"), 1)
     expect refused.exit_code == 1 and refused.stdout.is_empty()
     expect refused.stderr.contains("[0].rush.min_loaves")
   })
@@ -243,14 +234,14 @@ test "a rush's terms repeat the minimum only if it was given" with scenarios {
       == `{"batch_size":600,"fee":85.00}`
 
     given = each("0", "1", "50", "700")
-    expect first_terms(with_minimum(given, 700))
+    expect first_terms(run_with_min_loaves(given, 700))
       == "\{\"batch_size\":600,\"fee\":85.00,\"min_loaves\":{given}}"
   })
 }
 
 test "loaves under the minimum are reported like any other shortfall" with scenarios {
   with_examples(() => {
-    expect with_minimum("50", 49, "report").stdout.starts_with(
+    expect run_with_min_loaves("50", 49, "report").stdout.starts_with(
       "Increases\n"
         + "order  customer  extra  redirected  rushed  short\n"
         + "C1     Cy           49           0       0     49\n"
