@@ -325,3 +325,65 @@ test "names that are the same text are one customer, and names that differ withi
   var other = with_second_order("Di", name)
   expect other.call("03:00", totals) == ["Di is 30 short", "{name} is 20 short"]
 }
+
+test "spares that were taken and cut again are on offer at their new stage, and the credit stands" {
+  var day = after_a_cut("03:00", "35.45")
+  expect day.call("04:00", [("E1", 60)]) == ["Ann gets 21.27 for 60 of W1 to E1"]
+  expect day.call("05:10", [("E1", 0)]) == ["Ed pays 24.93"]
+  expect day.on_offer() == ["60 of E1 in W1"]
+  expect day.plan.spares[0].lots[0].can_become == ["white thick"]
+
+  expect day.call("05:20", [("D1", 60)]) == ["Di rushes 60 for 85.00"]
+  expect day.on_offer() == ["60 of E1 in W1"]
+}
+
+test "rushed loaves that are cut become spares, and their fee stands" {
+  var day = morning()
+  expect day.call("03:00", [("C1", 100)]) == ["Cy rushes 100 for 85.00"]
+  expect day.call("03:10", [("C1", 0)]) == ["Cy pays 18.50"]
+  expect day.on_offer() == ["100 of C1 in rush-1 until 03:45"]
+  expect day.call("03:30", [("D1", 120)])
+    == ["Cy gets 18.50 for 100 of rush-1 to D1", "Di rushes 20 for 85.00"]
+  expect day.plan.batches[1..] == [
+    batch("rush-1", minute_of("03:00"), [("D1", 100)]),
+    batch("rush-2", minute_of("03:30"), [("D1", 20)]),
+  ]
+}
+
+test "an order that's past due can't be changed, but is still credited for its spares" {
+  var day = morning()
+  day.order("A1").due = clock("06:00")
+  expect day.call("05:30", [("A1", 0)]) == ["Ann pays 41.55"]
+  expect day.call("11:00", [("D1", 40)]) == ["Ann gets 16.62 for 40 of W1 to D1"]
+  expect day.call("11:01", [("A1", 10)]) fails Problem.past_due("A1")
+}
+
+test "of several problems, the date is reported first, then the names, the spares and the changes" {
+  var day = after_a_cut("03:00", "35.45")
+  day.plan.spares[0].lots[0].can_become = ["white medium"]
+  day.order("E1").customer = "Di "
+  totals = [("Z9", 1)]
+  expect day.call("02:00", totals) fails Problem.backdated(clock("02:00"), clock("03:00"))
+  expect day.call("04:00", totals) fails Problem.lookalike_customers("D1", "E1")
+
+  day.order("E1").customer = "Ed"
+  expect day.call("04:00", totals) fails Problem.unfit_spares("A1", "W1")
+
+  day.plan.spares[0].lots[0].can_become = ["white medium", "white thick"]
+  expect day.call("04:00", totals) fails Problem.unknown_order("Z9")
+}
+
+test "a spare of no loaves earns no credit, and leaves the plan with its batch" {
+  var day = after_a_cut("03:00", "35.45")
+  day.plan.spares[0].lots[0].loaves = 0
+  expect day.call("04:00", [("D1", 10)]) == ["Di rushes 10 for 85.00"]
+  expect not json.encode(day.plan).contains("spares")
+  expect day.plan.batches.map(each => each.id) == ["rush-1"]
+}
+
+test "a zero-width space makes a second customer, who has to reach the minimum alone" {
+  var day = morning()
+  day.doughs[0].rush.min_loaves = 50
+  day.order("E1").customer = "Di\u{200b}"
+  expect day.call("03:00", [("D1", 30), ("E1", 20)]) == ["Di is 30 short", "Di\u{200b} is 20 short"]
+}

@@ -126,3 +126,10 @@ test "more spares than can be counted are refused" {
   many = Spare { ..unstarted(), loaves: Int.max_value() }
   expect carried([of("ann", [many]), of("ann", [tins()])]) fails Problem.too_many_loaves
 }
+
+test "of two cuts whose spares are refused, the earlier one's problem is reported" {
+  too_dear = of("ann", [Spare { ..tins(), loaves: Int.max_value() / 2 }])
+  unfit = of("ann", [Spare { ..tins(), stage: "baked" }])
+  expect carried([too_dear, unfit]) fails Problem.too_much_money
+  expect carried([unfit, too_dear]) fails Problem.unfit_spares("ann", "B1")
+}

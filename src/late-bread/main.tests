@@ -80,6 +80,23 @@ test "the same changes aren't charged again against the revised plan" with scena
   })
 }
 
+test "the example's spares are taken by a second set, and lapse before a third" with scenarios {
+  with_examples(() => {
+    write_file("revised", run_command("doughs plan changes --print plan").stdout)
+    write_file("second", `{"at":"2027-01-07T23:30:00Z","orders":[{"order":"C-201","loaves":650}]}`)
+    second = compact(run_command("doughs revised second --print json").stdout)
+    expect second.contains(`"customer":"Freshway","loaves":100,"credit":35.45,`)
+    expect second.contains(`"Cornerstore","extra":100,"redirected":100,"rushed":0,"short":0}`)
+    expect second.contains(`{"carried":150,"new":0,"taken":100,"lapsed":0,"on_offer":50}`)
+
+    write_file("revised", run_command("doughs revised second --print plan").stdout)
+    write_file("third", `{"at":"2027-01-08T00:35:00Z","orders":[{"order":"C-201","loaves":700}]}`)
+    third = compact(run_command("doughs revised third --print json").stdout)
+    expect third.contains(`"Cornerstore","extra":50,"redirected":0,"rushed":0,"short":50}`)
+    expect third.contains(`{"carried":50,"new":0,"taken":0,"lapsed":50,"on_offer":0}`)
+  })
+}
+
 // Ann's and Bo's loaves are mixed at 01:00, and bagged from 05:05.
 fn first_plan() -> Text { json.pretty(json.encode(morning_with_bo().plan)) }
 
