@@ -1,15 +1,21 @@
 // The words that the claims on `revise` use. They speak of what a caller gives and gets, and never
 // of the positions that the library works with.
-part of revisions
+import ./accounts { Account, Cancellation, Redirection, Tally }
+import ./changes { Changes }
+import ./plans { Order, Plan }
+import ./recipes { Dough, Recipes }
+import ./revisions { Increase, Revision }
+import ./rush { Rush }
+import ./spares { Credit, EarlierCut, SpareRedirection, Spares }
 
 // Each order is delivered the loaves that it had and still wants. The other fates are those of the
 // cancellations.
-spec fn tally_is_true(revision: Revision, plan: Plan, changes: Changes) -> Bool {
+pub spec fn tally_is_true(revision: Revision, plan: Plan, changes: Changes) -> Bool {
   revision.loaves.delivered == plan.orders.sum(order => min(order.loaves, changes.total_for(order)))
     and is_total_of(revision.loaves, revision.cancellations)
 }
 
-spec fn is_total_of(tally: Tally, cancellations: [Cancellation]) -> Bool {
+pub spec fn is_total_of(tally: Tally, cancellations: [Cancellation]) -> Bool {
   tally.redirected == cancellations.sum(cut => cut.loaves.redirected)
     and tally.wasted == cancellations.sum(cut => cut.loaves.wasted)
     and tally.never_started == cancellations.sum(cut => cut.loaves.never_started)
@@ -17,7 +23,7 @@ spec fn is_total_of(tally: Tally, cancellations: [Cancellation]) -> Bool {
 
 // Each order that goes down has one cancellation, and no other has any. It covers all of the
 // order's loaves, and leaves exactly those that were last asked for.
-spec fn cuts_are_billed(cancellations: [Cancellation], plan: Plan, changes: Changes) -> Bool {
+pub spec fn cuts_are_billed(cancellations: [Cancellation], plan: Plan, changes: Changes) -> Bool {
   (every order in plan.orders {
     cancellations.count(cut => cut.order == order.id)
       == (if changes.total_for(order) < order.loaves { 1 } else { 0 })
@@ -34,7 +40,7 @@ spec fn cuts_are_billed(cancellations: [Cancellation], plan: Plan, changes: Chan
 
 // Each account is for a line of its order in the batch that it names. It has the stage, the cost
 // and the choices of that dough at the time of the changes, and gives only to orders that go up.
-spec fn accounts_are_true(
+pub spec fn accounts_are_true(
   cut: Cancellation,
   recipes: Recipes,
   plan: Plan,
@@ -47,7 +53,7 @@ spec fn accounts_are_true(
   }
 }
 
-spec fn is_account_of(
+pub spec fn is_account_of(
   account: Account,
   order: Order,
   recipes: Recipes,
@@ -66,7 +72,7 @@ spec fn is_account_of(
   }
 }
 
-spec fn is_wanted(id: Str, product: Str, plan: Plan, changes: Changes) -> Bool {
+pub spec fn is_wanted(id: Str, product: Str, plan: Plan, changes: Changes) -> Bool {
   any order in plan.orders {
     order.id == id and order.product == product and changes.total_for(order) > order.loaves
   }
@@ -74,7 +80,7 @@ spec fn is_wanted(id: Str, product: Str, plan: Plan, changes: Changes) -> Bool {
 
 // Each order that goes up has one increase, for the difference, and no other has any. It's only
 // rushed if a batch started now would be in time.
-spec fn increases_are_answered(
+pub spec fn increases_are_answered(
   increases: [Increase],
   recipes: Recipes,
   plan: Plan,
@@ -95,7 +101,7 @@ spec fn increases_are_answered(
 }
 
 // Each customer is judged separately, for each dough.
-spec fn minimums_are_kept(
+pub spec fn minimums_are_kept(
   increases: [Increase],
   recipes: Recipes,
   orders: [Order],
@@ -113,7 +119,7 @@ spec fn minimums_are_kept(
 
 // Loaves that could be rushed are short only if all of them are, and they're under the minimum. So
 // without one, none is. They're rushed only if the customer asked for at least that many more.
-spec fn keeps_minimum(increases: [Increase], least: Int) -> Bool {
+pub spec fn keeps_minimum(increases: [Increase], least: Int) -> Bool {
   rushed = increases.sum(each => each.rushed)
   short = increases.sum(each => each.short)
   (short == 0 or (rushed == 0 and short < least))
@@ -121,7 +127,7 @@ spec fn keeps_minimum(increases: [Increase], least: Int) -> Bool {
 }
 
 // One customer's increases of one dough, if a batch started at `at` would be in time for them.
-spec fn in_time_for(
+pub spec fn in_time_for(
   customer: Str,
   dough: Int,
   increases: [Increase],
@@ -136,29 +142,29 @@ spec fn in_time_for(
   })
 }
 
-spec fn is_in_time(id: Str, recipes: Recipes, orders: [Order], start: Moment) -> Bool {
+pub spec fn is_in_time(id: Str, recipes: Recipes, orders: [Order], start: Moment) -> Bool {
   orders.any(order => order.id == id and order.is_ready_from(start, recipes))
 }
 
-spec fn redirected_to(order: Str, cancellations: [Cancellation]) -> Int {
+pub spec fn redirected_to(order: Str, cancellations: [Cancellation]) -> Int {
   cancellations.sum(cut => cut.accounts.sum(account => given_to(order, account.redirections)))
 }
 
-spec fn given_to(order: Str, redirections: [Redirection]) -> Int {
+pub spec fn given_to(order: Str, redirections: [Redirection]) -> Int {
   redirections.sum(to => if to.order == order { to.loaves } else { 0 })
 }
 
-spec fn credited_for(order: Str, credits: [Credit]) -> Int {
+pub spec fn credited_for(order: Str, credits: [Credit]) -> Int {
   credits.sum(credit => spares_to(order, credit.redirections))
 }
 
-spec fn spares_to(order: Str, redirections: [SpareRedirection]) -> Int {
+pub spec fn spares_to(order: Str, redirections: [SpareRedirection]) -> Int {
   redirections.sum(to => if to.order == order { to.loaves } else { 0 })
 }
 
 // Each order ends at the total that was last asked for, less what it's told that it's short.
 // Nothing else about it changes, whatever other customers do.
-spec fn orders_are_revised(revision: Revision, plan: Plan, changes: Changes) -> Bool {
+pub spec fn orders_are_revised(revision: Revision, plan: Plan, changes: Changes) -> Bool {
   revision.plan.orders.size == plan.orders.size and every at, order in revision.plan.orders {
     is_but_for_loaves(order, plan.orders[at])
       and order.loaves
@@ -166,17 +172,17 @@ spec fn orders_are_revised(revision: Revision, plan: Plan, changes: Changes) -> 
   }
 }
 
-spec fn is_but_for_loaves(order: Order, other: Order) -> Bool {
+pub spec fn is_but_for_loaves(order: Order, other: Order) -> Bool {
   order == Order { ..other, loaves: order.loaves }
 }
 
-spec fn shortfall(order: Str, increases: [Increase]) -> Int {
+pub spec fn shortfall(order: Str, increases: [Increase]) -> Int {
   increases.sum(each => if each.order == order { each.short } else { 0 })
 }
 
 // Each dough that needs rushing has one rush, and no other has any. The claims on Rush say how its
 // fees are then split.
-spec fn rushes_are_billed(
+pub spec fn rushes_are_billed(
   rushes: [Rush],
   increases: [Increase],
   recipes: Recipes,
@@ -194,7 +200,7 @@ spec fn rushes_are_billed(
 }
 
 // The rush is on its own dough's terms, and each customer is charged once, for their own loaves.
-spec fn is_bill_for(rush: Rush, dough: Dough, increases: [Increase]) -> Bool {
+pub spec fn is_bill_for(rush: Rush, dough: Dough, increases: [Increase]) -> Bool {
   rush.dough == dough.first_stage.name and rush.terms == dough.rush and every customer: Text {
     rush.charges.count(each => each.customer == customer) <= 1
       and rush.charges.sum(each => if each.customer == customer { each.loaves } else { 0 })
@@ -202,12 +208,12 @@ spec fn is_bill_for(rush: Rush, dough: Dough, increases: [Increase]) -> Bool {
   }
 }
 
-spec fn rushed_for(customer: Str, increases: [Increase]) -> Int {
+pub spec fn rushed_for(customer: Str, increases: [Increase]) -> Int {
   increases.sum(each => if each.customer == customer { each.rushed } else { 0 })
 }
 
 // `dough` is a position in the list of doughs.
-spec fn rushed_from(
+pub spec fn rushed_from(
   dough: Int,
   increases: [Increase],
   recipes: Recipes,
@@ -216,7 +222,7 @@ spec fn rushed_from(
   increases.filter(each => each.rushed > 0 and is_of_dough(each.order, dough, recipes, orders))
 }
 
-spec fn is_of_dough(id: Str, dough: Int, recipes: Recipes, orders: [Order]) -> Bool {
+pub spec fn is_of_dough(id: Str, dough: Int, recipes: Recipes, orders: [Order]) -> Bool {
   orders.any(
     order => order.id == id
       and recipes.products.any(
@@ -226,7 +232,7 @@ spec fn is_of_dough(id: Str, dough: Int, recipes: Recipes, orders: [Order]) -> B
 }
 
 // No dough is thrown away while an increase that could have used it is rushed or left short.
-spec fn nothing_wanted_is_wasted(
+pub spec fn nothing_wanted_is_wasted(
   cancellations: [Cancellation],
   increases: [Increase],
   recipes: Recipes,
@@ -244,7 +250,7 @@ spec fn nothing_wanted_is_wasted(
 }
 
 // Nor is a spare left on offer, whether or not it has been started.
-spec fn nothing_wanted_is_spare(
+pub spec fn nothing_wanted_is_spare(
   on_offer: [Spares],
   increases: [Increase],
   recipes: Recipes,
@@ -261,7 +267,13 @@ spec fn nothing_wanted_is_spare(
   }
 }
 
-spec fn suits(batch_id: Str, can_become: [Text], id: Str, recipes: Recipes, plan: Plan) -> Bool {
+pub spec fn suits(
+  batch_id: Str,
+  can_become: [Text],
+  id: Str,
+  recipes: Recipes,
+  plan: Plan,
+) -> Bool {
   any order in plan.orders {
     order.id == id and can_become.has(order.product) and any batch in plan.batches {
       batch.id == batch_id and order.is_ready_from(batch.start, recipes)
@@ -270,7 +282,7 @@ spec fn suits(batch_id: Str, can_become: [Text], id: Str, recipes: Recipes, plan
 }
 
 // A cut's wasted and never started loaves go on offer, as they are, and stand at its charge.
-spec fn stays_on_offer(cut: Cancellation, on_offer: [Spares]) -> Bool {
+pub spec fn stays_on_offer(cut: Cancellation, on_offer: [Spares]) -> Bool {
   cut.loaves.wasted + cut.loaves.never_started == 0
     or any entry in on_offer { entry.are_left_by(cut) }
 }
@@ -278,7 +290,7 @@ spec fn stays_on_offer(cut: Cancellation, on_offer: [Spares]) -> Bool {
 // `earlier` says what becomes of each of the plan's spares, and the claims on Holding say that none
 // is taken twice, once it has lapsed, or as a product that it can't become. Each cut is credited
 // down to what was spent on its untaken loaves, and the revised plan carries that amount on.
-spec fn spares_are_settled(
+pub spec fn spares_are_settled(
   earlier: [EarlierCut],
   revision: Revision,
   plan: Plan,
@@ -289,12 +301,12 @@ spec fn spares_are_settled(
     and every cut in earlier { is_carried_on(cut, revision.plan.spares) }
 }
 
-spec fn is_carried_on(cut: EarlierCut, on_offer: [Spares]) -> Bool {
+pub spec fn is_carried_on(cut: EarlierCut, on_offer: [Spares]) -> Bool {
   cut.on_offer() == 0 or any entry in on_offer { entry.are_rest_of(cut) }
 }
 
 // The claim on SpareTally then leaves just one number for `lapsed`.
-spec fn spares_are_counted(revision: Revision, plan: Plan) -> Bool {
+pub spec fn spares_are_counted(revision: Revision, plan: Plan) -> Bool {
   counts = revision.spare_loaves
   counts.carried == plan.spares.sum(entry => entry.loaves())
     and counts.new == revision.loaves.wasted + revision.loaves.never_started

@@ -1,11 +1,12 @@
 // Revises a plan: what each cut and increase comes to, and the orders and batches that result.
-part promises, proofs/revisions
+part proofs/revisions
 
 import json { Json }
 import ./accounts { Account, Cancellation, Redirection, Tally }
 import ./changes { Changes, Request, Requests }
 import ./plans { Batch, Line, Order, Plan, Schedule }
 import ./problems { Problem }
+import ./promises
 import ./recipes { Dough, Recipes, have_own_names }
 import ./releases { Release }
 import ./rush { Need, Rush }
@@ -38,30 +39,32 @@ pub Increase is Json
 
 // Fails with a Problem if the input contradicts itself.
 pub fn revise(doughs: [Dough], plan: Plan, changes: Changes) -> Revision {
-  // The tally counts every loaf of every batch, under its real fate. See promises.stet for the
-  // terms in these claims.
+  // The tally counts every loaf of every batch, under its real fate.
   claim if succeeds { result.loaves.planned == plan.total_loaves() }
-  claim if succeeds { tally_is_true(result, plan, changes) }
+  claim if succeeds { promises.tally_is_true(result, plan, changes) }
 
   // A cut is priced by what its own dough has been through.
-  claim if succeeds { cuts_are_billed(result.cancellations, plan, changes) }
+  claim if succeeds {
+    promises.cuts_are_billed(result.cancellations, plan, changes)
+  }
+
   claim if succeeds and Recipes.new(doughs) returns recipes {
-    every cut in result.cancellations { accounts_are_true(cut, recipes, plan, changes) }
+    every cut in result.cancellations { promises.accounts_are_true(cut, recipes, plan, changes) }
   }
 
   // Its untaken loaves stay on offer, and it's credited for those that a later set takes.
   claim if succeeds {
-    every cut in result.cancellations { stays_on_offer(cut, result.plan.spares) }
+    every cut in result.cancellations { promises.stays_on_offer(cut, result.plan.spares) }
   }
 
   claim if succeeds {
-    any cuts: [EarlierCut] { spares_are_settled(cuts, result, plan, changes.at) }
+    any cuts: [EarlierCut] { promises.spares_are_settled(cuts, result, plan, changes.at) }
   }
 
-  claim if succeeds { spares_are_counted(result, plan) }
+  claim if succeeds { promises.spares_are_counted(result, plan) }
   claim if succeeds {
     every credit in result.credits {
-      every to in credit.redirections { is_wanted(to.order, to.product, plan, changes) }
+      every to in credit.redirections { promises.is_wanted(to.order, to.product, plan, changes) }
     }
   }
 
@@ -70,19 +73,19 @@ pub fn revise(doughs: [Dough], plan: Plan, changes: Changes) -> Revision {
   claim if succeeds {
     every each in result.increases {
       each.redirected
-        == redirected_to(each.order, result.cancellations)
-          + credited_for(each.order, result.credits)
+        == promises.redirected_to(each.order, result.cancellations)
+          + promises.credited_for(each.order, result.credits)
     }
   }
 
   claim if succeeds and Recipes.new(doughs) returns recipes {
-    increases_are_answered(result.increases, recipes, plan, changes)
-      and rushes_are_billed(result.rushes, result.increases, recipes, plan)
+    promises.increases_are_answered(result.increases, recipes, plan, changes)
+      and promises.rushes_are_billed(result.rushes, result.increases, recipes, plan)
   }
 
   // A rush that would be in time is refused only for being under its dough's minimum.
   claim if succeeds and Recipes.new(doughs) returns recipes {
-    minimums_are_kept(result.increases, recipes, plan.orders, changes.at)
+    promises.minimums_are_kept(result.increases, recipes, plan.orders, changes.at)
   }
 
   // The claims above know a customer by their exact name, so no stray space may make two of one.
@@ -90,8 +93,8 @@ pub fn revise(doughs: [Dough], plan: Plan, changes: Changes) -> Revision {
 
   // Nobody goes without while dough that suits them is thrown away, or left on offer.
   claim if succeeds and Recipes.new(doughs) returns recipes {
-    nothing_wanted_is_wasted(result.cancellations, result.increases, recipes, plan)
-      and nothing_wanted_is_spare(result.plan.spares, result.increases, recipes, plan)
+    promises.nothing_wanted_is_wasted(result.cancellations, result.increases, recipes, plan)
+      and promises.nothing_wanted_is_spare(result.plan.spares, result.increases, recipes, plan)
   }
 
   // That goes by the spares' own lists, so each given one has to have the stage and all the choices
@@ -101,7 +104,7 @@ pub fn revise(doughs: [Dough], plan: Plan, changes: Changes) -> Revision {
   }
 
   // Everyone gets what they last asked for, on time, or is told how many they're short.
-  claim if succeeds { orders_are_revised(result, plan, changes) }
+  claim if succeeds { promises.orders_are_revised(result, plan, changes) }
   claim if succeeds and Recipes.new(doughs) returns recipes { result.plan.is_met(recipes) }
 
   // The plan keeps the time of its last changes, and refuses any from before it.
@@ -218,7 +221,7 @@ fn price_cuts(schedule: Schedule, requests: Requests, released: [Release]) -> Li
 
 // The orders that weren't cut have no accounts, and get all of their loaves.
 fn overall_tally(schedule: Schedule, cancellations: [Cancellation]) -> Tally {
-  claim result.planned == schedule.total_loaves and is_total_of(result, cancellations)
+  claim result.planned == schedule.total_loaves and promises.is_total_of(result, cancellations)
   claim result.planned - result.delivered
     == cancellations.sum(cut => cut.loaves.planned - cut.loaves.delivered)
 
@@ -239,14 +242,14 @@ fn fill_increases(
   claim are_short_only_if_late(result, recipes, schedule, requests)
   claim every each in result {
     each.redirected
-      == released.sum(release => given_to(each.order, release.account.redirections))
-        + spares_to(each.order, taken)
+      == released.sum(release => promises.given_to(each.order, release.account.redirections))
+        + promises.spares_to(each.order, taken)
   }
 
   var received = Map<Text, Loaves>()
   for done, to in taken {
     invariant every order: Text {
-      (received.get(order) else 0) == spares_to(order, taken[..done])
+      (received.get(order) else 0) == promises.spares_to(order, taken[..done])
     }
 
     received.get_or_insert(to.order, 0) += to.loaves
@@ -255,15 +258,16 @@ fn fill_increases(
   for done, release in released {
     invariant every order: Text {
       (received.get(order) else 0)
-        == released[..done].sum(each => given_to(order, each.account.redirections))
-          + spares_to(order, taken)
+        == released[..done].sum(each => promises.given_to(order, each.account.redirections))
+          + promises.spares_to(order, taken)
     }
 
     spec before = received
     for at, to in release.account.redirections {
       invariant every order: Text {
         (received.get(order) else 0)
-          == (before.get(order) else 0) + given_to(order, release.account.redirections[..at])
+          == (before.get(order) else 0)
+            + promises.given_to(order, release.account.redirections[..at])
       }
 
       received.get_or_insert(to.order, 0) += to.loaves
@@ -308,12 +312,13 @@ fn without_small_rushes(
     each.order == increases[at].order and each.redirected == increases[at].redirected
   }
 
-  claim minimums_are_kept(result, recipes, orders, requests.at)
+  claim promises.minimums_are_kept(result, recipes, orders, requests.at)
 
   var needs = Map<(Text, Size), Loaves>()
   for position, increase in increases {
     invariant every customer: Text, dough: Size {
-      counted = in_time_for(customer, dough, increases[..position], recipes, orders, requests.at)
+      counted =
+        promises.in_time_for(customer, dough, increases[..position], recipes, orders, requests.at)
       counted.sum(each => each.rushed)
         <= (needs.get((customer, dough)) else 0)
         <= counted.sum(each => each.extra)
@@ -341,8 +346,8 @@ fn without_small_rushes(
 
   prove every at, dough in recipes.doughs {
     every customer: Text {
-      keeps_minimum(
-        in_time_for(customer, at, judged, recipes, orders, requests.at),
+      promises.keeps_minimum(
+        promises.in_time_for(customer, at, judged, recipes, orders, requests.at),
         dough.rush.min_loaves else 0,
       )
     }
@@ -410,7 +415,7 @@ fn rushed_by_dough(
   for position, increase in increases {
     invariant every at, group in groups {
       group.dough == at
-        and group.increases == rushed_from(at, increases[..position], recipes, orders)
+        and group.increases == promises.rushed_from(at, increases[..position], recipes, orders)
     }
 
     product = schedule.bookings[requests.increases[position].booking].product
@@ -424,13 +429,13 @@ fn rushed_by_dough(
 
 fn Rushed.price(self, recipes: Recipes) -> Rush {
   claim if succeeds {
-    recipes.doughs.get(@dough) is some(of) and is_bill_for(result, of, @increases)
+    recipes.doughs.get(@dough) is some(of) and promises.is_bill_for(result, of, @increases)
   }
 
   var by_customer = Map<Text, Loaves>()
   for done, increase in @increases {
     invariant every customer: Text {
-      (by_customer.get(customer) else 0) == rushed_for(customer, @increases[..done])
+      (by_customer.get(customer) else 0) == promises.rushed_for(customer, @increases[..done])
     }
 
     by_customer.get_or_insert(increase.customer, 0) += increase.rushed
@@ -460,7 +465,7 @@ fn revised_orders(schedule: Schedule, requests: Requests, increases: [Increase])
   var orders = schedule.bookings.map(booking => booking.order)
   for done, cut in requests.cuts {
     invariant every at, order in orders {
-      is_but_for_loaves(order, schedule.bookings[at].order)
+      promises.is_but_for_loaves(order, schedule.bookings[at].order)
         and order.loaves == schedule.bookings[at].order.loaves - asked_of(at, requests.cuts[..done])
     }
 
@@ -469,12 +474,12 @@ fn revised_orders(schedule: Schedule, requests: Requests, increases: [Increase])
 
   for position, request in requests.increases {
     invariant every at, order in orders {
-      is_but_for_loaves(order, schedule.bookings[at].order)
+      promises.is_but_for_loaves(order, schedule.bookings[at].order)
         and order.loaves
           == schedule.bookings[at].order.loaves
             - asked_of(at, requests.cuts)
             + asked_of(at, requests.increases[..position])
-            - shortfall(order.id, increases[..position])
+            - promises.shortfall(order.id, increases[..position])
     }
 
     orders[request.booking].loaves += request.loaves - increases[position].short
@@ -491,8 +496,8 @@ fn revised_spares(
   earlier: [EarlierCut],
   cancellations: [Cancellation],
 ) -> List<Spares> {
-  claim every cut in cancellations { stays_on_offer(cut, result) }
-  claim every cut in earlier { is_carried_on(cut, result) }
+  claim every cut in cancellations { promises.stays_on_offer(cut, result) }
+  claim every cut in earlier { promises.is_carried_on(cut, result) }
   claim result.sum(entry => entry.loaves())
     == earlier.sum(cut => cut.on_offer())
       + cancellations.sum(cut => cut.loaves.wasted)

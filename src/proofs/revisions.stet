@@ -26,7 +26,7 @@ proof fn cuts_as_promised(
 ) {
   require schedule.is_of(recipes, plan), requests.is_of(schedule, changes)
   require match_cuts(cancellations, schedule, requests)
-  claim cuts_are_billed(cancellations, plan, changes)
+  claim promises.cuts_are_billed(cancellations, plan, changes)
 
   prove every at, order in plan.orders {
     cancellations.count(cut => cut.order == order.id)
@@ -47,10 +47,10 @@ proof fn accounts_as_promised(
   require releases.are_of(released, recipes, plan, schedule, requests)
   require match_cuts(cancellations, schedule, requests)
   require every at, cut in cancellations { cut.accounts == accounts_of(released, at) }
-  claim every cut in cancellations { accounts_are_true(cut, recipes, plan, changes) }
+  claim every cut in cancellations { promises.accounts_are_true(cut, recipes, plan, changes) }
 
   prove every each in released {
-    is_account_of(
+    promises.is_account_of(
       each.account,
       plan.orders[requests.cuts[each.cut].booking],
       recipes,
@@ -60,7 +60,9 @@ proof fn accounts_as_promised(
   }
 
   prove every each in released {
-    every to in each.account.redirections { is_wanted(to.order, to.product, plan, changes) }
+    every to in each.account.redirections {
+      promises.is_wanted(to.order, to.product, plan, changes)
+    }
   }
 }
 
@@ -140,7 +142,7 @@ proof fn increases_as_promised(
 ) {
   require schedule.is_of(recipes, plan), requests.is_of(schedule, changes)
   require match_increases(increases, recipes, schedule, requests)
-  claim increases_are_answered(increases, recipes, plan, changes)
+  claim promises.increases_are_answered(increases, recipes, plan, changes)
 
   prove every at, order in plan.orders {
     increases.count(each => each.order == order.id)
@@ -168,15 +170,15 @@ proof fn totals_once_judged(
 
   require every i, each in before {
     if each.customer == customer
-        and is_of_dough(each.order, dough, recipes, orders)
-        and is_in_time(each.order, recipes, orders, at) {
+        and promises.is_of_dough(each.order, dough, recipes, orders)
+        and promises.is_in_time(each.order, recipes, orders, at) {
       after[i].rushed + after[i].short == each.rushed
         and if is_refused { after[i].rushed == 0 } else { after[i].short == 0 }
     }
   }
 
-  spec asked = in_time_for(customer, dough, before, recipes, orders, at)
-  spec judged = in_time_for(customer, dough, after, recipes, orders, at)
+  spec asked = promises.in_time_for(customer, dough, before, recipes, orders, at)
+  spec judged = promises.in_time_for(customer, dough, after, recipes, orders, at)
   spec needed = asked.sum(each => each.rushed)
   claim judged.sum(each => each.extra) == asked.sum(each => each.extra)
   claim judged.sum(each => each.rushed) == (if is_refused { 0 } else { needed })
@@ -207,12 +209,14 @@ proof fn redirected_as_promised(
   require every at, cut in cancellations { cut.accounts == accounts_of(released, at) }
   require every each in increases {
     each.redirected
-      == released.sum(release => given_to(each.order, release.account.redirections))
-        + spares_to(each.order, credits.flat_map(credit => credit.redirections))
+      == released.sum(release => promises.given_to(each.order, release.account.redirections))
+        + promises.spares_to(each.order, credits.flat_map(credit => credit.redirections))
   }
 
   claim every each in increases {
-    each.redirected == redirected_to(each.order, cancellations) + credited_for(each.order, credits)
+    each.redirected
+      == promises.redirected_to(each.order, cancellations)
+        + promises.credited_for(each.order, credits)
   } by {
     redirected_by_cuts(each.order, released, cancellations)
     taken_by_credits(each.order, credits)
@@ -222,9 +226,9 @@ proof fn redirected_as_promised(
 // Grouping the accounts by their cuts loses none of their redirections.
 proof fn redirected_by_cuts(order: Str, released: [Release], cancellations: [Cancellation]) {
   require every at, cut in cancellations { cut.accounts == accounts_of(released, at) }
-  claim redirected_to(order, cancellations)
+  claim promises.redirected_to(order, cancellations)
     == released.sum(each => if each.cut < cancellations.size {
-      given_to(order, each.account.redirections)
+      promises.given_to(order, each.account.redirections)
     } else {
       0
     })
@@ -235,8 +239,8 @@ proof fn redirected_by_cuts(order: Str, released: [Release], cancellations: [Can
 }
 
 proof fn taken_by_credits(order: Str, credits: [Credit]) {
-  claim credited_for(order, credits)
-    == spares_to(order, credits.flat_map(each => each.redirections))
+  claim promises.credited_for(order, credits)
+    == promises.spares_to(order, credits.flat_map(each => each.redirections))
 
   if not credits.is_empty() { taken_by_credits(order, credits[..credits.size - 1]) }
 }
@@ -260,12 +264,12 @@ proof fn takers_as_promised(
   require releases.go_to_increases(earlier, schedule, requests.increases),
     spares.are_for(credits, earlier)
   claim every credit in credits {
-    every to in credit.redirections { is_wanted(to.order, to.product, plan, changes) }
+    every to in credit.redirections { promises.is_wanted(to.order, to.product, plan, changes) }
   }
 
   prove every cut in earlier {
     every holding in cut.holdings {
-      every to in holding.redirections { is_wanted(to.order, to.product, plan, changes) }
+      every to in holding.redirections { promises.is_wanted(to.order, to.product, plan, changes) }
     }
   }
 }
@@ -281,12 +285,12 @@ spec fn match_orders(
   increases: [Increase],
 ) -> Bool {
   orders.size == schedule.bookings.size and every at, order in orders {
-    is_but_for_loaves(order, schedule.bookings[at].order)
+    promises.is_but_for_loaves(order, schedule.bookings[at].order)
       and order.loaves
         == schedule.bookings[at].order.loaves
           - asked_of(at, requests.cuts)
           + asked_of(at, requests.increases)
-          - shortfall(order.id, increases)
+          - promises.shortfall(order.id, increases)
   }
 }
 
@@ -302,7 +306,7 @@ proof fn orders_as_promised(
   require schedule.is_of(recipes, plan), requests.is_of(schedule, changes)
   require match_orders(orders, schedule, requests, increases)
   claim every at, order in orders {
-    order.loaves == changes.total_for(plan.orders[at]) - shortfall(order.id, increases)
+    order.loaves == changes.total_for(plan.orders[at]) - promises.shortfall(order.id, increases)
   }
 
   prove every at, order in plan.orders {
@@ -329,11 +333,11 @@ spec fn are_groups_of(
   orders: [Order],
 ) -> Bool {
   (every group in groups {
-    group.increases == rushed_from(group.dough, increases, recipes, orders)
+    group.increases == promises.rushed_from(group.dough, increases, recipes, orders)
   })
     and every at in 0..recipes.doughs.size {
       groups.count(group => group.dough == at)
-        == (if rushed_from(at, increases, recipes, orders).is_empty() { 0 } else { 1 })
+        == (if promises.rushed_from(at, increases, recipes, orders).is_empty() { 0 } else { 1 })
     }
 }
 
@@ -350,10 +354,10 @@ proof fn rushes_as_promised(
   require rushes.size == groups.size
   require every at, group in groups {
     recipes.doughs.get(group.dough) is some(dough)
-      and is_bill_for(rushes[at], dough, group.increases)
+      and promises.is_bill_for(rushes[at], dough, group.increases)
   }
 
-  claim rushes_are_billed(rushes, increases, recipes, plan)
+  claim promises.rushes_are_billed(rushes, increases, recipes, plan)
 
   prove schedule.bookings.map(booking => booking.order) == plan.orders
   prove every at, dough in recipes.doughs {
@@ -411,19 +415,19 @@ proof fn waste_as_promised(
   increases: [Increase],
 ) {
   require schedule.is_of(recipes, plan), schedule.has_starts_of(plan)
-  require every cut in cancellations { stays_on_offer(cut, on_offer) }
+  require every cut in cancellations { promises.stays_on_offer(cut, on_offer) }
   require match_increases(increases, recipes, schedule, requests)
   require match_waste(recipes, schedule, requests, on_offer.flat_map(cut => cut.lots), increases)
-  claim nothing_wanted_is_spare(on_offer, increases, recipes, plan)
-  claim nothing_wanted_is_wasted(cancellations, increases, recipes, plan)
+  claim promises.nothing_wanted_is_spare(on_offer, increases, recipes, plan)
+  claim promises.nothing_wanted_is_wasted(cancellations, increases, recipes, plan)
 
   prove every spare in on_offer.flat_map(cut => cut.lots) {
     every each in increases {
       if each.rushed + each.short > 0 {
-        not suits(spare.batch, spare.can_become, each.order, recipes, plan)
+        not promises.suits(spare.batch, spare.can_become, each.order, recipes, plan)
       }
     }
   }
 
-  prove nothing_wanted_is_spare(on_offer, increases, recipes, plan)
+  prove promises.nothing_wanted_is_spare(on_offer, increases, recipes, plan)
 }
