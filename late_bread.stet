@@ -3,6 +3,7 @@ pub module
 
 import ./src/accounts
 import ./src/changes
+import ./src/increases
 import ./src/plans
 import ./src/problems
 import ./src/recipes
@@ -39,7 +40,7 @@ pub type Credit = spares.Credit
 pub type SpareRedirection = spares.SpareRedirection
 pub type Tally = accounts.Tally
 pub type SpareTally = spares.SpareTally
-pub type Increase = revisions.Increase
+pub type Increase = increases.Increase
 pub type Rush = rush.Rush
 pub type RushCharge = rush.RushCharge
 pub type Problem = problems.Problem

@@ -1,7 +1,8 @@
 // What customers ask for, sorted into cuts and increases.
 import json { Json }
-import ./plans { Order, Schedule }
+import ./plans { Booking, Order, Schedule }
 import ./problems { Problem }
+import ./recipes { Recipes }
 import ./units { Loaves }
 
 // Changes that are priced together, in the order that they arrived. `at` is when they take effect.
@@ -78,4 +79,40 @@ pub fn Requests.new(schedule: Schedule, changes: Changes) -> Requests {
   }
 
   requests
+}
+
+// An increase that has yet to be settled, with all that the later steps need to know of it. `dough`
+// is a position in the list of doughs, and `can_rush` says if a batch started now would be in time.
+pub data Demand { booking: read Booking, dough: Size, extra: Loaves, can_rush: Bool }
+
+pub spec fn Requests.has_demands(
+  self,
+  demands: [Demand],
+  recipes: Recipes,
+  schedule: Schedule,
+) -> Bool {
+  demands.size == @increases.size and every at, demand in demands {
+    schedule.bookings.get(@increases[at].booking) == demand.booking
+      and demand.extra == @increases[at].loaves
+      and recipes.products.get(demand.booking.product)?.dough == demand.dough
+      and demand.can_rush == demand.booking.can_start_at(recipes, @at)
+  }
+}
+
+// One for each increase, in order of arrival. Every later list about increases is in this order.
+pub fn Requests.demands(self, recipes: Recipes, schedule: Schedule) -> List<Demand> {
+  claim @has_demands(result, recipes, schedule)
+
+  var demands = List<Demand>()
+  for request in @increases {
+    booking = schedule.bookings[request.booking]
+    demands.push(Demand {
+      booking,
+      dough: recipes.products[booking.product].dough,
+      extra: request.loaves,
+      can_rush: booking.can_start_at(recipes, @at),
+    })
+  }
+
+  demands
 }

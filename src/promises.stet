@@ -2,9 +2,10 @@
 // of the positions that the library works with.
 import ./accounts { Account, Cancellation, Redirection, Tally }
 import ./changes { Changes }
+import ./increases { Increase }
 import ./plans { Order, Plan }
 import ./recipes { Dough, Recipes }
-import ./revisions { Increase, Revision }
+import ./revisions { Revision }
 import ./rush { Rush }
 import ./spares { Credit, EarlierCut, SpareRedirection, Spares }
 

@@ -1,6 +1,6 @@
 // Decides which loaves each cut releases, and which increases take them and the plan's spares.
 import ./accounts { Account }
-import ./changes { Request, Requests }
+import ./changes { Demand, Request, Requests }
 import ./pairing { Market, Offer, Taker }
 import ./plans { Lot, Plan, Schedule }
 import ./recipes { Recipes }
@@ -80,9 +80,9 @@ pub spec fn are_of(
 pub data Outcome {
   releases: List<Release>,
 
-  // The loaves that each increase would get if its customer's changes and spares were the only
-  // ones. The keys are positions in the schedule's bookings.
-  redirected_alone: Map<Size, Loaves>,
+  // For each demand, the loaves that it would get if its customer's changes and spares were the
+  // only ones.
+  redirected_alone: List<Loaves>,
 }
 
 // Returns every lot of every cut order, with what becomes of its loaves, and notes in `earlier`
@@ -97,8 +97,10 @@ pub fn release(
   plan: Plan,
   schedule: Schedule,
   requests: Requests,
+  demands: [Demand],
   edit earlier: List<EarlierCut>,
 ) -> Outcome {
+  proved require requests.has_demands(demands, recipes, schedule)
   claim are_of(result.releases, recipes, plan, schedule, requests)
   claim if go_to_increases(old earlier, schedule, []) {
     go_to_increases(earlier, schedule, requests.increases)
@@ -111,16 +113,13 @@ pub fn release(
   var releases = open_accounts(recipes, plan, schedule, requests)
 
   // An increase that a rush batch would be too late for has no other hope, so it goes first.
-  increases = requests.increases.sorted_by(increase => {
-    schedule.bookings[increase.booking].can_start_at(recipes, requests.at)
-  })
+  line = List.filled_by(demands.size, at => Size(at)).sorted_by(at => demands[at].can_rush)
+  increases = line.map(at => requests.increases[at])
 
   supply = Supply.new(schedule, requests, earlier, releases)
   market = fair_market(recipes, schedule, supply, increases)
-  var redirected_alone = Map<Size, Loaves>()
-  for taker, increase in increases {
-    redirected_alone[increase.booking] = market.takers[taker].promised
-  }
+  var redirected_alone = List.filled(demands.size, Loaves(0))
+  for taker, at in line { redirected_alone[at] = market.takers[taker].promised }
 
   shared = pairing.pair(market)
   spare_lots = shared.size - releases.size

@@ -14,8 +14,9 @@ fn released(
   plan = Plan { orders, batches }
   schedule = Schedule.new(recipes, plan)
   requests = Requests.new(schedule, changes(at, totals))
+  demands = requests.demands(recipes, schedule)
   var lines = List<Text>(), no_spares = List<EarlierCut>()
-  for each in release(recipes, plan, schedule, requests, edit no_spares).releases {
+  for each in release(recipes, plan, schedule, requests, demands, edit no_spares).releases {
     account = each.account
     var parts = account.redirections.map(to => "{to.loaves} to {to.order}")
     if account.loaves.wasted > 0 { parts.push("{account.loaves.wasted} wasted") }

@@ -3,7 +3,8 @@ part proofs/revisions
 
 import json { Json }
 import ./accounts { Account, Cancellation, Redirection, Tally }
-import ./changes { Changes, Request, Requests }
+import ./changes { Changes, Demand, Request, Requests }
+import ./increases { Increase, follow_rush_rules, match_demands, sent_to, settle }
 import ./plans { Batch, Line, Order, Plan, Schedule }
 import ./problems { Problem }
 import ./promises
@@ -12,17 +13,6 @@ import ./releases { Release }
 import ./rush { Need, Rush }
 import ./spares { Credit, EarlierCut, Spare, SpareRedirection, SpareTally, Spares }
 import ./units { Loaves }
-
-// How the `extra` loaves that an order asked for are found.
-pub type Increase {
-  pub readonly order: Text,
-  pub readonly customer: Text,
-  pub readonly extra: Loaves,
-  pub readonly redirected: Loaves,
-  pub readonly rushed: Loaves,
-  pub readonly short: Loaves,  // These are too late or too few to rush, so the order goes without.
-}
-  claim @extra == @redirected + @rushed + @short
 
 pub data Revision {
   cancellations: List<Cancellation>,  // These and the increases are in order of arrival.
@@ -35,7 +25,6 @@ pub data Revision {
 }
 
 pub Revision is Json
-pub Increase is Json
 
 // Fails with a Problem if the input contradicts itself.
 pub fn revise(doughs: [Dough], plan: Plan, changes: Changes) -> Revision {
@@ -119,20 +108,20 @@ pub fn revise(doughs: [Dough], plan: Plan, changes: Changes) -> Revision {
   schedule = Schedule.new(recipes, plan)
   var earlier = spares.carry(recipes, plan, schedule, changes.at)
   requests = Requests.new(schedule, changes)
-  outcome = releases.release(recipes, plan, schedule, requests, edit earlier)
+  demands = requests.demands(recipes, schedule)
+  outcome = releases.release(recipes, plan, schedule, requests, demands, edit earlier)
   released = outcome.releases
   cancellations = price_cuts(schedule, requests, released)
   credits = spares.credits(earlier)
   taken = credits.flat_map(credit => credit.redirections)
-  filled = fill_increases(recipes, schedule, requests, released, taken)
-  increases = without_small_rushes(recipes, schedule, requests, filled, outcome.redirected_alone)
+  increases = settle(recipes.doughs, demands, released, taken, outcome.redirected_alone)
   on_offer = revised_spares(recipes, schedule, requests, earlier, cancellations)
   untaken = on_offer.flat_map(cut => cut.lots)
-  if wastes_wanted_dough(recipes, schedule, requests, untaken, increases) {
+  if wastes_wanted_dough(recipes, schedule, demands, untaken, increases) {
     panic("no dough is thrown away or left on offer while an increase could use it")
   }
 
-  rushed = rushed_by_dough(recipes, schedule, requests, increases)
+  rushed = rushed_by_dough(recipes.doughs, demands, increases)
   rushes = rushed.map(group => group.price(recipes))
 
   loaves = overall_tally(schedule, cancellations)
@@ -165,11 +154,15 @@ pub fn revise(doughs: [Dough], plan: Plan, changes: Changes) -> Revision {
   proof carried_as_promised(earlier, plan, changes.at)
   proof takers_as_promised(recipes, plan, changes, schedule, requests, earlier, credits)
   proof orders_as_promised(recipes, plan, changes, schedule, requests, increases, revised.orders)
-  proof rushes_as_promised(recipes, plan, schedule, increases, rushed, rushes)
+  proof demands_as_promised(recipes, plan, schedule, requests, demands)
+  proof rushes_as_promised(recipes, plan, changes.at, demands, increases, rushed, rushes)
   proof waste_as_promised(
-    recipes, plan, schedule, requests, cancellations, revised.spares, increases,
+    recipes, plan, schedule, requests, demands, cancellations, revised.spares, increases,
   )
-  proof increases_as_promised(recipes, plan, changes, schedule, requests, increases)
+  proof increases_as_promised(recipes, plan, changes, schedule, requests, demands, increases)
+  proof minimums_as_promised(
+    recipes, plan, changes.at, demands, outcome.redirected_alone, increases,
+  )
   proof redirected_as_promised(released, cancellations, credits, increases)
 
   Revision { cancellations, credits, increases, rushes, loaves, spare_loaves, plan: revised }
@@ -230,145 +223,16 @@ fn overall_tally(schedule: Schedule, cancellations: [Cancellation]) -> Tally {
   loaves.plus(Tally.all_delivered(schedule.total_loaves - loaves.planned))
 }
 
-// What redirected dough doesn't cover is rushed if there's time, and is otherwise short.
-fn fill_increases(
-  recipes: Recipes,
-  schedule: Schedule,
-  requests: Requests,
-  released: [Release],
-  taken: [SpareRedirection],
-) -> List<Increase> {
-  claim match_increases(result, recipes, schedule, requests)
-  claim are_short_only_if_late(result, recipes, schedule, requests)
-  claim every each in result {
-    each.redirected
-      == released.sum(release => promises.given_to(each.order, release.account.redirections))
-        + promises.spares_to(each.order, taken)
-  }
-
-  var received = Map<Text, Loaves>()
-  for done, to in taken {
-    invariant every order: Text {
-      (received.get(order) else 0) == promises.spares_to(order, taken[..done])
-    }
-
-    received.get_or_insert(to.order, 0) += to.loaves
-  }
-
-  for done, release in released {
-    invariant every order: Text {
-      (received.get(order) else 0)
-        == released[..done].sum(each => promises.given_to(order, each.account.redirections))
-          + promises.spares_to(order, taken)
-    }
-
-    spec before = received
-    for at, to in release.account.redirections {
-      invariant every order: Text {
-        (received.get(order) else 0)
-          == (before.get(order) else 0)
-            + promises.given_to(order, release.account.redirections[..at])
-      }
-
-      received.get_or_insert(to.order, 0) += to.loaves
-    }
-  }
-
-  requests.increases.map(request => {
-    booking = schedule.bookings[request.booking]
-    redirected = received.get(booking.order.id) else 0
-    rest = request.loaves - redirected
-    can_rush = booking.can_start_at(recipes, requests.at)
-    Increase {
-      order: booking.order.id,
-      customer: booking.order.customer,
-      extra: request.loaves,
-      redirected,
-      rushed: if can_rush { rest } else { 0 },
-      short: if can_rush { 0 } else { rest },
-    }
-  })
-}
-
-// A customer who needs less of a dough than its smallest rush goes short instead. Loaves that
-// they only get thanks to other customers still count as needed. Otherwise someone else's cut could
-// take them under the minimum, and leave them shorter than they'd have been alone.
-fn without_small_rushes(
-  recipes: Recipes,
-  schedule: Schedule,
-  requests: Requests,
-  increases: [Increase],
-  redirected_alone: Map<Size, Loaves>,
-) -> List<Increase> {
-  proved require match_increases(increases, recipes, schedule, requests)
-  proved require are_short_only_if_late(increases, recipes, schedule, requests)
-  proved require every booking in schedule.bookings {
-    recipes.products.get(booking.product)?.name() == booking.order.product
-  }
-
-  spec orders = schedule.bookings.map(booking => booking.order)
-  claim match_increases(result, recipes, schedule, requests)
-  claim every at, each in result {
-    each.order == increases[at].order and each.redirected == increases[at].redirected
-  }
-
-  claim promises.minimums_are_kept(result, recipes, orders, requests.at)
-
-  var needs = Map<(Text, Size), Loaves>()
-  for position, increase in increases {
-    invariant every customer: Text, dough: Size {
-      counted =
-        promises.in_time_for(customer, dough, increases[..position], recipes, orders, requests.at)
-      counted.sum(each => each.rushed)
-        <= (needs.get((customer, dough)) else 0)
-        <= counted.sum(each => each.extra)
-    }
-
-    booking = schedule.bookings[requests.increases[position].booking]
-    if not booking.can_start_at(recipes, requests.at) { continue }
-    alone = redirected_alone[requests.increases[position].booking]
-    if increase.redirected < alone { panic("no increase gets fewer loaves than it would alone") }
-    dough = recipes.products[booking.product].dough
-    needs.get_or_insert((increase.customer, dough), 0) += increase.extra - alone
-  }
-
-  judged = List.filled_by(increases.size, position => {
-    increase = increases[position]
-    dough = recipes.products[schedule.bookings[requests.increases[position].booking].product].dough
-    if increase.rushed > 0
-        and recipes.doughs[dough].rush.min_loaves is some(least)
-        and needs[(increase.customer, dough)] < least {
-      Increase { ..increase, rushed: 0, short: increase.rushed }
-    } else {
-      increase
-    }
-  })
-
-  prove every at, dough in recipes.doughs {
-    every customer: Text {
-      promises.keeps_minimum(
-        promises.in_time_for(customer, at, judged, recipes, orders, requests.at),
-        dough.rush.min_loaves else 0,
-      )
-    }
-  } by {
-    is_refused = (needs.get((customer, at)) else 0) < (dough.rush.min_loaves else 0)
-    totals_once_judged(customer, at, is_refused, increases, judged, recipes, orders, requests.at)
-  }
-
-  judged
-}
-
 // Checks the pairing, which isn't proved. `untaken` has this set's wasted loaves too.
 fn wastes_wanted_dough(
   recipes: Recipes,
   schedule: Schedule,
-  requests: Requests,
+  demands: [Demand],
   untaken: [Spare],
   increases: [Increase],
 ) -> Bool {
-  proved require match_increases(increases, recipes, schedule, requests)
-  claim result or match_waste(recipes, schedule, requests, untaken, increases)
+  proved require match_demands(increases, demands)
+  claim result or match_waste(recipes, schedule, demands, untaken, increases)
 
   // For each product, the earliest start of a batch with untaken dough that could have become it.
   var earliest = Map<Text, Moment>()
@@ -386,7 +250,7 @@ fn wastes_wanted_dough(
   }
 
   for position, increase in increases {
-    booking = schedule.bookings[requests.increases[position].booking]
+    booking = demands[position].booking
     start = earliest.get(booking.order.product) else continue
     if increase.redirected < increase.extra and booking.can_start_at(recipes, start) { return true }
   }
@@ -397,31 +261,16 @@ fn wastes_wanted_dough(
 // The increases that need rushing, for each dough that has any, in the order of the recipes.
 data Rushed { dough: Size, increases: List<Increase> }
 
-fn rushed_by_dough(
-  recipes: Recipes,
-  schedule: Schedule,
-  requests: Requests,
-  increases: [Increase],
-) -> List<Rushed> {
-  proved require match_increases(increases, recipes, schedule, requests)
-  proved require every booking in schedule.bookings {
-    recipes.products.get(booking.product)?.name() == booking.order.product
-  }
+fn rushed_by_dough(doughs: [Dough], demands: [Demand], increases: [Increase]) -> List<Rushed> {
+  claim are_groups_of(result, doughs, demands, increases)
 
-  claim are_groups_of(result, increases, recipes, schedule.bookings.map(booking => booking.order))
-
-  spec orders = schedule.bookings.map(booking => booking.order)
-  var groups = List.filled_by(recipes.doughs.size, dough => Rushed { dough, increases: [] })
+  var groups = List.filled_by(doughs.size, dough => Rushed { dough, increases: [] })
   for position, increase in increases {
     invariant every at, group in groups {
-      group.dough == at
-        and group.increases == promises.rushed_from(at, increases[..position], recipes, orders)
+      group.dough == at and group.increases == rushed_in(at, demands, increases[..position])
     }
 
-    product = schedule.bookings[requests.increases[position].booking].product
-    if increase.rushed > 0 {
-      groups[recipes.products[product].dough].increases.push(increase)
-    }
+    if increase.rushed > 0 { groups[demands[position].dough].increases.push(increase) }
   }
 
   groups.filter(group => not group.increases.is_empty())

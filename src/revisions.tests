@@ -135,8 +135,9 @@ test "an increase that's too late to rush is short, and costs nothing" {
   expect revised(night(), 50, [("di", 25)]).plan.orders[4].loaves == 25
 
   revision = revised(night(), 51, [("di", 25)])
-  expect revision.increases
-    == [Increase { order: "di", customer: "di", extra: 5, redirected: 0, rushed: 0, short: 5 }]
+  [only] = revision.increases else panic("one order goes up")
+  expect (only.order, only.customer) == ("di", "di")
+  expect (only.extra, only.redirected, only.rushed, only.short) == (5, 0, 0, 5)
   expect revision.rushes.is_empty() and revision.plan == Plan { ..night(), revised_at: minute(51) }
 }
 
@@ -252,8 +253,9 @@ fn is_caught(at: Int, product: Str, due: Int) -> Bool {
   schedule = Schedule.new(recipes, plan)
   requests = Requests.new(schedule, changes(at, [("ann", 0), ("bo", 1)]))
   untaken = revised(plan, at, [("ann", 0)]).plan.spares[0].lots
-  increases = fill_increases(recipes, schedule, requests, [], [])
-  wastes_wanted_dough(recipes, schedule, requests, untaken, increases)
+  demands = requests.demands(recipes, schedule)
+  overlooked = settle(recipes.doughs, demands, [], [], [0])
+  wastes_wanted_dough(recipes, schedule, demands, untaken, overlooked)
 }
 
 test is_caught {

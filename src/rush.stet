@@ -1,8 +1,68 @@
-// Extra batches, and who pays for them.
+// Extra batches: who gets one, and who pays for it.
 import json { Json }
+import ./changes { Demand }
 import ./problems { Problem }
-import ./recipes { BatchSize, RushTerms }
+import ./recipes { BatchSize, Dough, RushTerms }
 import ./units { Amount, Charge, Loaves }
+
+// For each demand, whether the loaves that it still needs are rushed. They have to be in time, and
+// their customer has to need the smallest rush of that dough.
+//
+// Loaves that a customer only gets thanks to others still count as needed. Otherwise someone else's
+// cut could take them under the minimum, and leave them shorter than they'd have been alone.
+pub fn which_are_rushed(
+  doughs: [Dough],
+  demands: [Demand],
+  redirected_alone: [Loaves],
+) -> List<Bool> {
+  claim result.size == demands.size
+  claim every at, demand in demands {
+    result[at] == is_rushed(demand, doughs, demands, redirected_alone)
+  }
+
+  var needs = Map<(Text, Size), Loaves>()
+  for at, demand in demands {
+    invariant every customer: Text, dough: Size {
+      (needs.get((customer, dough)) else 0)
+        == needed_alone(customer, dough, demands[..at], redirected_alone)
+    }
+
+    if not demand.can_rush { continue }
+    need = demand.extra - redirected_alone[at]
+    needs.get_or_insert((demand.booking.order.customer, demand.dough), 0) += need
+  }
+
+  demands.map(demand => {
+    if not demand.can_rush { return false }
+    least = doughs[demand.dough].rush.min_loaves else return true
+    needs[(demand.booking.order.customer, demand.dough)] >= least
+  })
+}
+
+pub spec fn is_rushed(
+  demand: Demand,
+  doughs: [Dough],
+  demands: [Demand],
+  redirected_alone: [Loaves],
+) -> Bool {
+  demand.can_rush
+    and needed_alone(demand.booking.order.customer, demand.dough, demands, redirected_alone)
+      >= (doughs.get(demand.dough)?.rush.min_loaves else 0)
+}
+
+// The loaves of one dough that a customer would need rushed, if theirs were the only changes.
+pub spec fn needed_alone(
+  customer: Str,
+  dough: Int,
+  demands: [Demand],
+  redirected_alone: [Loaves],
+) -> Int {
+  last = demands.last() else return 0
+  at = demands.size - 1
+  is_counted = last.booking.order.customer == customer and last.dough == dough and last.can_rush
+  needed_alone(customer, dough, demands[..at], redirected_alone)
+    + if is_counted { last.extra - (redirected_alone.get(at) else 0) } else { 0 }
+}
 
 // All that one customer needs rushed from one dough.
 pub data Need { customer: Text, loaves: Loaves } where loaves > 0

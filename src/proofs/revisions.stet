@@ -100,48 +100,18 @@ proof fn sum_of_requests(requests: [Request], amounts: [Int]) {
   }
 }
 
-// Whether the increases are those that were requested, in the same order.
-spec fn match_increases(
-  increases: [Increase],
-  recipes: Recipes,
-  schedule: Schedule,
-  requests: Requests,
-) -> Bool {
-  increases.size == requests.increases.size and every at, each in increases {
-    schedule.bookings.get(requests.increases[at].booking) is some(booking)
-      and each.order == booking.order.id
-      and each.customer == booking.order.customer
-      and each.extra == requests.increases[at].loaves
-      and booking.product < recipes.products.size
-      and (each.rushed == 0 or booking.can_start_at(recipes, requests.at))
-  }
-}
-
-// Whether just the loaves that are too late to rush are short.
-spec fn are_short_only_if_late(
-  increases: [Increase],
-  recipes: Recipes,
-  schedule: Schedule,
-  requests: Requests,
-) -> Bool {
-  every at, each in increases {
-    requests.increases.get(at) is some(request)
-      and schedule.bookings.get(request.booking) is some(booking)
-      and booking.product < recipes.products.size
-      and (each.short == 0 or not booking.can_start_at(recipes, requests.at))
-  }
-}
-
 proof fn increases_as_promised(
   recipes: Recipes,
   plan: Plan,
   changes: Changes,
   schedule: Schedule,
   requests: Requests,
+  demands: [Demand],
   increases: [Increase],
 ) {
   require schedule.is_of(recipes, plan), requests.is_of(schedule, changes)
-  require match_increases(increases, recipes, schedule, requests)
+  require requests.has_demands(demands, recipes, schedule), match_demands(increases, demands)
+  require every at, each in increases { each.rushed == 0 or demands[at].can_rush }
   claim promises.increases_are_answered(increases, recipes, plan, changes)
 
   prove every at, order in plan.orders {
@@ -150,51 +120,100 @@ proof fn increases_as_promised(
   }
 }
 
-// The totals of one customer and dough, once their rush has been either refused or left alone.
-proof fn totals_once_judged(
+// Whether each demand has the dough and the timing that the promises would find from its id.
+spec fn are_looked_up(demands: [Demand], recipes: Recipes, orders: [Order], at: Moment) -> Bool {
+  every demand in demands {
+    demand.can_rush == promises.is_in_time(demand.booking.order.id, recipes, orders, at)
+      and every dough: Int {
+        promises.is_of_dough(demand.booking.order.id, dough, recipes, orders)
+          == (demand.dough == dough)
+      }
+  }
+}
+
+proof fn demands_as_promised(
+  recipes: Recipes,
+  plan: Plan,
+  schedule: Schedule,
+  requests: Requests,
+  demands: [Demand],
+) {
+  require schedule.is_of(recipes, plan), requests.has_demands(demands, recipes, schedule)
+  claim are_looked_up(demands, recipes, plan.orders, requests.at)
+}
+
+proof fn minimums_as_promised(
+  recipes: Recipes,
+  plan: Plan,
+  at: Moment,
+  demands: [Demand],
+  redirected_alone: [Loaves],
+  increases: [Increase],
+) {
+  require are_looked_up(demands, recipes, plan.orders, at), match_demands(increases, demands)
+  require follow_rush_rules(increases, recipes.doughs, demands, redirected_alone)
+  claim promises.minimums_are_kept(increases, recipes, plan.orders, at)
+
+  prove every position, dough in recipes.doughs {
+    every customer: Text {
+      promises.keeps_minimum(
+        promises.in_time_for(customer, position, increases, recipes, plan.orders, at),
+        dough.rush.min_loaves else 0,
+      )
+    }
+  } by {
+    needed = rush.needed_alone(customer, position, demands, redirected_alone)
+    is_rushed = needed >= (dough.rush.min_loaves else 0)
+    totals_of_one_customer(
+      customer, position, is_rushed, recipes, plan.orders, at, demands, redirected_alone, increases,
+    )
+  }
+}
+
+// The totals of one customer and dough, if what they still need is either all rushed or all short.
+proof fn totals_of_one_customer(
   customer: Str,
   dough: Int,
-  is_refused: Bool,
-  before: [Increase],
-  after: [Increase],
+  is_rushed: Bool,
   recipes: Recipes,
   orders: [Order],
   at: Moment,
+  demands: [Demand],
+  redirected_alone: [Loaves],
+  increases: [Increase],
 ) {
-  require after.size == before.size
-  require every i, each in before {
-    after[i].order == each.order
-      and after[i].customer == each.customer
-      and after[i].extra == each.extra
+  require are_looked_up(demands, recipes, orders, at), match_demands(increases, demands)
+  require every i, each in increases {
+    redirected_alone.get(i) is some(alone) and alone <= each.redirected
   }
 
-  require every i, each in before {
-    if each.customer == customer
-        and promises.is_of_dough(each.order, dough, recipes, orders)
-        and promises.is_in_time(each.order, recipes, orders, at) {
-      after[i].rushed + after[i].short == each.rushed
-        and if is_refused { after[i].rushed == 0 } else { after[i].short == 0 }
+  require every i, each in increases {
+    if each.customer == customer and demands[i].dough == dough and demands[i].can_rush {
+      if is_rushed { each.short == 0 } else { each.rushed == 0 }
     }
   }
 
-  spec asked = promises.in_time_for(customer, dough, before, recipes, orders, at)
-  spec judged = promises.in_time_for(customer, dough, after, recipes, orders, at)
-  spec needed = asked.sum(each => each.rushed)
-  claim judged.sum(each => each.extra) == asked.sum(each => each.extra)
-  claim judged.sum(each => each.rushed) == (if is_refused { 0 } else { needed })
-  claim judged.sum(each => each.short) == (if is_refused { needed } else { 0 })
+  spec counted = promises.in_time_for(customer, dough, increases, recipes, orders, at)
+  spec needed = rush.needed_alone(customer, dough, demands, redirected_alone)
+  claim counted.sum(each => each.short) <= needed <= counted.sum(each => each.extra)
+  claim if is_rushed {
+    counted.sum(each => each.short) == 0
+  } else {
+    counted.sum(each => each.rushed) == 0
+  }
 
-  if not before.is_empty() {
-    last = before.size - 1
-    totals_once_judged(
+  if not demands.is_empty() {
+    last = demands.size - 1
+    totals_of_one_customer(
       customer,
       dough,
-      is_refused,
-      before[..last],
-      after[..last],
+      is_rushed,
       recipes,
       orders,
       at,
+      demands[..last],
+      redirected_alone,
+      increases[..last],
     )
   }
 }
@@ -209,8 +228,7 @@ proof fn redirected_as_promised(
   require every at, cut in cancellations { cut.accounts == accounts_of(released, at) }
   require every each in increases {
     each.redirected
-      == released.sum(release => promises.given_to(each.order, release.account.redirections))
-        + promises.spares_to(each.order, credits.flat_map(credit => credit.redirections))
+      == sent_to(each.order, released, credits.flat_map(credit => credit.redirections))
   }
 
   claim every each in increases {
@@ -326,43 +344,77 @@ proof fn asked_each_time(booking: Int, requests: [Request], loaves: Int) {
   claim asked_of(booking, requests) == loaves * requests.count(each => each.booking == booking)
 }
 
+// The increases of one dough that have loaves rushed.
+spec fn rushed_in(dough: Int, demands: [Demand], increases: [Increase]) -> [Increase] {
+  last = increases.last() else return []
+  at = increases.size - 1
+  before = rushed_in(dough, demands, increases[..at])
+  if last.rushed > 0 and demands.get(at)?.dough == dough { before + [last] } else { before }
+}
+
 spec fn are_groups_of(
   groups: [Rushed],
+  doughs: [Dough],
+  demands: [Demand],
   increases: [Increase],
-  recipes: Recipes,
-  orders: [Order],
 ) -> Bool {
   (every group in groups {
-    group.increases == promises.rushed_from(group.dough, increases, recipes, orders)
+    group.increases == rushed_in(group.dough, demands, increases)
   })
-    and every at in 0..recipes.doughs.size {
+    and every at in 0..doughs.size {
       groups.count(group => group.dough == at)
-        == (if promises.rushed_from(at, increases, recipes, orders).is_empty() { 0 } else { 1 })
+        == (if rushed_in(at, demands, increases).is_empty() { 0 } else { 1 })
     }
 }
 
 proof fn rushes_as_promised(
   recipes: Recipes,
   plan: Plan,
-  schedule: Schedule,
+  at: Moment,
+  demands: [Demand],
   increases: [Increase],
   groups: [Rushed],
   rushes: [Rush],
 ) {
-  require schedule.is_of(recipes, plan), have_own_names(recipes.doughs)
-  require are_groups_of(groups, increases, recipes, schedule.bookings.map(booking => booking.order))
+  require have_own_names(recipes.doughs), are_looked_up(demands, recipes, plan.orders, at)
+  require match_demands(increases, demands)
+  require are_groups_of(groups, recipes.doughs, demands, increases)
   require rushes.size == groups.size
-  require every at, group in groups {
+  require every position, group in groups {
     recipes.doughs.get(group.dough) is some(dough)
-      and promises.is_bill_for(rushes[at], dough, group.increases)
+      and promises.is_bill_for(rushes[position], dough, group.increases)
   }
 
   claim promises.rushes_are_billed(rushes, increases, recipes, plan)
 
-  prove schedule.bookings.map(booking => booking.order) == plan.orders
-  prove every at, dough in recipes.doughs {
+  prove every dough in 0..recipes.doughs.size {
+    rushed_in(dough, demands, increases)
+      == promises.rushed_from(dough, increases, recipes, plan.orders)
+  } by {
+    group_as_promised(dough, recipes, plan.orders, at, demands, increases)
+  }
+
+  prove every position, dough in recipes.doughs {
     rushes.count(rush => rush.dough == dough.first_stage.name)
-      == groups.count(group => group.dough == at)
+      == groups.count(group => group.dough == position)
+  }
+}
+
+proof fn group_as_promised(
+  dough: Int,
+  recipes: Recipes,
+  orders: [Order],
+  at: Moment,
+  demands: [Demand],
+  increases: [Increase],
+) {
+  require are_looked_up(demands, recipes, orders, at)
+  require every i, each in increases { demands.get(i)?.booking.order.id == each.order }
+  claim rushed_in(dough, demands, increases)
+    == promises.rushed_from(dough, increases, recipes, orders)
+
+  if not increases.is_empty() {
+    group_as_promised(dough, recipes, orders, at, demands, increases[..increases.size - 1])
   }
 }
 
@@ -387,7 +439,7 @@ spec fn is_noted(earliest: Map<Text, Moment>, spare: Spare, schedule: Schedule) 
 spec fn match_waste(
   recipes: Recipes,
   schedule: Schedule,
-  requests: Requests,
+  demands: [Demand],
   untaken: [Spare],
   increases: [Increase],
 ) -> Bool {
@@ -395,8 +447,7 @@ spec fn match_waste(
     every at, each in increases {
       if each.redirected < each.extra
           and schedule.mixes.get(spare.batch) is some(mix)
-          and requests.increases.get(at) is some(request)
-          and schedule.bookings.get(request.booking) is some(booking)
+          and demands.get(at)?.booking is some(booking)
           and booking.product < recipes.products.size
           and spare.can_become.has(booking.order.product) {
         not booking.can_start_at(recipes, mix.start)
@@ -410,14 +461,15 @@ proof fn waste_as_promised(
   plan: Plan,
   schedule: Schedule,
   requests: Requests,
+  demands: [Demand],
   cancellations: [Cancellation],
   on_offer: [Spares],
   increases: [Increase],
 ) {
   require schedule.is_of(recipes, plan), schedule.has_starts_of(plan)
   require every cut in cancellations { promises.stays_on_offer(cut, on_offer) }
-  require match_increases(increases, recipes, schedule, requests)
-  require match_waste(recipes, schedule, requests, on_offer.flat_map(cut => cut.lots), increases)
+  require requests.has_demands(demands, recipes, schedule), match_demands(increases, demands)
+  require match_waste(recipes, schedule, demands, on_offer.flat_map(cut => cut.lots), increases)
   claim promises.nothing_wanted_is_spare(on_offer, increases, recipes, plan)
   claim promises.nothing_wanted_is_wasted(cancellations, increases, recipes, plan)
 
