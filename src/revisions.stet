@@ -10,7 +10,7 @@ import ./problems { Problem }
 import ./promises
 import ./recipes { Dough, Recipes, have_own_names }
 import ./releases { Release }
-import ./rush { Need, Rush }
+import ./rush { Rush, Rushed }
 import ./spares { Credit, EarlierCut, Spare, SpareRedirection, SpareTally, Spares }
 import ./units { Loaves }
 
@@ -121,7 +121,7 @@ pub fn revise(doughs: [Dough], plan: Plan, changes: Changes) -> Revision {
     panic("no dough is thrown away or left on offer while an increase could use it")
   }
 
-  rushed = rushed_by_dough(recipes.doughs, demands, increases)
+  rushed = rush.group_by_dough(recipes.doughs, demands, increases)
   rushes = rushed.map(group => group.price(recipes))
 
   loaves = overall_tally(schedule, cancellations)
@@ -129,7 +129,7 @@ pub fn revise(doughs: [Dough], plan: Plan, changes: Changes) -> Revision {
   revised = Plan {
     orders: revised_orders(schedule, requests, increases),
     batches: revised_batches(plan, schedule, released, taken, untaken)
-      + rush_batches(plan, changes.at, rushed),
+      + rush.planned_batches(plan, changes.at, rushed),
     spares: on_offer,
     revised_at: changes.at,
   }
@@ -258,51 +258,6 @@ fn wastes_wanted_dough(
   false
 }
 
-// The increases that need rushing, for each dough that has any, in the order of the recipes.
-data Rushed { dough: Size, increases: List<Increase> }
-
-fn rushed_by_dough(doughs: [Dough], demands: [Demand], increases: [Increase]) -> List<Rushed> {
-  claim are_groups_of(result, doughs, demands, increases)
-
-  var groups = List.filled_by(doughs.size, dough => Rushed { dough, increases: [] })
-  for position, increase in increases {
-    invariant every at, group in groups {
-      group.dough == at and group.increases == rushed_in(at, demands, increases[..position])
-    }
-
-    if increase.rushed > 0 { groups[demands[position].dough].increases.push(increase) }
-  }
-
-  groups.filter(group => not group.increases.is_empty())
-}
-
-fn Rushed.price(self, recipes: Recipes) -> Rush {
-  claim if succeeds {
-    recipes.doughs.get(@dough) is some(of) and promises.is_bill_for(result, of, @increases)
-  }
-
-  var by_customer = Map<Text, Loaves>()
-  for done, increase in @increases {
-    invariant every customer: Text {
-      (by_customer.get(customer) else 0) == promises.rushed_for(customer, @increases[..done])
-    }
-
-    by_customer.get_or_insert(increase.customer, 0) += increase.rushed
-  }
-
-  needs = by_customer.map((customer, loaves) => Need { customer, loaves })
-  prove every customer: Text { needs.count(need => need.customer == customer) <= 1 }
-  prove every customer: Text {
-    needs.sum(need => if need.customer == customer { need.loaves } else { 0 })
-      == (by_customer.get(customer) else 0)
-  } by {
-    sum_of_one_key(by_customer.entry_list(), customer)
-  }
-
-  dough = recipes.doughs[@dough]
-  Rush.new(dough.first_stage.name, dough.rush, needs)
-}
-
 fn revised_orders(schedule: Schedule, requests: Requests, increases: [Increase]) -> List<Order> {
   proved require increases.size == requests.increases.size
   proved require every at, each in increases {
@@ -406,18 +361,4 @@ fn merged(lines: [Line]) -> List<Line> {
   }
 
   by_order.map((order, loaves) => Line { order, loaves })
-}
-
-// One dough's rush batches start together, so they go into the plan as one.
-fn rush_batches(plan: Plan, start: Moment, rushed: [Rushed]) -> List<Batch> {
-  taken = Set.of(plan.batches.map(batch => batch.id))
-  var batches = List<Batch>(), number = 1
-  for group in rushed {
-    while taken.has("rush-{number}") { number += 1 }
-    lines = group.increases.map(increase => Line { order: increase.order, loaves: increase.rushed })
-    batches.push(Batch { id: "rush-{number}", start, lines })
-    number += 1
-  }
-
-  batches
 }

@@ -1,8 +1,13 @@
 // Extra batches: who gets one, and who pays for it.
+part proofs/rush
+
 import json { Json }
 import ./changes { Demand }
+import ./increases { Increase }
+import ./plans { Batch, Line, Plan }
 import ./problems { Problem }
-import ./recipes { BatchSize, Dough, RushTerms }
+import ./promises
+import ./recipes { BatchSize, Dough, Recipes, RushTerms }
 import ./units { Amount, Charge, Loaves }
 
 // For each demand, whether the loaves that it still needs are rushed. They have to be in time, and
@@ -39,33 +44,54 @@ pub fn which_are_rushed(
   })
 }
 
-pub spec fn is_rushed(
-  demand: Demand,
-  doughs: [Dough],
-  demands: [Demand],
-  redirected_alone: [Loaves],
-) -> Bool {
-  demand.can_rush
-    and needed_alone(demand.booking.order.customer, demand.dough, demands, redirected_alone)
-      >= (doughs.get(demand.dough)?.rush.min_loaves else 0)
+// The increases of one dough that have loaves rushed. `dough` is a position in the list of doughs.
+pub data Rushed { dough: Size, increases: List<Increase> }
+
+// There's a group for each dough that needs rushing, in the order of the doughs.
+pub fn group_by_dough(doughs: [Dough], demands: [Demand], increases: [Increase]) -> List<Rushed> {
+  claim are_groups_of(result, doughs, demands, increases)
+
+  var groups = List.filled_by(doughs.size, dough => Rushed { dough, increases: [] })
+  for position, increase in increases {
+    invariant every at, group in groups {
+      group.dough == at and group.increases == rushed_in(at, demands, increases[..position])
+    }
+
+    if increase.rushed > 0 { groups[demands[position].dough].increases.push(increase) }
+  }
+
+  groups.filter(group => not group.increases.is_empty())
 }
 
-// The loaves of one dough that a customer would need rushed, if theirs were the only changes.
-pub spec fn needed_alone(
-  customer: Str,
-  dough: Int,
-  demands: [Demand],
-  redirected_alone: [Loaves],
-) -> Int {
-  last = demands.last() else return 0
-  at = demands.size - 1
-  is_counted = last.booking.order.customer == customer and last.dough == dough and last.can_rush
-  needed_alone(customer, dough, demands[..at], redirected_alone)
-    + if is_counted { last.extra - (redirected_alone.get(at) else 0) } else { 0 }
+pub fn Rushed.price(self, recipes: Recipes) -> Rush {
+  claim if succeeds {
+    recipes.doughs.get(@dough) is some(of) and promises.is_bill_for(result, of, @increases)
+  }
+
+  var by_customer = Map<Text, Loaves>()
+  for done, increase in @increases {
+    invariant every customer: Text {
+      (by_customer.get(customer) else 0) == promises.rushed_for(customer, @increases[..done])
+    }
+
+    by_customer.get_or_insert(increase.customer, 0) += increase.rushed
+  }
+
+  needs = by_customer.map((customer, loaves) => Need { customer, loaves })
+  prove every customer: Text { needs.count(need => need.customer == customer) <= 1 }
+  prove every customer: Text {
+    needs.sum(need => if need.customer == customer { need.loaves } else { 0 })
+      == (by_customer.get(customer) else 0)
+  } by {
+    sum_of_one_key(by_customer.entry_list(), customer)
+  }
+
+  dough = recipes.doughs[@dough]
+  Rush.new(dough.first_stage.name, dough.rush, needs)
 }
 
 // All that one customer needs rushed from one dough.
-pub data Need { customer: Text, loaves: Loaves } where loaves > 0
+data Need { customer: Text, loaves: Loaves } where loaves > 0
 
 pub data RushCharge { customer: Text, loaves: Loaves, charge: Amount }
 
@@ -119,16 +145,16 @@ internal fn Rush.new(dough: Str, terms: RushTerms, needs: [Need]) -> Rush {
   Rush { dough, terms, batches, charges }
 }
 
-// Shared batches are never more than the customers would need apart.
-proof fn sharing_saves_batches(needs: [Need], size: BatchSize) {
-  claim needs.sum(need => need.loaves) <= needs.sum(need => need.loaves.ceil_div(size)) * size
+// One dough's rush batches start together, so they go into the plan as one.
+pub fn planned_batches(plan: Plan, start: Moment, rushed: [Rushed]) -> List<Batch> {
+  taken = Set.of(plan.batches.map(batch => batch.id))
+  var batches = List<Batch>(), number = 1
+  for group in rushed {
+    while taken.has("rush-{number}") { number += 1 }
+    lines = group.increases.map(increase => Line { order: increase.order, loaves: increase.rushed })
+    batches.push(Batch { id: "rush-{number}", start, lines })
+    number += 1
+  }
 
-  if not needs.is_empty() { sharing_saves_batches(needs[..needs.size - 1], size) }
-}
-
-// A share that's less than a cent above its exact part of the fees is at most the fees for `alone`.
-proof fn share_is_capped(share: Int, fee: Int, batches: Int, alone: Int, all_alone: Int) {
-  require fee >= 0, alone >= 0, 0 < batches <= all_alone
-  require (share - 1) * all_alone < fee * batches * alone
-  claim share <= alone * fee
+  batches
 }

@@ -344,29 +344,6 @@ proof fn asked_each_time(booking: Int, requests: [Request], loaves: Int) {
   claim asked_of(booking, requests) == loaves * requests.count(each => each.booking == booking)
 }
 
-// The increases of one dough that have loaves rushed.
-spec fn rushed_in(dough: Int, demands: [Demand], increases: [Increase]) -> [Increase] {
-  last = increases.last() else return []
-  at = increases.size - 1
-  before = rushed_in(dough, demands, increases[..at])
-  if last.rushed > 0 and demands.get(at)?.dough == dough { before + [last] } else { before }
-}
-
-spec fn are_groups_of(
-  groups: [Rushed],
-  doughs: [Dough],
-  demands: [Demand],
-  increases: [Increase],
-) -> Bool {
-  (every group in groups {
-    group.increases == rushed_in(group.dough, demands, increases)
-  })
-    and every at in 0..doughs.size {
-      groups.count(group => group.dough == at)
-        == (if rushed_in(at, demands, increases).is_empty() { 0 } else { 1 })
-    }
-}
-
 proof fn rushes_as_promised(
   recipes: Recipes,
   plan: Plan,
@@ -378,7 +355,7 @@ proof fn rushes_as_promised(
 ) {
   require have_own_names(recipes.doughs), are_looked_up(demands, recipes, plan.orders, at)
   require match_demands(increases, demands)
-  require are_groups_of(groups, recipes.doughs, demands, increases)
+  require rush.are_groups_of(groups, recipes.doughs, demands, increases)
   require rushes.size == groups.size
   require every position, group in groups {
     recipes.doughs.get(group.dough) is some(dough)
@@ -388,7 +365,7 @@ proof fn rushes_as_promised(
   claim promises.rushes_are_billed(rushes, increases, recipes, plan)
 
   prove every dough in 0..recipes.doughs.size {
-    rushed_in(dough, demands, increases)
+    rush.rushed_in(dough, demands, increases)
       == promises.rushed_from(dough, increases, recipes, plan.orders)
   } by {
     group_as_promised(dough, recipes, plan.orders, at, demands, increases)
@@ -410,21 +387,12 @@ proof fn group_as_promised(
 ) {
   require are_looked_up(demands, recipes, orders, at)
   require every i, each in increases { demands.get(i)?.booking.order.id == each.order }
-  claim rushed_in(dough, demands, increases)
+  claim rush.rushed_in(dough, demands, increases)
     == promises.rushed_from(dough, increases, recipes, orders)
 
   if not increases.is_empty() {
     group_as_promised(dough, recipes, orders, at, demands, increases[..increases.size - 1])
   }
-}
-
-proof fn sum_of_one_key(entries: [MapEntry<Text, Loaves>], key: Str) {
-  require every i in 0..entries.size {
-    every j in 0..i { entries[i].key != entries[j].key }
-  }
-
-  claim entries.sum(each => if each.key == key { each.value } else { 0 })
-    == (entries.first_where(each => each.key == key)?.value else 0)
 }
 
 spec fn are_noted(earliest: Map<Text, Moment>, products: [Text], start: Moment) -> Bool {
