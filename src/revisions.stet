@@ -1,17 +1,19 @@
-// Revises a plan: what each cut and increase comes to, and the orders and batches that result.
+// Takes a set of changes through each step, and claims what a caller gets.
 part proofs/revisions
 
 import json { Json }
-import ./accounts { Account, Cancellation, Redirection, Tally }
+import ./accounts { Account, Cancellation, Tally }
 import ./changes { Changes, Demand, Request, Requests }
 import ./increases { Increase, follow_rush_rules, match_demands, sent_to, settle }
-import ./plans { Batch, Line, Order, Plan, Schedule }
+import ./leftovers
+import ./plans { Order, Plan, Schedule }
 import ./problems { Problem }
 import ./promises
 import ./recipes { Dough, Recipes, have_own_names }
 import ./releases { Release }
+import ./revised_plans
 import ./rush { Rush, Rushed }
-import ./spares { Credit, EarlierCut, Spare, SpareRedirection, SpareTally, Spares }
+import ./spares { Credit, EarlierCut, SpareTally, Spares }
 import ./units { Loaves }
 
 pub data Revision {
@@ -115,9 +117,9 @@ pub fn revise(doughs: [Dough], plan: Plan, changes: Changes) -> Revision {
   credits = spares.credits(earlier)
   taken = credits.flat_map(credit => credit.redirections)
   increases = settle(recipes.doughs, demands, released, taken, outcome.redirected_alone)
-  on_offer = revised_spares(recipes, schedule, requests, earlier, cancellations)
+  on_offer = revised_plans.spares(recipes, schedule, requests, earlier, cancellations)
   untaken = on_offer.flat_map(cut => cut.lots)
-  if wastes_wanted_dough(recipes, schedule, demands, untaken, increases) {
+  if leftovers.suit_an_unfilled_increase(recipes, schedule, demands, untaken, increases) {
     panic("no dough is thrown away or left on offer while an increase could use it")
   }
 
@@ -127,26 +129,16 @@ pub fn revise(doughs: [Dough], plan: Plan, changes: Changes) -> Revision {
   loaves = overall_tally(schedule, cancellations)
   spare_loaves = spares.tally(earlier, loaves)
   revised = Plan {
-    orders: revised_orders(schedule, requests, increases),
-    batches: revised_batches(plan, schedule, released, taken, untaken)
+    orders: revised_plans.orders(schedule, requests, increases),
+    batches: revised_plans.batches(plan, schedule, released, taken, untaken)
       + rush.planned_batches(plan, changes.at, rushed),
     spares: on_offer,
     revised_at: changes.at,
   }
 
-  // The orders were revised from what was asked, and the batches from what the dough does. If they
-  // disagree, or a loaf would be late, the fault is here and not in the input.
-  checked = Schedule.new(recipes, revised) catch problem {
-    panic("the revised plan is sound, but {problem}")
-  }
-
-  if checked.total_loaves
-      != loaves.delivered
-        + loaves.redirected
-        + spare_loaves.taken
-        + increases.sum(each => each.rushed) {
-    panic("the revised plan makes the loaves that are delivered, redirected or rushed")
-  }
+  made =
+    loaves.delivered + loaves.redirected + spare_loaves.taken + increases.sum(each => each.rushed)
+  revised_plans.check_is_sound(revised, recipes, made)
 
   proof kept_as_promised(recipes, plan, changes, schedule, requests, cancellations)
   proof cuts_as_promised(recipes, plan, changes, schedule, requests, cancellations)
@@ -221,144 +213,4 @@ fn overall_tally(schedule: Schedule, cancellations: [Cancellation]) -> Tally {
   var loaves = Tally.all_delivered(0)
   for cancellation in cancellations { loaves = loaves.plus(cancellation.loaves) }
   loaves.plus(Tally.all_delivered(schedule.total_loaves - loaves.planned))
-}
-
-// Checks the pairing, which isn't proved. `untaken` has this set's wasted loaves too.
-fn wastes_wanted_dough(
-  recipes: Recipes,
-  schedule: Schedule,
-  demands: [Demand],
-  untaken: [Spare],
-  increases: [Increase],
-) -> Bool {
-  proved require match_demands(increases, demands)
-  claim result or match_waste(recipes, schedule, demands, untaken, increases)
-
-  // For each product, the earliest start of a batch with untaken dough that could have become it.
-  var earliest = Map<Text, Moment>()
-  for done, spare in untaken {
-    invariant every each in untaken[..done] { is_noted(earliest, each, schedule) }
-
-    mix = schedule.mixes[spare.batch]
-    for at, product in spare.can_become {
-      invariant every each in untaken[..done] { is_noted(earliest, each, schedule) }
-      invariant are_noted(earliest, spare.can_become[..at], mix.start)
-
-      edit start = earliest.get_or_insert(product, mix.start)
-      start = min(start, mix.start)
-    }
-  }
-
-  for position, increase in increases {
-    booking = demands[position].booking
-    start = earliest.get(booking.order.product) else continue
-    if increase.redirected < increase.extra and booking.can_start_at(recipes, start) { return true }
-  }
-
-  false
-}
-
-fn revised_orders(schedule: Schedule, requests: Requests, increases: [Increase]) -> List<Order> {
-  proved require increases.size == requests.increases.size
-  proved require every at, each in increases {
-    schedule.bookings.get(requests.increases[at].booking)?.order.id == each.order
-  }
-
-  claim match_orders(result, schedule, requests, increases)
-
-  var orders = schedule.bookings.map(booking => booking.order)
-  for done, cut in requests.cuts {
-    invariant every at, order in orders {
-      promises.is_but_for_loaves(order, schedule.bookings[at].order)
-        and order.loaves == schedule.bookings[at].order.loaves - asked_of(at, requests.cuts[..done])
-    }
-
-    orders[cut.booking].loaves -= cut.loaves
-  }
-
-  for position, request in requests.increases {
-    invariant every at, order in orders {
-      promises.is_but_for_loaves(order, schedule.bookings[at].order)
-        and order.loaves
-          == schedule.bookings[at].order.loaves
-            - asked_of(at, requests.cuts)
-            + asked_of(at, requests.increases[..position])
-            - promises.shortfall(order.id, increases[..position])
-    }
-
-    orders[request.booking].loaves += request.loaves - increases[position].short
-  }
-
-  orders
-}
-
-// The cuts that have loaves on offer, oldest first.
-fn revised_spares(
-  recipes: Recipes,
-  schedule: Schedule,
-  requests: Requests,
-  earlier: [EarlierCut],
-  cancellations: [Cancellation],
-) -> List<Spares> {
-  claim every cut in cancellations { promises.stays_on_offer(cut, result) }
-  claim every cut in earlier { promises.is_carried_on(cut, result) }
-  claim result.sum(entry => entry.loaves())
-    == earlier.sum(cut => cut.on_offer())
-      + cancellations.sum(cut => cut.loaves.wasted)
-      + cancellations.sum(cut => cut.loaves.never_started)
-
-  var cuts = earlier.map(cut => cut.rest())
-  for position, cancellation in cancellations {
-    invariant cuts.size == earlier.size + position
-    invariant every at in 0..position { cuts[earlier.size + at].are_left_by(cancellations[at]) }
-    invariant cuts.sum(entry => entry.loaves())
-      == earlier.sum(cut => cut.on_offer())
-        + cancellations[..position].sum(cut => cut.loaves.wasted)
-        + cancellations[..position].sum(cut => cut.loaves.never_started)
-
-    product = recipes.products[schedule.bookings[requests.cuts[position].booking].product]
-    cuts.push(spares.left_by(cancellation, product, schedule, requests.at))
-  }
-
-  cuts.retain(cut => not cut.lots.is_empty())
-  cuts
-}
-
-// The planned batches that still have something to make or to hold, with one line for each order.
-fn revised_batches(
-  plan: Plan,
-  schedule: Schedule,
-  released: [Release],
-  taken: [SpareRedirection],
-  untaken: [Spare],
-) -> List<Batch> {
-  var batches = copy plan.batches
-  for to in taken {
-    batches[schedule.mixes[to.batch].position].lines.push(Line {
-      order: to.order,
-      loaves: to.loaves,
-    })
-  }
-
-  for release in released {
-    edit lines = batches[release.lot.batch].lines
-    lines[release.lot.line].loaves = release.account.loaves.delivered
-    for to in release.account.redirections {
-      lines.push(Line { order: to.order, loaves: to.loaves })
-    }
-  }
-
-  for edit batch in batches { batch.lines = merged(batch.lines) }
-  holding = Set.of(untaken.map(spare => spare.batch))
-  batches.retain(batch => not batch.lines.is_empty() or holding.has(batch.id))
-  batches
-}
-
-fn merged(lines: [Line]) -> List<Line> {
-  var by_order = Map<Text, Loaves>()
-  for line in lines {
-    if line.loaves > 0 { by_order.get_or_insert(line.order, 0) += line.loaves }
-  }
-
-  by_order.map((order, loaves) => Line { order, loaves })
 }

@@ -242,31 +242,6 @@ test "a rush batch gets the first id that's free" {
     == [batch("rush-3", 10, [("ann", 1)]), batch("rush-5", 10, [("bo", 1)])]
 }
 
-// What the check makes of a pairing that overlooks Bo's increase, when Ann cuts all of her order.
-fn is_caught(at: Int, product: Str, due: Int) -> Bool {
-  plan = Plan {
-    orders: [order("ann", "thin", 10), order("bo", product, 0, due)],
-    batches: [batch("B1", 20, [("ann", 5)]), batch("B2", 0, [("ann", 5)])],
-  }
-
-  recipes = Recipes.new(sample_doughs())
-  schedule = Schedule.new(recipes, plan)
-  requests = Requests.new(schedule, changes(at, [("ann", 0), ("bo", 1)]))
-  untaken = revised(plan, at, [("ann", 0)]).plan.spares[0].lots
-  demands = requests.demands(recipes, schedule)
-  overlooked = settle(recipes.doughs, demands, [], [], [0])
-  wastes_wanted_dough(recipes, schedule, demands, untaken, overlooked)
-}
-
-test is_caught {
-  100, "thick", 999   => true
-  100, "thick", 170   => true
-  100, "thick", 169   => false
-  100, "bloomer", 999 => false
-  -1, "thick", 999    => true
-  -1, "rye loaf", 999 => false
-}
-
 test "the most extreme numbers are priced or refused, and never overflow" {
   most = Int.max_value()
   shaped = [stage("a", each(0, most), 0), stage("b", 0, each(0, 900_000_000_000_000))]

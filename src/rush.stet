@@ -8,7 +8,7 @@ import ./plans { Batch, Line, Plan }
 import ./problems { Problem }
 import ./promises
 import ./recipes { BatchSize, Dough, Recipes, RushTerms }
-import ./units { Amount, Charge, Loaves }
+import ./units { Amount, Loaves }
 
 // For each demand, whether the loaves that it still needs are rushed. They have to be in time, and
 // their customer has to need the smallest rush of that dough.

@@ -1,4 +1,3 @@
-import ./plans { Batch }
 import ./samples { batch, dough, minute, order, sample_recipes, stage }
 
 // Ten of Ann's loaves, in a batch that starts at minute 0.

@@ -292,26 +292,6 @@ proof fn takers_as_promised(
   }
 }
 
-spec fn asked_of(booking: Int, requests: [Request]) -> Int {
-  requests.sum(each => if each.booking == booking { each.loaves } else { 0 })
-}
-
-spec fn match_orders(
-  orders: [Order],
-  schedule: Schedule,
-  requests: Requests,
-  increases: [Increase],
-) -> Bool {
-  orders.size == schedule.bookings.size and every at, order in orders {
-    promises.is_but_for_loaves(order, schedule.bookings[at].order)
-      and order.loaves
-        == schedule.bookings[at].order.loaves
-          - asked_of(at, requests.cuts)
-          + asked_of(at, requests.increases)
-          - promises.shortfall(order.id, increases)
-  }
-}
-
 proof fn orders_as_promised(
   recipes: Recipes,
   plan: Plan,
@@ -322,13 +302,13 @@ proof fn orders_as_promised(
   orders: [Order],
 ) {
   require schedule.is_of(recipes, plan), requests.is_of(schedule, changes)
-  require match_orders(orders, schedule, requests, increases)
+  require revised_plans.match_orders(orders, schedule, requests, increases)
   claim every at, order in orders {
     order.loaves == changes.total_for(plan.orders[at]) - promises.shortfall(order.id, increases)
   }
 
   prove every at, order in plan.orders {
-    asked_of(at, requests.increases) - asked_of(at, requests.cuts)
+    revised_plans.asked_of(at, requests.increases) - revised_plans.asked_of(at, requests.cuts)
       == changes.total_for(order) - order.loaves
   } by {
     asked_each_time(at, requests.cuts, order.loaves - changes.total_for(order))
@@ -341,7 +321,8 @@ proof fn asked_each_time(booking: Int, requests: [Request], loaves: Int) {
     if each.booking == booking { each.loaves == loaves }
   }
 
-  claim asked_of(booking, requests) == loaves * requests.count(each => each.booking == booking)
+  claim revised_plans.asked_of(booking, requests)
+    == loaves * requests.count(each => each.booking == booking)
 }
 
 proof fn rushes_as_promised(
@@ -395,35 +376,6 @@ proof fn group_as_promised(
   }
 }
 
-spec fn are_noted(earliest: Map<Text, Moment>, products: [Text], start: Moment) -> Bool {
-  every product in products { earliest.get(product) is some(noted) and noted <= start }
-}
-
-spec fn is_noted(earliest: Map<Text, Moment>, spare: Spare, schedule: Schedule) -> Bool {
-  schedule.mixes.get(spare.batch) is some(mix) and are_noted(earliest, spare.can_become, mix.start)
-}
-
-// Whether no untaken lot suits an increase that's still wanting.
-spec fn match_waste(
-  recipes: Recipes,
-  schedule: Schedule,
-  demands: [Demand],
-  untaken: [Spare],
-  increases: [Increase],
-) -> Bool {
-  every spare in untaken {
-    every at, each in increases {
-      if each.redirected < each.extra
-          and schedule.mixes.get(spare.batch) is some(mix)
-          and demands.get(at)?.booking is some(booking)
-          and booking.product < recipes.products.size
-          and spare.can_become.has(booking.order.product) {
-        not booking.can_start_at(recipes, mix.start)
-      }
-    }
-  }
-}
-
 proof fn waste_as_promised(
   recipes: Recipes,
   plan: Plan,
@@ -437,7 +389,13 @@ proof fn waste_as_promised(
   require schedule.is_of(recipes, plan), schedule.has_starts_of(plan)
   require every cut in cancellations { promises.stays_on_offer(cut, on_offer) }
   require requests.has_demands(demands, recipes, schedule), match_demands(increases, demands)
-  require match_waste(recipes, schedule, demands, on_offer.flat_map(cut => cut.lots), increases)
+  require leftovers.suit_none(
+    recipes,
+    schedule,
+    demands,
+    on_offer.flat_map(cut => cut.lots),
+    increases,
+  )
   claim promises.nothing_wanted_is_spare(on_offer, increases, recipes, plan)
   claim promises.nothing_wanted_is_wasted(cancellations, increases, recipes, plan)
 
