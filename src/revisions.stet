@@ -4,6 +4,7 @@ part proofs/revisions
 import json { Json }
 import ./accounts { Account, Cancellation, Tally }
 import ./changes { Changes, Demand, Request, Requests }
+import ./given_spares
 import ./increases { Increase, follow_rush_rules, match_demands, sent_to, settle }
 import ./leftovers
 import ./plans { Order, Plan, Schedule }
@@ -91,7 +92,12 @@ pub fn revise(doughs: [Dough], plan: Plan, changes: Changes) -> Revision {
   // That goes by the spares' own lists, so each given one has to have the stage and all the choices
   // that its batch really had at the plan's time.
   claim if succeeds and Recipes.new(doughs) returns recipes {
-    spares.are_true(plan.spares, plan.batches, recipes, plan.revised_at else changes.at)
+    given_spares.match_their_batches(
+      plan.spares,
+      plan.batches,
+      recipes,
+      plan.revised_at else changes.at,
+    )
   }
 
   // Everyone gets what they last asked for, on time, or is told how many they're short.
@@ -108,7 +114,8 @@ pub fn revise(doughs: [Dough], plan: Plan, changes: Changes) -> Revision {
 
   recipes = Recipes.new(doughs)
   schedule = Schedule.new(recipes, plan)
-  var earlier = spares.carry(recipes, plan, schedule, changes.at)
+  given_spares.check(recipes, plan, schedule, changes.at)
+  var earlier = spares.carry(plan, schedule, changes.at)
   requests = Requests.new(schedule, changes)
   demands = requests.demands(recipes, schedule)
   outcome = releases.release(recipes, plan, schedule, requests, demands, edit earlier)

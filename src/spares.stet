@@ -1,9 +1,9 @@
 // Loaves that a cut released and nobody took. They stay in the plan, on offer, until they lapse.
 import json { Json }
 import ./accounts { Account, Cancellation, Tally }
-import ./plans { Batch, Order, Plan, Schedule }
+import ./plans { Order, Plan, Schedule }
 import ./problems { Problem }
-import ./recipes { Product, Recipes }
+import ./recipes { Product }
 import ./units { Amount, Charge, Cost, ExactAmount, Loaves }
 
 // What one cut has on offer. Its loaves that have lapsed stay charged, and its charge is only
@@ -32,7 +32,7 @@ internal spec fn Spares.spent(self) -> Int {
 }
 
 // What the cut costs its customer, after any credits so far.
-fn Spares.charge(self) -> Charge {
+internal fn Spares.charge(self) -> Charge {
   claim if succeeds { result.units == @spent() / 100 }
 
   var total = @spent_on_lapsed.units
@@ -45,7 +45,7 @@ fn Spares.charge(self) -> Charge {
 }
 
 // When dough for this product would move on from the stage that it's at.
-fn lapse_time(product: Product, start: Moment, at: Moment) -> Moment? {
+pub fn lapse_time(product: Product, start: Moment, at: Moment) -> Moment? {
   start + (try product.route.first_where(step => step.begins > at - start)).begins
 }
 
@@ -98,64 +98,6 @@ pub fn left_by(cut: Cancellation, product: Product, schedule: Schedule, at: Mome
   }
 
   Spares { order: cut.order, lots }
-}
-
-// Whether these have the stage of dough for `product`, `elapsed` after its batch starts, and list
-// just the products that it can then become.
-spec fn Spare.is_at(self, product: Product, elapsed: Duration, recipes: Recipes) -> Bool {
-  @stage == product.stage_after(elapsed)?.name
-    and (every name in @can_become { recipes.find(name) is not none })
-    and every other in recipes.products {
-      @can_become.has(other.name()) == product.can_become(other, elapsed)
-    }
-}
-
-// Whether these are what dough in a batch with this start is at `time`, or was before they lapsed.
-spec fn Spare.is_true(self, recipes: Recipes, start: Moment, time: Moment) -> Bool {
-  any product in recipes.products {
-    if @until is some(until) and until <= time {
-      @is_at(product, until - 1us - start, recipes)
-    } else {
-      @is_at(product, time - start, recipes)
-    }
-  }
-}
-
-// Whether dough for this product is at this stage at `time`, and stays there until these lapse.
-fn Spare.is_on_the_way_to(self, product: Product, start: Moment, time: Moment) -> Bool {
-  product.stage_after(time - start)?.name == @stage and lapse_time(product, start, time) == @until
-}
-
-// Whether a batch of their order's dough had reached this stage by the plan's time, and it has just
-// these choices. The cost isn't compared, since it's the one that the cut was charged at.
-fn Spare.fits(self, recipes: Recipes, ordered: Product, start: Moment, plan_time: Moment) -> Bool {
-  proved require recipes.products.has(ordered)
-  claim if result { @is_true(recipes, start, plan_time) }
-
-  listed = @can_become.filter_map(name => recipes.find(name))
-  choices = Set.of(listed)
-  if choices.is_empty() or choices.size < @can_become.size { return false }
-  prove every name in @can_become { recipes.find(name) is not none }
-  prove every at, other in recipes.products { choices.has(at) == @can_become.has(other.name()) }
-
-  // Two branches may have stages with the same name and end, so the list is only trusted to say
-  // which is meant if the order has since been changed to a product that has no such stage. A last
-  // stage's name is its product's, so that's never in doubt.
-  product = if @until is some(until) and @is_on_the_way_to(ordered, start, until - 1us) {
-    ordered
-  } else {
-    recipes.products[listed[0]]
-  }
-
-  time = if @until is some(until) and until <= plan_time { until - 1us } else { plan_time }
-  for position, other in recipes.products {
-    if choices.has(position) != product.can_become(other, time - start) { return false }
-  }
-
-  prove if @is_on_the_way_to(product, start, time) { @is_at(product, time - start, recipes) }
-  product.dough == ordered.dough
-    and @is_on_the_way_to(product, start, time)
-    and (@stage is not none or @spent_per_loaf == 0)
 }
 
 // Spares of one batch that go to an order, as that order's product.
@@ -238,73 +180,25 @@ pub spec fn EarlierCut.taken(self) -> Int {
 
 pub spec fn EarlierCut.on_offer(self) -> Int { @holdings.sum(each => each.on_offer()) }
 
-pub spec fn are_true(entries: [Spares], batches: [Batch], recipes: Recipes, time: Moment) -> Bool {
-  every entry in entries {
-    every spare in entry.lots { spare.is_true_in(batches, recipes, time) }
-  }
-}
-
-spec fn Spare.is_true_in(self, batches: [Batch], recipes: Recipes, time: Moment) -> Bool {
-  every batch in batches {
-    if batch.id == @batch { @is_true(recipes, batch.start, time) }
-  }
-}
-
-// Checks the plan's spares, and finds which have lapsed by the time of the changes.
-pub fn carry(recipes: Recipes, plan: Plan, schedule: Schedule, at: Moment) -> List<EarlierCut> {
-  claim if succeeds and schedule.is_of(recipes, plan) { are_of(result, plan, at) }
-  claim if succeeds and schedule.has_starts_of(plan) {
-    are_true(plan.spares, plan.batches, recipes, plan.revised_at else at)
+// The plan's spares, by cut, and which have lapsed by `at`. They have to have been checked.
+pub fn carry(plan: Plan, schedule: Schedule, at: Moment) -> List<EarlierCut> {
+  claim if schedule.bookings.all(booking => plan.orders.has(booking.order)) {
+    are_of(result, plan, at)
   }
 
-  claim if succeeds {
-    every cut in result {
-      every holding in cut.holdings { holding.redirections.is_empty() }
+  claim every cut in result {
+    every holding in cut.holdings { holding.redirections.is_empty() }
+  }
+
+  plan.spares.map(entry => {
+    booking = schedule.find(entry.order) else panic("checked spares name an order")
+    EarlierCut {
+      order: schedule.bookings[booking].order,
+      charge: entry.charge() catch _ { panic("checked spares have a cost that can be added up") },
+      spent_on_lapsed: entry.spent_on_lapsed,
+      holdings: entry.lots.map(spare => Holding.new(spare, at)),
     }
-  }
-
-  plan_time = plan.revised_at else at
-  var cuts = List<EarlierCut>(), doughs = Map<Text, Size>(), total = schedule.total_loaves
-  for done, spares in plan.spares {
-    invariant cuts.size == done
-    invariant if schedule.has_starts_of(plan) {
-      are_true(plan.spares[..done], plan.batches, recipes, plan_time)
-    }
-
-    invariant every place, cut in cuts {
-      cut.is_of(plan.spares[place], at)
-        and if schedule.is_of(recipes, plan) { plan.orders.has(cut.order) }
-    }
-
-    position = schedule.find(spares.order) else fail Problem.unknown_order(spares.order)
-    booking = schedule.bookings[position]
-    product = recipes.products[booking.product]
-    for place, spare in spares.lots {
-      invariant if schedule.has_starts_of(plan) {
-        every each in spares.lots[..place] { each.is_true_in(plan.batches, recipes, plan_time) }
-      }
-
-      mix = schedule.mixes.get(spare.batch) else fail Problem.unknown_batch(spare.batch)
-
-      // A batch with no lines is of the same dough as its first spares.
-      if doughs.get_or_insert(spare.batch, mix.dough else product.dough) != product.dough
-          or not spare.fits(recipes, product, mix.start, plan_time) {
-        fail Problem.unfit_spares(spares.order, spare.batch)
-      }
-
-      // Once the total is known to fit, so does every count of spares.
-      total = total.checked_add(spare.loaves) else fail Problem.too_many_loaves
-    }
-
-    cuts.push(EarlierCut {
-      order: booking.order,
-      charge: spares.charge(),
-      spent_on_lapsed: spares.spent_on_lapsed,
-      holdings: spares.lots.map(spare => Holding.new(spare, at)),
-    })
-  }
-
-  cuts
+  })
 }
 
 // Whether these are the cut's spares that are still on offer, with the cost of all its untaken

@@ -1,4 +1,5 @@
 import ./samples { batch, dough, minute, order, sample_recipes, stage }
+import ./spares { carry }
 
 // Ten of Ann's loaves, in a batch that starts at minute 0.
 fn tins() -> Spare {
@@ -23,7 +24,8 @@ fn unstarted(can_become: List<Text> = ["thin", "thick", "bloomer"]) -> Spare {
 
 fn of(order: Str, lots: [Spare]) -> Spares { Spares { order, lots } }
 
-// Di's order is for rye, and is made by these lines of the batch.
+// What's still on offer once these are checked and carried. Di's order is for rye, and is made by
+// these lines of the batch.
 fn carried(spares: [Spares], at: Moment = minute(100), rye: Int = 0) -> List<Spares> {
   plan = Plan {
     orders: [order("ann", "thin", 0), order("di", "rye loaf", rye)],
@@ -32,7 +34,9 @@ fn carried(spares: [Spares], at: Moment = minute(100), rye: Int = 0) -> List<Spa
   }
 
   recipes = sample_recipes()
-  carry(recipes, plan, Schedule.new(recipes, plan), at).map(cut => cut.rest())
+  schedule = Schedule.new(recipes, plan)
+  check(recipes, plan, schedule, at)
+  carry(plan, schedule, at).map(cut => cut.rest())
 }
 
 test "spares lapse at the moment that their next stage would begin, and stay charged" {
@@ -95,8 +99,9 @@ test "spares can't be moved to another branch whose stage has the same name and 
   twins = ["a", "b"].map(name => stage("baked", 10, 0, [stage(name, 10, 0)]))
   recipes = Recipes.new([dough(stage("white", 10, 0, twins))])
   spare = Spare { ..tins(), stage: "baked", can_become: ["a"], until: minute(20) }
-  expect spare.fits(recipes, recipes.products[0], minute(0), minute(15))
-  expect not Spare { ..spare, can_become: ["b"] }.fits(
+  expect fits(spare, recipes, recipes.products[0], minute(0), minute(15))
+  expect not fits(
+    Spare { ..spare, can_become: ["b"] },
     recipes,
     recipes.products[0],
     minute(0),
@@ -111,8 +116,8 @@ test "which branch spares are on doesn't change as time passes" {
   recipes = Recipes.new([dough(stage("white", 10, 0, [sooner, later]))])
   spare = Spare { ..tins(), stage: "baked", can_become: ["a"], until: minute(30) }
   ordered = recipes.products[each(0, 1)]
-  expect spare.fits(recipes, ordered, minute(0), minute(15))
-    == spare.fits(recipes, ordered, minute(0), minute(each(25, 99)))
+  expect fits(spare, recipes, ordered, minute(0), minute(15))
+    == fits(spare, recipes, ordered, minute(0), minute(each(25, 99)))
 }
 
 test "spares whose cost can't be added up are refused" {
