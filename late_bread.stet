@@ -3,12 +3,15 @@ pub module
 
 import ./src/accounts
 import ./src/changes
+import ./src/credits
+import ./src/earlier_cuts
 import ./src/increases
 import ./src/plans
 import ./src/problems
 import ./src/recipes
 import ./src/revisions
 import ./src/rush
+import ./src/spare_counts
 import ./src/spares
 import ./src/units
 
@@ -36,10 +39,10 @@ pub type Revision = revisions.Revision
 pub type Cancellation = accounts.Cancellation
 pub type Account = accounts.Account
 pub type Redirection = accounts.Redirection
-pub type Credit = spares.Credit
-pub type SpareRedirection = spares.SpareRedirection
+pub type Credit = credits.Credit
+pub type SpareRedirection = earlier_cuts.SpareRedirection
 pub type Tally = accounts.Tally
-pub type SpareTally = spares.SpareTally
+pub type SpareTally = spare_counts.SpareTally
 pub type Increase = increases.Increase
 pub type Rush = rush.Rush
 pub type RushCharge = rush.RushCharge

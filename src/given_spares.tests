@@ -1,5 +1,5 @@
+import ./earlier_cuts { carry }
 import ./samples { batch, dough, minute, order, sample_recipes, stage }
-import ./spares { carry }
 
 // Ten of Ann's loaves, in a batch that starts at minute 0.
 fn tins() -> Spare {

@@ -1,11 +1,11 @@
 // Settles each order that goes up: its extra loaves are redirected, rushed or short.
 import json { Json }
 import ./changes { Demand }
+import ./earlier_cuts { SpareRedirection }
 import ./promises
 import ./recipes { Dough }
 import ./releases { Release }
 import ./rush
-import ./spares { SpareRedirection }
 import ./units { Loaves }
 
 // How the `extra` loaves that an order asked for are found.

@@ -2,12 +2,14 @@
 // of the positions that the library works with.
 import ./accounts { Account, Cancellation, Redirection, Tally }
 import ./changes { Changes }
+import ./credits { Credit }
+import ./earlier_cuts { EarlierCut, SpareRedirection }
 import ./increases { Increase }
 import ./plans { Order, Plan }
 import ./recipes { Dough, Recipes }
 import ./revisions { Revision }
 import ./rush { Rush }
-import ./spares { Credit, EarlierCut, SpareRedirection, Spares }
+import ./spares { Spares }
 
 // Each order is delivered the loaves that it had and still wants. The other fates are those of the
 // cancellations.
@@ -297,13 +299,13 @@ pub spec fn spares_are_settled(
   plan: Plan,
   at: Moment,
 ) -> Bool {
-  spares.are_of(earlier, plan, at)
-    and spares.are_for(revision.credits, earlier)
+  earlier_cuts.are_carried_from(earlier, plan, at)
+    and credits.settle_each_cut(revision.credits, earlier)
     and every cut in earlier { is_carried_on(cut, revision.plan.spares) }
 }
 
 pub spec fn is_carried_on(cut: EarlierCut, on_offer: [Spares]) -> Bool {
-  cut.on_offer() == 0 or any entry in on_offer { entry.are_rest_of(cut) }
+  cut.on_offer() == 0 or any entry in on_offer { cut.goes_on_as(entry) }
 }
 
 // The claim on SpareTally then leaves just one number for `lapsed`.

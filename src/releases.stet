@@ -1,10 +1,10 @@
 // Decides which loaves each cut releases, and which increases take them and the plan's spares.
 import ./accounts { Account }
 import ./changes { Demand, Request, Requests }
+import ./earlier_cuts { EarlierCut }
 import ./pairing { Market, Offer, Taker }
 import ./plans { Lot, Plan, Schedule }
 import ./recipes { Recipes }
-import ./spares { EarlierCut }
 import ./units { Cost, Loaves }
 
 // A lot of an order that has been cut. `cut` is a position in the requests' cuts.
@@ -106,8 +106,8 @@ pub fn release(
     go_to_increases(earlier, schedule, requests.increases)
   }
 
-  claim if spares.are_of(old earlier, plan, requests.at) {
-    spares.are_of(earlier, plan, requests.at)
+  claim if earlier_cuts.are_carried_from(old earlier, plan, requests.at) {
+    earlier_cuts.are_carried_from(earlier, plan, requests.at)
   }
 
   var releases = open_accounts(recipes, plan, schedule, requests)

@@ -1,12 +1,13 @@
 // Builds the orders, spares and batches of a revised plan. Its rush batches come from rush.stet.
 import ./accounts { Cancellation }
 import ./changes { Request, Requests }
+import ./earlier_cuts { EarlierCut, SpareRedirection }
 import ./increases { Increase }
 import ./plans { Batch, Line, Order, Plan, Schedule }
 import ./promises
 import ./recipes { Recipes }
 import ./releases { Release }
-import ./spares { EarlierCut, Spare, SpareRedirection, Spares }
+import ./spares { Spare, Spares }
 import ./units { Loaves }
 
 pub spec fn asked_of(booking: Int, requests: [Request]) -> Int {

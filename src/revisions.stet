@@ -4,6 +4,8 @@ part proofs/revisions
 import json { Json }
 import ./accounts { Account, Cancellation, Tally }
 import ./changes { Changes, Demand, Request, Requests }
+import ./credits { Credit, credit_taken_spares, settle_each_cut }
+import ./earlier_cuts { EarlierCut }
 import ./given_spares
 import ./increases { Increase, follow_rush_rules, match_demands, sent_to, settle }
 import ./leftovers
@@ -14,7 +16,8 @@ import ./recipes { Dough, Recipes, have_own_names }
 import ./releases { Release }
 import ./revised_plans
 import ./rush { Rush, Rushed }
-import ./spares { Credit, EarlierCut, SpareTally, Spares }
+import ./spare_counts { SpareTally }
+import ./spares { Spares }
 import ./units { Loaves }
 
 pub data Revision {
@@ -115,13 +118,13 @@ pub fn revise(doughs: [Dough], plan: Plan, changes: Changes) -> Revision {
   recipes = Recipes.new(doughs)
   schedule = Schedule.new(recipes, plan)
   given_spares.check(recipes, plan, schedule, changes.at)
-  var earlier = spares.carry(plan, schedule, changes.at)
+  var earlier = earlier_cuts.carry(plan, schedule, changes.at)
   requests = Requests.new(schedule, changes)
   demands = requests.demands(recipes, schedule)
   outcome = releases.release(recipes, plan, schedule, requests, demands, edit earlier)
   released = outcome.releases
   cancellations = price_cuts(schedule, requests, released)
-  credits = spares.credits(earlier)
+  credits = credit_taken_spares(earlier)
   taken = credits.flat_map(credit => credit.redirections)
   increases = settle(recipes.doughs, demands, released, taken, outcome.redirected_alone)
   on_offer = revised_plans.spares(recipes, schedule, requests, earlier, cancellations)
@@ -134,7 +137,7 @@ pub fn revise(doughs: [Dough], plan: Plan, changes: Changes) -> Revision {
   rushes = rushed.map(group => group.price(recipes))
 
   loaves = overall_tally(schedule, cancellations)
-  spare_loaves = spares.tally(earlier, loaves)
+  spare_loaves = spare_counts.tally(earlier, loaves)
   revised = Plan {
     orders: revised_plans.orders(schedule, requests, increases),
     batches: revised_plans.batches(plan, schedule, released, taken, untaken)

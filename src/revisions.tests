@@ -32,7 +32,7 @@ test "with no changes, everything is delivered" {
     increases: [],
     rushes: [],
     loaves: Tally.all_delivered(370),
-    spare_loaves: spares.tally([], Tally.all_delivered(0)),
+    spare_loaves: spare_counts.tally([], Tally.all_delivered(0)),
     plan: Plan { ..night(), revised_at: minute(100) },
   }
 }

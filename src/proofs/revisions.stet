@@ -264,7 +264,7 @@ proof fn taken_by_credits(order: Str, credits: [Credit]) {
 }
 
 proof fn carried_as_promised(earlier: [EarlierCut], plan: Plan, at: Moment) {
-  require spares.are_of(earlier, plan, at)
+  require earlier_cuts.are_carried_from(earlier, plan, at)
   claim earlier.sum(cut => cut.holdings.sum(each => each.spare.loaves))
     == plan.spares.sum(entry => entry.loaves())
 }
@@ -280,7 +280,7 @@ proof fn takers_as_promised(
 ) {
   require schedule.is_of(recipes, plan), requests.is_of(schedule, changes)
   require releases.go_to_increases(earlier, schedule, requests.increases),
-    spares.are_for(credits, earlier)
+    settle_each_cut(credits, earlier)
   claim every credit in credits {
     every to in credit.redirections { promises.is_wanted(to.order, to.product, plan, changes) }
   }
