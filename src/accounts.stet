@@ -1,10 +1,10 @@
 // What becomes of each planned loaf, and what a cut costs. The claims below these types hold for
 // every value of them, whatever the pairing decides.
 import json { Json }
+import ./charges { Waste }
 import ./plans { Order }
-import ./problems { Problem }
 import ./recipes { Product }
-import ./units { Amount, Charge, Cost, Loaves }
+import ./units { Charge, Cost, Loaves }
 
 // `delivered` counts the loaves that go to the order that they were planned for.
 pub type Tally {
@@ -155,15 +155,12 @@ internal fn Cancellation.new(order: Order, take accounts: List<Account>) -> Canc
     result.order == order.id and result.customer == order.customer
   }
 
-  var loaves = Tally {}, waste = 0
-  for account in accounts {
-    loaves = loaves.plus(account.loaves)
-    spent = account.spent_per_loaf.units.checked_mul(account.loaves.wasted)
-      else fail Problem.too_much_money
-    waste = waste.checked_add(spent) else fail Problem.too_much_money
-  }
+  var loaves = Tally {}
+  for account in accounts { loaves = loaves.plus(account.loaves) }
+  charge = charges.for_waste(accounts.map(account => Waste {
+    loaves: account.loaves.wasted,
+    spent_per_loaf: account.spent_per_loaf,
+  }))
 
-  // The total is rounded down, once, so nobody pays more than was spent.
-  charge = Amount.units(waste / 100)
   Cancellation { order: order.id, customer: order.customer, loaves, charge, accounts }
 }

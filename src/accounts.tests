@@ -1,3 +1,4 @@
+import ./problems { Problem }
 import ./recipes { Recipes }
 import ./samples { dough, order, sample_recipes, stage }
 

@@ -1,9 +1,9 @@
 // Loaves that a cut released and nobody took. They stay in the plan, on offer, until they lapse.
 import ./accounts { Account, Cancellation }
+import ./charges { Waste }
 import ./plans { Schedule }
-import ./problems { Problem }
 import ./recipes { Product }
-import ./units { Amount, Charge, Cost, Loaves }
+import ./units { Charge, Cost, Loaves }
 
 // What one cut has on offer. Its loaves that have lapsed stay charged, and its charge is only
 // rounded once, so `spent_on_lapsed` is needed to work that out again.
@@ -34,13 +34,8 @@ internal spec fn Spares.spent(self) -> Int {
 internal fn Spares.charge(self) -> Charge {
   claim if succeeds { result.units == @spent() / 100 }
 
-  var total = @spent_on_lapsed.units
-  for lot in @lots {
-    spent = lot.spent_per_loaf.units.checked_mul(lot.loaves) else fail Problem.too_much_money
-    total = total.checked_add(spent) else fail Problem.too_much_money
-  }
-
-  Amount.units(total / 100)
+  wastes = @lots.map(spare => Waste { loaves: spare.loaves, spent_per_loaf: spare.spent_per_loaf })
+  charges.for_waste(wastes, @spent_on_lapsed)
 }
 
 // When dough for this product would move on from the stage that it's at.
