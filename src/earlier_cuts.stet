@@ -6,7 +6,7 @@ import ./units { Charge, Cost, ExactAmount, Loaves }
 // Spares of one batch that go to an order, as that order's product.
 pub data SpareRedirection { batch: Text, order: Text, product: Text, loaves: Loaves }
 
-// What becomes of one lot of the plan's spares. The claims hold whatever the pairing decides.
+// What becomes of one of the plan's spares. The claims hold whatever the pairing decides.
 pub type Holding {
   pub readonly spare: Spare,
   pub readonly has_lapsed: Bool,
@@ -121,7 +121,7 @@ pub fn EarlierCut.rest(self) -> Spares {
 
   var lots = List<Spare>(), spent_on_lapsed = @spent_on_lapsed.units
   for done, holding in @holdings {
-    invariant spent_on_lapsed + lots.sum(lot => lot.loaves * lot.spent_per_loaf.units)
+    invariant spent_on_lapsed + lots.sum(spare => spare.loaves * spare.spent_per_loaf.units)
       == @spent_on_lapsed.units
         + @holdings[..done].sum(each => each.untaken * each.spare.spent_per_loaf.units)
 

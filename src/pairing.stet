@@ -1,12 +1,12 @@
 // Shares released loaves out among takers. This is a flow problem, and knows nothing of bread.
 //
-// A cut releases a number of loaves from its lots, and it's open which lots they come from. Takers
-// are served in order. Each gets as many as it can without an earlier one getting fewer, though the
-// earlier one may be moved to other lots to make room. A taker may also be promised some loaves,
-// which the earlier ones then have to leave possible.
+// A cut releases a number of loaves from its offers, and it's open which offers they come from.
+// Takers are served in order. Each gets as many as it can without an earlier one getting fewer,
+// though the earlier one may be moved to other offers to make room. A taker may also be promised
+// some loaves, which the earlier ones then have to leave possible.
 import ./units { Loaves }
 
-// A lot. `cut` is a position in the market's cuts.
+// Loaves that a cut could release. `cut` is a position in the market's cuts.
 pub data Offer { cut: Size, loaves: Loaves }
 
 // A taker can use the first `reach` offers on its shelf. Takers that want the same thing by

@@ -12,7 +12,7 @@ test "an earlier taker moves to another offer to make room" {
   expect pair(market) == [Map.of_pairs([(1, 5)]), Map.of_pairs([(0, 5)])]
 }
 
-test "a cut releases another of its lots to make room" {
+test "a cut releases another of its offers to make room" {
   market = Market {
     cuts: [5, 5],
     offers: [Offer { cut: 0, loaves: 5 }, Offer { cut: 0, loaves: 5 }, Offer { cut: 1, loaves: 5 }],

@@ -73,9 +73,9 @@ pub data Batch { id: Text, start: Moment, lines: List<Line> }
 pub data Line { order: Text, loaves: Loaves }
 
 // The loaves that one batch makes for one order. `batch` and `line` are positions in the plan.
-pub data Lot { batch: Size, line: Size, start: Moment, loaves: Loaves }
+pub data Portion { batch: Size, line: Size, start: Moment, loaves: Loaves }
 
-pub spec fn Lot.is_in(self, plan: Plan, order: Str) -> Bool {
+pub spec fn Portion.is_in(self, plan: Plan, order: Str) -> Bool {
   plan.batches.get(@batch) is some(batch)
     and batch.start == @start
     and batch.lines.get(@line) is some(line)
@@ -84,7 +84,7 @@ pub spec fn Lot.is_in(self, plan: Plan, order: Str) -> Bool {
 }
 
 // An order and where its loaves come from. `product` is a position in the recipes' products.
-pub data Booking { order: Order, product: Size, lots: List<Lot> = [] }
+pub data Booking { order: Order, product: Size, portions: List<Portion> = [] }
 
 // A checked batch. `position` is in the plan's batches, and `dough` is none if it has no lines.
 pub data Mix { position: Size, start: Moment, dough: Size? }
@@ -96,17 +96,19 @@ pub type Schedule {
   pub readonly mixes: Map<Text, Mix>,
   by_id: Map<Text, Size>,
 }
-  claim every booking in @bookings { booking.lots.sum(lot => lot.loaves) == booking.order.loaves }
+  claim every booking in @bookings {
+    booking.portions.sum(portion => portion.loaves) == booking.order.loaves
+  }
   claim @total_loaves == @bookings.sum(booking => booking.order.loaves)
   claim every id, at in @by_id { at < @bookings.size and @bookings[at].order.id == id }
   claim every at, booking in @bookings { @by_id.get(booking.order.id) == at }
 
-// Whether this is the order, with its own product and lots.
+// Whether this is the order, with its own product and portions.
 pub spec fn Booking.is_of(self, order: Order, recipes: Recipes, plan: Plan) -> Bool {
   @order == order
     and @product < recipes.products.size
     and recipes.products[@product].name() == order.product
-    and every lot in @lots { lot.is_in(plan, order.id) }
+    and every portion in @portions { portion.is_in(plan, order.id) }
 }
 
 pub spec fn Schedule.is_of(self, recipes: Recipes, plan: Plan) -> Bool {
@@ -135,7 +137,7 @@ pub fn Schedule.new(recipes: Recipes, plan: Plan) -> Schedule {
   for done, order in plan.orders {
     invariant bookings.size == done
     invariant every at, booking in bookings {
-      booking.is_of(plan.orders[at], recipes, plan) and booking.lots.is_empty()
+      booking.is_of(plan.orders[at], recipes, plan) and booking.portions.is_empty()
     }
 
     invariant every id, at in by_id { at < bookings.size and plan.orders[at].id == id }
@@ -155,11 +157,12 @@ pub fn Schedule.new(recipes: Recipes, plan: Plan) -> Schedule {
     invariant every each in plan.batches[..position] { mixes.get(each.id)?.start == each.start }
     invariant bookings.size == plan.orders.size
     invariant every at, booking in bookings { booking.is_of(plan.orders[at], recipes, plan) }
-    invariant total_loaves == bookings.sum(booking => booking.lots.sum(lot => lot.loaves))
+    invariant total_loaves
+      == bookings.sum(booking => booking.portions.sum(portion => portion.loaves))
     invariant total_loaves
       == plan.batches[..position].sum(each => each.lines.sum(line => line.loaves))
     invariant every at, booking in bookings {
-      booking.lots.sum(lot => lot.loaves)
+      booking.portions.sum(portion => portion.loaves)
         == plan.batches[..position].sum(each => each.loaves_for(plan.orders[at].id))
     }
 
@@ -175,11 +178,12 @@ pub fn Schedule.new(recipes: Recipes, plan: Plan) -> Schedule {
     for place, line in batch.lines {
       invariant bookings.size == plan.orders.size
       invariant every at, booking in bookings { booking.is_of(plan.orders[at], recipes, plan) }
-      invariant total_loaves == bookings.sum(booking => booking.lots.sum(lot => lot.loaves))
+      invariant total_loaves
+        == bookings.sum(booking => booking.portions.sum(portion => portion.loaves))
       invariant total_loaves == total_before + batch.lines[..place].sum(each => each.loaves)
       invariant every at, booking in bookings {
-        booking.lots.sum(lot => lot.loaves)
-          == before[at].lots.sum(lot => lot.loaves)
+        booking.portions.sum(portion => portion.loaves)
+          == before[at].portions.sum(portion => portion.loaves)
             + batch.lines[..place].sum(each => if each.order == plan.orders[at].id {
               each.loaves
             } else {
@@ -199,7 +203,7 @@ pub fn Schedule.new(recipes: Recipes, plan: Plan) -> Schedule {
 
       // Once the total is known to fit, so does every sum of a part of it.
       total_loaves = total_loaves.checked_add(line.loaves) else fail Problem.too_many_loaves
-      booking.lots.push(Lot {
+      booking.portions.push(Portion {
         batch: position,
         line: place,
         start: batch.start,
@@ -211,7 +215,7 @@ pub fn Schedule.new(recipes: Recipes, plan: Plan) -> Schedule {
   }
 
   for booking in bookings {
-    planned = booking.lots.sum(lot => lot.loaves)
+    planned = booking.portions.sum(portion => portion.loaves)
     if planned != booking.order.loaves {
       fail Problem.not_as_ordered(booking.order.id, booking.order.loaves, planned)
     }

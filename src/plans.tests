@@ -4,18 +4,18 @@ fn schedule(orders: [Order], batches: [Batch]) -> Schedule {
   Schedule.new(sample_recipes(), Plan { orders, batches })
 }
 
-test "an order's lots are found in every batch" {
+test "an order's portions are found in every batch" {
   checked = schedule(
     [order("ann", "thin", 30), order("bo", "bloomer", 5), order("cy", "rye loaf", 0)],
     [batch("B1", 0, [("bo", 5), ("ann", 10)]), batch("B2", 50, [("ann", 20)])],
   )
   expect checked.total_loaves == 35
   expect checked.find("bo") == 1 and checked.find("di") is none
-  expect checked.bookings[0].lots == [
-    Lot { batch: 0, line: 1, start: minute(0), loaves: 10 },
-    Lot { batch: 1, line: 0, start: minute(50), loaves: 20 },
+  expect checked.bookings[0].portions == [
+    Portion { batch: 0, line: 1, start: minute(0), loaves: 10 },
+    Portion { batch: 1, line: 0, start: minute(50), loaves: 20 },
   ]
-  expect checked.bookings[2].lots.is_empty()
+  expect checked.bookings[2].portions.is_empty()
 }
 
 test "ids are unique, and name things that exist" {

@@ -3,14 +3,15 @@ import ./accounts { Account }
 import ./changes { Demand, Request, Requests }
 import ./earlier_cuts { EarlierCut }
 import ./pairing { Market, Offer, Taker }
-import ./plans { Lot, Plan, Schedule }
+import ./plans { Portion, Plan, Schedule }
 import ./recipes { Recipes }
 import ./units { Cost, Loaves }
 
-// A lot of an order that has been cut. `cut` is a position in the requests' cuts.
-pub data Release { cut: Size, lot: Lot, account: Account }
+// A portion of an order that has been cut. `cut` is a position in the requests' cuts.
+pub data Release { cut: Size, portion: Portion, account: Account }
 
-// Whether the account is that of its lot at the time of the changes, and gives only to increases.
+// Whether the account is that of its portion at the time of the changes, and gives only to
+// increases.
 pub spec fn Release.is_of(
   self,
   recipes: Recipes,
@@ -21,10 +22,10 @@ pub spec fn Release.is_of(
   requests.cuts.get(@cut) is some(cut)
     and schedule.bookings.get(cut.booking) is some(booking)
     and recipes.products.get(booking.product) is some(product)
-    and booking.lots.has(@lot)
-    and plan.batches.get(@lot.batch)?.id == @account.batch
-    and @account.loaves.planned == @lot.loaves
-    and @account.is_at(product, requests.at - @lot.start, recipes.products)
+    and booking.portions.has(@portion)
+    and plan.batches.get(@portion.batch)?.id == @account.batch
+    and @account.loaves.planned == @portion.loaves
+    and @account.is_at(product, requests.at - @portion.start, recipes.products)
     and every to in @account.redirections {
       goes_to_an_increase(to.order, to.product, schedule, requests.increases)
     }
@@ -85,11 +86,11 @@ pub data Outcome {
   redirected_alone: List<Loaves>,
 }
 
-// Returns every lot of every cut order, with what becomes of its loaves, and notes in `earlier`
+// Returns every portion of every cut order, with what becomes of its loaves, and notes in `earlier`
 // which spares are taken.
 //
 // Being cancelled is treated as one more way for a loaf to be taken, which comes after all of the
-// increases, and for the cheapest lots first. So serving the takers in order redirects as many
+// increases, and for the cheapest offers first. So serving the takers in order redirects as many
 // loaves as possible, and leaves the cheapest possible ones to be cancelled. A spare that's
 // "cancelled" just stays on offer.
 pub fn release(
@@ -122,9 +123,9 @@ pub fn release(
   for taker, at in line { redirected_alone[at] = market.takers[taker].promised }
 
   shared = pairing.pair(market)
-  spare_lots = shared.size - releases.size
-  redirect_spares(edit earlier, schedule, increases, shared[..spare_lots])
-  for offer, shares in shared[spare_lots..] {
+  spare_count = shared.size - releases.size
+  redirect_spares(edit earlier, schedule, increases, shared[..spare_count])
+  for offer, shares in shared[spare_count..] {
     invariant are_of(releases, recipes, plan, schedule, requests)
 
     for taker in shares.keys().sorted() {
@@ -141,7 +142,7 @@ pub fn release(
   Outcome { releases, redirected_alone }
 }
 
-// `shared` has the shares of each lot of spares, in order.
+// `shared` has the shares of each spare, in order.
 fn redirect_spares(
   edit earlier: List<EarlierCut>,
   schedule: Schedule,
@@ -186,7 +187,7 @@ fn open_accounts(
 
     booking = schedule.bookings[request.booking]
     product = recipes.products[booking.product]
-    for done, lot in booking.lots {
+    for done, portion in booking.portions {
       invariant every each in releases {
         each.cut <= cut and each.is_of(recipes, plan, schedule, requests)
       }
@@ -195,11 +196,12 @@ fn open_accounts(
         schedule.bookings.get(requests.cuts[at].booking)?.order.loaves == planned_for(releases, at)
       }
 
-      invariant planned_for(releases, cut) == booking.lots[..done].sum(each => each.loaves)
+      invariant planned_for(releases, cut) == booking.portions[..done].sum(each => each.loaves)
 
-      batch = plan.batches[lot.batch].id
-      account = Account.new(batch, lot.loaves, product, requests.at - lot.start, recipes.products)
-      releases.push(Release { cut, lot, account })
+      batch = plan.batches[portion.batch].id
+      account =
+        Account.new(batch, portion.loaves, product, requests.at - portion.start, recipes.products)
+      releases.push(Release { cut, portion: portion, account })
     }
   }
 
@@ -207,9 +209,9 @@ fn open_accounts(
 }
 
 // All that's on offer. `cuts` says how many loaves each cut releases, in order of arrival.
-data Supply { cuts: List<Loaves>, lots: List<Source> }
+data Supply { cuts: List<Loaves>, sources: List<Source> }
 
-// What the pairing needs to know of a lot. `cut` is a position in the supply's cuts.
+// What the pairing needs to know of a spare or a release. `cut` is a position in the supply's cuts.
 data Source {
   cut: Size,
   customer: Str,
@@ -227,11 +229,11 @@ fn Supply.new(
   earlier: [EarlierCut],
   releases: [Release],
 ) -> Supply {
-  var supply = Supply { cuts: [], lots: [] }
+  var supply = Supply { cuts: [], sources: [] }
   for position, cut in earlier {
     supply.cuts.push(cut.holdings.sum(holding => holding.on_offer()))
     for holding in cut.holdings {
-      supply.lots.push(Source {
+      supply.sources.push(Source {
         cut: position,
         customer: cut.order.customer,
         start: schedule.mixes[holding.spare.batch].start,
@@ -244,14 +246,14 @@ fn Supply.new(
   }
 
   for release in releases {
-    supply.lots.push(Source {
+    supply.sources.push(Source {
       cut: earlier.size + release.cut,
       customer: schedule.bookings[requests.cuts[release.cut].booking].order.customer,
-      start: release.lot.start,
+      start: release.portion.start,
       is_started: release.account.stage is not none,
       spent_per_loaf: release.account.spent_per_loaf,
       can_become: release.account.can_become,
-      loaves: release.lot.loaves,
+      loaves: release.portion.loaves,
     })
   }
 
@@ -260,16 +262,16 @@ fn Supply.new(
 }
 
 // The market in which nobody can do worse than if their changes and spares were the only ones: no
-// increase gets fewer loaves, and no started lot has more wasted or left on offer. What customers
-// get alone has no loaf in common, so it can all be had at once, and holding to it never means that
-// fewer loaves are redirected.
+// increase gets fewer loaves, and no started source has more wasted or left on offer. What
+// customers get alone has no loaf in common, so it can all be had at once, and holding to it never
+// means that fewer loaves are redirected.
 fn fair_market(
   recipes: Recipes,
   schedule: Schedule,
   supply: Supply,
   increases: [Request],
 ) -> Market {
-  cancelling = cancelling_order(supply.lots)
+  cancelling = cancelling_order(supply.sources)
   apart = market_for(recipes, schedule, supply, increases, cancelling, :own_loaves)
   alone = pairing.served(apart, pairing.pair(apart))
 
@@ -277,7 +279,7 @@ fn fair_market(
   for taker in 0..increases.size { market.takers[taker].promised = alone[taker] }
   for place, offer in cancelling {
     // Loaves that haven't started aren't wasted, so any number of them may be cancelled.
-    if not supply.lots[offer].is_started { continue }
+    if not supply.sources[offer].is_started { continue }
     taker = increases.size + place
     market.takers[taker].loaves = alone[taker]
   }
@@ -296,7 +298,7 @@ fn Sharing.label(self, customer: Str, product: Str) -> (Text, Text) {
   }
 }
 
-// The takers are `increases`, and then one that cancels each of the lots in `cancelling`.
+// The takers are `increases`, and then one that cancels each of the sources in `cancelling`.
 fn market_for(
   recipes: Recipes,
   schedule: Schedule,
@@ -305,10 +307,10 @@ fn market_for(
   cancelling: [Size],
   sharing: Sharing,
 ) -> Market {
-  lots = supply.lots
+  sources = supply.sources
   var market = Market {
     cuts: supply.cuts,
-    offers: lots.map(lot => Offer { cut: lot.cut, loaves: lot.loaves }),
+    offers: sources.map(source => Offer { cut: source.cut, loaves: source.loaves }),
   }
 
   var shelf_by_label = Map<(Text, Text), Size>()
@@ -320,11 +322,11 @@ fn market_for(
     )
   }
 
-  // A shelf has the lots that can still become its product, the earliest batch first.
+  // A shelf has the sources that can still become its product, the earliest batch first.
   market.shelves = List.filled(shelf_by_label.size, List<Size>())
-  for offer in positions(lots).sorted_by(at => lots[at].start) {
-    for product in lots[offer].can_become {
-      if shelf_by_label.get(sharing.label(lots[offer].customer, product)) is some(shelf) {
+  for offer in positions(sources).sorted_by(at => sources[at].start) {
+    for product in sources[offer].can_become {
+      if shelf_by_label.get(sharing.label(sources[offer].customer, product)) is some(shelf) {
         market.shelves[shelf].push(offer)
       }
     }
@@ -334,28 +336,33 @@ fn market_for(
     booking = schedule.bookings[increase.booking]
     shelf = shelf_by_label[sharing.label(booking.order.customer, booking.order.product)]
     reach = market.shelves[shelf].partition_point(offer => {
-      booking.can_start_at(recipes, lots[offer].start)
+      booking.can_start_at(recipes, sources[offer].start)
     })
 
     market.takers.push(Taker { loaves: increase.loaves, shelf, reach })
   }
 
   for offer in cancelling {
-    market.takers.push(Taker { loaves: lots[offer].loaves, shelf: market.shelves.size, reach: 1 })
+    market.takers.push(Taker {
+      loaves: sources[offer].loaves,
+      shelf: market.shelves.size,
+      reach: 1,
+    })
+
     market.shelves.push([offer])
   }
 
   market
 }
 
-// The positions of the lots, those that are best left untaken first: the cheapest, and among equals
-// the unstarted, then the later cut's, so that it pays to give notice early, then the later
+// The positions of the sources, those that are best left untaken first: the cheapest, and among
+// equals the unstarted, then the later cut's, so that it pays to give notice early, then the later
 // batch's.
-fn cancelling_order(lots: [Source]) -> List<Size> {
-  positions(lots).sorted_by(at => {
-    lot = lots[at]
-    (lot.spent_per_loaf.units, lot.is_started, -lot.cut, -lot.start.micros())
+fn cancelling_order(sources: [Source]) -> List<Size> {
+  positions(sources).sorted_by(at => {
+    source = sources[at]
+    (source.spent_per_loaf.units, source.is_started, -source.cut, -source.start.micros())
   })
 }
 
-fn positions(lots: [Source]) -> List<Size> { List.filled_by(lots.size, at => Size(at)) }
+fn positions(sources: [Source]) -> List<Size> { List.filled_by(sources.size, at => Size(at)) }

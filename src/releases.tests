@@ -2,7 +2,7 @@ import ./plans { Batch, Order }
 import ./recipes { Dough }
 import ./samples { batch, changes, dough, order, sample_doughs, stage }
 
-// A line for each lot that loses loaves, such as "ann B1: 3 to bo, 2 wasted".
+// A line for each portion that loses loaves, such as "ann B1: 3 to bo, 2 wasted".
 fn released(
   orders: [Order],
   batches: [Batch],

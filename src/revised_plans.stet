@@ -114,8 +114,8 @@ pub fn batches(
   }
 
   for release in released {
-    edit lines = batches[release.lot.batch].lines
-    lines[release.lot.line].loaves = release.account.loaves.delivered
+    edit lines = batches[release.portion.batch].lines
+    lines[release.portion.line].loaves = release.account.loaves.delivered
     for to in release.account.redirections {
       lines.push(Line { order: to.order, loaves: to.loaves })
     }

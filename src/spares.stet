@@ -9,7 +9,7 @@ import ./units { Charge, Cost, Loaves }
 // rounded once, so `spent_on_lapsed` is needed to work that out again.
 pub data Spares { order: Text, lots: List<Spare>, spent_on_lapsed: Cost = 0 }
 
-// Loaves of one batch, held at the stage that they had when they were cut.
+// One of a cut's `lots`: loaves of one batch, held at the stage that they had when they were cut.
 pub data Spare {
   batch: Text,
   stage: Text? = none,  // This is none if the batch hadn't started.
@@ -23,11 +23,11 @@ internal spec fn Spare.has_lapsed_by(self, at: Moment) -> Bool {
   @until is some(until) and until <= at
 }
 
-internal spec fn Spares.loaves(self) -> Int { @lots.sum(lot => lot.loaves) }
+internal spec fn Spares.loaves(self) -> Int { @lots.sum(spare => spare.loaves) }
 
 // What was spent on the cut's loaves that nobody has taken, in hundredths of a cent.
 internal spec fn Spares.spent(self) -> Int {
-  @spent_on_lapsed.units + @lots.sum(lot => lot.loaves * lot.spent_per_loaf.units)
+  @spent_on_lapsed.units + @lots.sum(spare => spare.loaves * spare.spent_per_loaf.units)
 }
 
 // What the cut costs its customer, after any credits so far.
@@ -69,10 +69,10 @@ pub fn left_by(cut: Cancellation, product: Product, schedule: Schedule, at: Mome
 
   var lots = List<Spare>()
   for done, account in cut.accounts {
-    invariant lots.sum(lot => lot.loaves)
+    invariant lots.sum(spare => spare.loaves)
       == cut.accounts[..done].sum(each => each.loaves.wasted)
         + cut.accounts[..done].sum(each => each.loaves.never_started)
-    invariant lots.sum(lot => lot.loaves * lot.spent_per_loaf.units)
+    invariant lots.sum(spare => spare.loaves * spare.spent_per_loaf.units)
       == cut.accounts[..done].sum(each => each.waste())
     invariant every each in cut.accounts[..done] {
       each.loaves.wasted + each.loaves.never_started == 0
