@@ -44,7 +44,7 @@ proof fn accounts_as_promised(
   cancellations: [Cancellation],
 ) {
   require schedule.is_of(recipes, plan), requests.is_of(schedule, changes)
-  require releases.are_of(released, recipes, plan, schedule, requests)
+  require releases.account_for_cuts(released, recipes, plan, schedule, requests)
   require match_cuts(cancellations, schedule, requests)
   require every at, cut in cancellations { cut.accounts == accounts_of(released, at) }
   claim every cut in cancellations { promises.accounts_are_true(cut, recipes, plan, changes) }
