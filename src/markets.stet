@@ -101,7 +101,7 @@ fn fair_market(recipes: Recipes, supply: Supply, demands: [Demand], fates: [Fate
 type Sharing = own_loaves | anyones
 
 // The label of the shelf on which this customer offers a product, or looks for it.
-fn Sharing.label(self, customer: Str, product: Str) -> (Text, Text) {
+fn Sharing.label(self, customer: Str, product: Str) -> (Str, Str) {
   match self {
     :own_loaves => (customer, product)
     :anyones => ("", product)
@@ -122,7 +122,7 @@ fn market_for(
     offers: sources.map(source => Offer { cut: source.cut, loaves: source.loaves }),
   }
 
-  var shelf_by_label = Map<(Text, Text), Size>(), shelf_of_demand = List<Size>()
+  var shelf_by_label = Map<(Str, Str), Size>(), shelf_of_demand = List<Size>()
   for demand in demands {
     label = sharing.label(demand.booking.order.customer, demand.booking.order.product)
     shelf_of_demand.push(shelf_by_label.get_or_insert(label, shelf_by_label.size))

@@ -169,9 +169,10 @@ fn Search.new(market: Market) -> Search {
   }
 }
 
+// Returns none if the taker can't get any more loaves.
 fn Search.find_path(edit self, market: Market, flow: Flow, taker: Size) -> Path? {
   @steps = 0
-  var distance: Size = 0, surveyed = 0
+  var distance: Size = 0, budget = 0
   loop {
     if @first_within(market, taker, distance) is some(first) {
       if @descend(market, flow, [:taker(taker), :offer(first)]) is some(path) { return path }
@@ -180,10 +181,14 @@ fn Search.find_path(edit self, market: Market, flow: Flow, taker: Size) -> Path?
     }
 
     // Raising bounds by one is slow to find a very long path, and never shows that there's none. A
-    // survey does both, and is allowed only as much work as has been done without it.
-    if @steps > 2 * surveyed {
-      surveyed = @steps
-      distance = max(distance, try @survey(market, flow, taker, surveyed))
+    // survey does both, and may do as much work as has been done without it. The next one waits
+    // until that has doubled, so that all of their budgets add up to less than twice the last.
+    if @steps > 2 * budget {
+      budget = @steps
+      match @survey(market, flow, taker, budget) {
+        :no_path => return none
+        :at_least(least) => distance = max(distance, least)
+      }
     }
   }
 }
@@ -195,7 +200,8 @@ fn Search.descend(edit self, market: Market, flow: Flow, take path: Path) -> Pat
 
     bound = @bounds[offer] else panic("a path only visits offers that have a bound")
     if bound > 0 and @step_within(market, flow, offer, bound - 1) is some((way, next)) {
-      path.extend([way, :offer(next)])
+      path.push(way)
+      path.push(:offer(next))
     } else {
       @bounds[offer] = bound + 1
       path.truncate(path.size - 2)
@@ -248,53 +254,92 @@ fn Search.first_within(edit self, market: Market, taker: Size, distance: Size) -
 
 fn is_within(bound: Size?, distance: Size) -> Bool { bound is some(least) and least <= distance }
 
-// Spreads out from the taker, breadth first, until it meets an open offer or has taken `limit`
-// steps, and raises the bounds of the offers that it passed. Returns a lower bound on the distance
-// of the taker's own offers, or none if it leads to no open one.
-fn Search.survey(edit self, market: Market, flow: Flow, taker: Size, limit: Int) -> Size? {
-  var depths = Map<Size, Size>(), seen_cuts = Set<Size>(), seen_on_shelf = Map<Size, Size>()
-  var takers: List<Size> = [taker], offers = List<Size>(), depth: Size = 0, steps = 0
-  while not takers.is_empty() or not offers.is_empty() {
-    for each in takers {
-      Taker { shelf, reach, .. } = market.takers[each]
-      edit seen = seen_on_shelf.get_or_insert(shelf, @dead_on_shelf[shelf])
-      steps += 1 + max(reach - seen, 0)
-      if steps > limit { return @raise_bounds(depths, depth) }
-      if seen < reach { offers.extend(market.shelves[shelf][seen..reach]) }
-      seen = max(seen, reach)
-    }
+// Surveys the ways on from the taker, and keeps what that shows for all later searches.
+fn Search.survey(edit self, market: Market, flow: Flow, taker: Size, budget: Int) -> Finding {
+  var walk = Walk { ways: [:taker(taker)], budget }
+  finding = walk.spread(self, market, flow)
+  match finding {
+    :at_least(distance) => @raise_bounds(walk, distance)
+    :no_path => @mark_dead(walk)
+  }
 
-    if steps > limit or offers.any(offer => flow.is_open(market, offer)) {
-      return @raise_bounds(depths, depth)
-    }
+  finding
+}
 
-    takers.clear()
-    for offer in replace(edit offers, []) {
-      if @bounds[offer] is none or depths.has(offer) { continue }
-      depths[offer] = depth
-      for each, _ in flow.shares[offer] { takers.push(each) }
-      Offer { cut, loaves } = market.offers[offer]
-      if flow.released[offer] < loaves and not seen_cuts.has(cut) {
-        seen_cuts.add(cut)
-        steps += @offers_of_cut[cut].size
-        offers.append(@offers_of_cut[cut].filter(other => flow.released[other] > 0))
-      }
+// The taker's own offers are at least `distance` from an open one. So an offer on the walk is at
+// least that far too, less its depth.
+fn Search.raise_bounds(edit self, walk: Walk, distance: Size) {
+  for offer, depth in walk.depths {
+    @bounds[offer] = @bounds[offer].map(bound => max(bound, Size(distance - depth)))
+  }
+}
+
+// Nothing on the walk leads to a loaf, so no later path can pass through it and change that.
+fn Search.mark_dead(edit self, walk: Walk) {
+  for offer, _ in walk.depths { @bounds[offer] = none }
+  for shelf, seen in walk.seen_on_shelf { @dead_on_shelf[shelf] = seen }
+}
+
+// What's known of the distance from a taker's own offers to an open one.
+type Finding = at_least(Size) | no_path
+
+// A breadth-first walk from one taker. An offer's depth is how many others come before it.
+type Walk {
+  ways: List<Node>,  // These are the takers and cuts that lead to the offers at the next depth.
+  budget: Int,       // This is the work that it may still do, counted like a search's steps.
+  depths: Map<Size, Size> = Map(),
+  seen_cuts: Set<Size> = Set(),
+  seen_on_shelf: Map<Size, Size> = Map(),  // This many at the front of each shelf have been seen.
+}
+
+// Goes on until it meets an open offer, runs out of budget, or has nowhere left to go.
+fn Walk.spread(edit self, search: Search, market: Market, flow: Flow) -> Finding {
+  var depth: Size = 0
+  while not @ways.is_empty() {
+    offers = @follow_ways(search, market, flow) else return :at_least(depth)
+    if offers.any(offer => flow.is_open(market, offer)) { return :at_least(depth) }
+
+    @ways.clear()
+    for offer in offers {
+      if search.bounds[offer] is none or @depths.has(offer) { continue }
+      @depths[offer] = depth
+      @add_ways_from(market, flow, offer)
     }
 
     depth += 1
   }
 
-  // Nothing here leads to a loaf, so no later path can pass through it and change that.
-  for offer, _ in depths { @bounds[offer] = none }
-  for shelf, seen in seen_on_shelf { @dead_on_shelf[shelf] = seen }
-  none
+  :no_path
 }
 
-// Notes that no open offer is less than `distance` from a taker that has these at these depths.
-fn Search.raise_bounds(edit self, depths: Map<Size, Size>, distance: Size) -> Size {
-  for offer, depth in depths {
-    @bounds[offer] = @bounds[offer].map(bound => max(bound, Size(distance - depth)))
+// The offers that the ways lead to, or none if the budget doesn't cover them.
+fn Walk.follow_ways(edit self, search: Search, market: Market, flow: Flow) -> List<Size>? {
+  var offers = List<Size>()
+  for way in @ways {
+    beyond = match way {
+      :taker(taker) => {
+        Taker { shelf, reach, .. } = market.takers[taker]
+        edit seen = @seen_on_shelf.get_or_insert(shelf, search.dead_on_shelf[shelf])
+        if seen < reach { market.shelves[shelf][replace(edit seen, reach)..reach] } else { [] }
+      }
+      :cut(cut) => search.offers_of_cut[cut][..]
+      :offer(_) => panic("a way between offers is a taker or a cut")
+    }
+
+    @budget -= 1 + beyond.size
+    if @budget < 0 { return none }
+
+    // A cut can only release less of an offer that it has released some of.
+    for offer in beyond {
+      if way is :taker(_) or flow.released[offer] > 0 { offers.push(offer) }
+    }
   }
 
-  distance
+  offers
+}
+
+fn Walk.add_ways_from(edit self, market: Market, flow: Flow, offer: Size) {
+  Offer { cut, loaves } = market.offers[offer]
+  if flow.released[offer] < loaves and @seen_cuts.add(cut) { @ways.push(:cut(cut)) }
+  for taker, _ in flow.shares[offer] { @ways.push(:taker(taker)) }
 }

@@ -86,10 +86,9 @@ pub fn revise(doughs: [Dough], plan: Plan, changes: Changes) -> Revision {
   // The claims above know a customer by their exact name, so no stray space may make two of one.
   claim if succeeds { plans.spell_customers_one_way(plan.orders) }
 
-  // Nobody goes without while dough that suits them is thrown away, or left on offer.
+  // Nobody goes without while dough that suits them is left on offer.
   claim if succeeds and Recipes.new(doughs) returns recipes {
-    promises.nothing_wanted_is_wasted(result.cancellations, result.increases, recipes, plan)
-      and promises.nothing_wanted_is_spare(result.plan.spares, result.increases, recipes, plan)
+    promises.nothing_wanted_is_spare(result.plan.spares, result.increases, recipes, plan)
   }
 
   // That goes by the spares' own lists, so each given one has to have the stage and all the choices
@@ -158,9 +157,7 @@ pub fn revise(doughs: [Dough], plan: Plan, changes: Changes) -> Revision {
   proof orders_as_promised(recipes, plan, changes, schedule, requests, increases, revised.orders)
   proof demands_as_promised(recipes, plan, schedule, requests, demands)
   proof rushes_as_promised(recipes, plan, changes.at, demands, increases, rushed, rushes)
-  proof waste_as_promised(
-    recipes, plan, schedule, requests, demands, cancellations, revised.spares, increases,
-  )
+  proof leftovers_as_promised(recipes, plan, schedule, requests, demands, revised.spares, increases)
   proof increases_as_promised(recipes, plan, changes, schedule, requests, demands, increases)
   proof minimums_as_promised(
     recipes, plan, changes.at, demands, outcome.redirected_alone, increases,
@@ -175,6 +172,17 @@ pub proof fn time_never_runs_backwards(doughs: [Dough], plan: Plan, first: Chang
   claim if revise(doughs, plan, first) returns revision
       and revise(doughs, revision.plan, next) returns _ {
     first.at <= next.at
+  }
+}
+
+// No dough is thrown away while it's wanted, since all that's wasted goes on offer.
+pub proof fn wanted_dough_is_never_wasted(doughs: [Dough], plan: Plan, changes: Changes) {
+  claim if revise(doughs, plan, changes) returns revision and Recipes.new(doughs) returns recipes {
+    promises.nothing_wanted_is_wasted(revision.cancellations, revision.increases, recipes, plan)
+  }
+
+  if revise(doughs, plan, changes) returns revision and Recipes.new(doughs) returns recipes {
+    waste_is_among_spares(revision, recipes, plan)
   }
 }
 

@@ -376,18 +376,16 @@ proof fn group_as_promised(
   }
 }
 
-proof fn waste_as_promised(
+proof fn leftovers_as_promised(
   recipes: Recipes,
   plan: Plan,
   schedule: Schedule,
   requests: Requests,
   demands: [Demand],
-  cancellations: [Cancellation],
   on_offer: [Spares],
   increases: [Increase],
 ) {
   require schedule.is_of(recipes, plan), schedule.has_starts_of(plan)
-  require every cut in cancellations { promises.stays_on_offer(cut, on_offer) }
   require requests.has_demands(demands, recipes, schedule), match_demands(increases, demands)
   require leftovers.suit_none(
     recipes,
@@ -397,7 +395,6 @@ proof fn waste_as_promised(
     increases,
   )
   claim promises.nothing_wanted_is_spare(on_offer, increases, recipes, plan)
-  claim promises.nothing_wanted_is_wasted(cancellations, increases, recipes, plan)
 
   prove every spare in on_offer.flat_map(cut => cut.lots) {
     every each in increases {
@@ -406,6 +403,10 @@ proof fn waste_as_promised(
       }
     }
   }
+}
 
-  prove promises.nothing_wanted_is_spare(on_offer, increases, recipes, plan)
+proof fn waste_is_among_spares(revision: Revision, recipes: Recipes, plan: Plan) {
+  require every cut in revision.cancellations { promises.stays_on_offer(cut, revision.plan.spares) }
+  require promises.nothing_wanted_is_spare(revision.plan.spares, revision.increases, recipes, plan)
+  claim promises.nothing_wanted_is_wasted(revision.cancellations, revision.increases, recipes, plan)
 }
