@@ -1,83 +1,54 @@
 #!/usr/bin/env python3
-"""Runs the built program on 5,000 changes to one dough, against the spares of 5,000 earlier cuts.
-
-There's about as much demand as supply, and little time to spare, which is when pairing is slowest.
+"""Times the built program on 5,000 changes to one dough, against the spares of 5,000 earlier cuts,
+and audits the credits and the spares. spread_nights.py has the nights that are harder to pair.
 """
 import json
-import os
 import random
-import resource
-import subprocess
-import tempfile
 from collections import Counter
-from datetime import datetime, timedelta, timezone
 
-CUTS, CHANGES, BATCHES = 5000, 5000, 50
-EARLIER, NOW, STAGE_MINUTES, STAGES, STAGE_COST = 400, 410, 60, 4, 517  # That's 0.0517.
+from nights import STAGE_MINUTES, STAGES, minute, run, stage, stages_begun
+
+CUTS, CHANGES, BATCHES, SECONDS = 5000, 5000, 50, 4
+EARLIER, NOW, STAGE_COST = 400, 410, 517  # That's 0.0517.
+DOUGHS = [{"rush": {"batch_size": 500, "fee": 80}, "first_stage": stage("0", STAGE_COST / 10_000)}]
 rng = random.Random(1)
 
 
-def minute(number):
-    return (datetime(2027, 1, 7, tzinfo=timezone.utc) + timedelta(minutes=number)).isoformat()
-
-
-def stage(name):
-    """A stage's name is its parent's and one more digit, so a shared stage is a shared prefix."""
-    following = [stage(f"{name}{i}") for i in range(3)] if len(name) < STAGES else []
-    return {"name": name, "minutes": STAGE_MINUTES, "cost_per_loaf": STAGE_COST / 10_000,
-            "next": following}
-
-
-def revise(plan, at, totals):
-    inputs = {
-        "doughs.json": [{"rush": {"batch_size": 500, "fee": 80}, "first_stage": stage("0")}],
-        "plan.json": plan,
-        "changes.json": {"at": minute(at),
-                         "orders": [{"order": order, "loaves": n} for order, n in totals.items()]},
-    }
-    with tempfile.TemporaryDirectory() as work:
-        for name, contents in inputs.items():
-            with open(os.path.join(work, name), "w") as file:
-                json.dump(contents, file)
-        command = [os.environ["PROGRAM"], *inputs, "--print", "json"]
-        return json.loads(subprocess.check_output(command, cwd=work))
+def revise(night, plan, at, totals):
+    return json.loads(run(night, DOUGHS, plan, at, totals.items(), seconds=SECONDS))
 
 
 starts = {f"W{n}": 12 * n for n in range(BATCHES)}
 lines = {batch: [] for batch in starts}
-orders, lots = {}, {}
+orders, portions = {}, {}
 for order in map(str, range(CUTS + CHANGES)):
-    lots[order] = {batch: rng.randrange(1, 200)
-                   for batch in rng.sample(list(starts), rng.choice((1, 1, 1, 2)))}
-    for batch, loaves in lots[order].items():
+    portions[order] = {batch: rng.randrange(1, 200)
+                       for batch in rng.sample(list(starts), rng.choice((1, 1, 1, 2)))}
+    for batch, loaves in portions[order].items():
         lines[batch].append({"order": order, "loaves": loaves})
-    ready = max(starts[batch] for batch in lots[order]) + STAGE_MINUTES * STAGES
+    ready = max(starts[batch] for batch in portions[order]) + STAGE_MINUTES * STAGES
     orders[order] = {
         "id": order,
         "customer": f"shop {rng.randrange(500)}",
         "product": "0" + "".join(rng.choices("012", k=STAGES - 1)),
-        "loaves": sum(lots[order].values()),
+        "loaves": sum(portions[order].values()),
         "due": minute(max(NOW, ready) + rng.randrange(60)),
     }
 
 batches = [{"id": batch, "start": minute(starts[batch]), "lines": lines[batch]} for batch in starts]
 cut_orders, other_orders = list(orders)[:CUTS], list(orders)[CUTS:]
-first = revise({"orders": list(orders.values()), "batches": batches}, EARLIER,
+first = revise("the cuts", {"orders": list(orders.values()), "batches": batches}, EARLIER,
                dict.fromkeys(cut_orders, 0))
 assert len(first["plan"]["spares"]) == CUTS
 
 # Nobody wants more of one family of products, so some spares are left though other bread is rushed.
 wanted = {order: 0 if orders[order]["product"].startswith("022")
           else rng.randrange(int(4.2 * orders[order]["loaves"])) for order in other_orders}
-second = revise(first["plan"], NOW, wanted)
-
-# It has to take no more than a few seconds. This is processor time, so a busy machine adds little.
-seconds = resource.getrusage(resource.RUSAGE_CHILDREN).ru_utime
-assert seconds < 8, seconds
+second = revise("the changes", first["plan"], NOW, wanted)
 
 
 def begun(batch, at):
-    return min(max((at - starts[batch]) // STAGE_MINUTES + 1, 0), STAGES)
+    return stages_begun(starts[batch], at)
 
 
 def has_lapsed(batch):
@@ -103,12 +74,12 @@ def taken_in(revision):
 # Each cut ends up paying for just the loaves that nobody took.
 taken = taken_in(second)
 left = {(order, batch): loaves - taken[order, batch]
-        for order in cut_orders for batch, loaves in lots[order].items()}
+        for order in cut_orders for batch, loaves in portions[order].items()}
 assert min(left.values()) >= 0
 credits = Counter({credit["order"]: round(credit["credit"] * 100) for credit in second["credits"]})
 for cut in first["cancellations"]:
     order = cut["order"]
-    spent = sum(left[order, batch] * begun(batch, EARLIER) * STAGE_COST for batch in lots[order])
+    spent = sum(left[order, batch] * begun(batch, EARLIER) * STAGE_COST for batch in portions[order])
     assert round(cut["charge"] * 100) - credits[order] == spent // 100, cut
 
 counts = second["spare_loaves"]
@@ -132,7 +103,7 @@ redirected = {each["order"]: each["redirected"] for each in second["increases"]}
 for customer in (f"shop {number}" for number in range(5)):
     own = {order for order in orders if orders[order]["customer"] == customer}
     plan = first["plan"] | {"spares": [cut for cut in first["plan"]["spares"] if cut["order"] in own]}
-    alone = revise(plan, NOW, {order: n for order, n in wanted.items() if order in own})
+    alone = revise(customer, plan, NOW, {order: n for order, n in wanted.items() if order in own})
     assert all(redirected[each["order"]] >= each["redirected"] for each in alone["increases"]), customer
     for (order, batch), loaves in taken_in(alone).items():
         assert taken[order, batch] >= loaves or not begun(batch, EARLIER), (order, batch)

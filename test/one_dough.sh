@@ -1,3 +1,3 @@
 #!/bin/sh
-# The largest night that has to be quick: 5,000 changes to one dough, with ten batches to an order.
+# Runs the audits of large.py on 5,000 changes to one dough, with ten batches to an order.
 exec python3 "$(dirname "$0")/large.py" 5000 1 10
