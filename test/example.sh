@@ -10,6 +10,14 @@ cd "$work"
 "$PROGRAM" "$@" > report
 diff "$examples/report.txt" report
 
+"$PROGRAM" "$@" --print plan > revised.json
+"$PROGRAM" "$examples/doughs.json" revised.json "$examples/later_changes.json" > later_report
+diff "$examples/later_report.txt" later_report
+
+# README.md shows every line of both reports.
+sed 's/^    //' "$examples/../README.md" > shown
+if grep -vxFf shown report later_report; then exit 1; fi
+
 # A full disk mustn't look like success.
 if [ -w /dev/full ]; then
   code=0
