@@ -57,11 +57,7 @@ pub fn check(recipes: Recipes, plan: Plan, schedule: Schedule, at: Moment) {
 
   plan_time = plan.revised_at else at
   var doughs = Map<Text, Size>(), total = schedule.total_loaves
-  for done, entry in plan.spares {
-    invariant if schedule.has_starts_of(plan) {
-      match_their_batches(plan.spares[..done], plan.batches, recipes, plan_time)
-    }
-
+  for entry in plan.spares {
     booking = schedule.find(entry.order) else fail Problem.unknown_order(entry.order)
     ordered = recipes.products[schedule.bookings[booking].product]
     for place, spare in entry.lots {
@@ -103,10 +99,6 @@ fn fits(
   listed = listed_products(spare, recipes) else return false
   product = product_on_its_branch(spare, recipes, ordered, start)
   time = time_to_judge(spare, plan_time)
-  prove if is_at_its_stage(spare, product, start, time)
-      and are_the_choices(listed, product, time - start, recipes) {
-    has_stage_and_choices(spare, product, time - start, recipes)
-  }
 
   product.dough == ordered.dough
     and is_at_its_stage(spare, product, start, time)

@@ -270,13 +270,7 @@ pub spec fn nothing_wanted_is_spare(
   }
 }
 
-pub spec fn suits(
-  batch_id: Str,
-  can_become: [Text],
-  id: Str,
-  recipes: Recipes,
-  plan: Plan,
-) -> Bool {
+spec fn suits(batch_id: Str, can_become: [Text], id: Str, recipes: Recipes, plan: Plan) -> Bool {
   any order in plan.orders {
     order.id == id and can_become.has(order.product) and any batch in plan.batches {
       batch.id == batch_id and order.is_ready_from(batch.start, recipes)

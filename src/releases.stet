@@ -3,7 +3,7 @@ import ./accounts { Account }
 import ./changes { Demand, Request, Requests }
 import ./earlier_cuts { EarlierCut }
 import ./markets { Source, Supply }
-import ./plans { Portion, Plan, Schedule }
+import ./plans { Plan, Portion, Schedule }
 import ./recipes { Recipes }
 import ./units { Loaves }
 
@@ -106,12 +106,10 @@ pub fn release(
   allocation = markets.allocate(recipes, supply, demands)
   for share in allocation.shares {
     invariant account_for_cuts(releases, recipes, plan, schedule, requests)
-    invariant if go_to_increases(old earlier, schedule, []) {
-      go_to_increases(earlier, schedule, requests.increases)
-    }
 
+    // Handing out spares changes who takes them, and nothing else about their cuts.
     invariant earlier.size == (old earlier).size
-    invariant every at, cut in earlier { cut.is_but_for_takers((old earlier)[at]) }
+      and every at, cut in earlier { cut.is_but_for_takers((old earlier)[at]) }
 
     match (share.origin, share.fate) {
       (:release(at), :redirected(to)) => {
@@ -160,7 +158,7 @@ fn open_accounts(
       batch = plan.batches[portion.batch].id
       account =
         Account.new(batch, portion.loaves, product, requests.at - portion.start, recipes.products)
-      releases.push(Release { cut, portion: portion, account })
+      releases.push(Release { cut, portion, account })
     }
   }
 

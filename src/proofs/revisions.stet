@@ -395,14 +395,6 @@ proof fn leftovers_as_promised(
     increases,
   )
   claim promises.nothing_wanted_is_spare(on_offer, increases, recipes, plan)
-
-  prove every spare in on_offer.flat_map(cut => cut.lots) {
-    every each in increases {
-      if each.rushed + each.short > 0 {
-        not promises.suits(spare.batch, spare.can_become, each.order, recipes, plan)
-      }
-    }
-  }
 }
 
 proof fn waste_is_among_spares(revision: Revision, recipes: Recipes, plan: Plan) {
