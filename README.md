@@ -306,7 +306,7 @@ plans, over four sets of changes in a row.
   their starts. An emptied batch stays just while it has spares.
 - Each customer pays their exact share of a rush fee, and the odd cents fall as NOTES.md says.
 - Increases are served, ties are settled and results are listed in the right order.
-- The right input is refused, with the right words, and rush batches get the right ids.
+- Bad input is refused with a message that says why, and rush batches get ids that are free.
 - The command reads its files, and prints its report and its JSON, as this page says.
 
 ## How fast it is
